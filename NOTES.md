@@ -1,0 +1,15 @@
+# Notes
+
+## Open questions about the spec
+- **What does plugging a shaft do?** Here the nest is seen from the side. An ant who carries nectar slides down a shaft, but a full sister wedges in it, and others can then cross on top of her.
+- **What if a transfer would swell the receiver past her space?** It can't stop early, and she can't outgrow the space, so the whole transfer is refused.
+- **How much does an ant hold?** A small sister holds 2 drops, a big one 4, and you 3. "Half-full" is anything between empty and full. You can still walk when you're full.
+- **When is a nest won?** When every drop is in a sister who is in a deep store. What you carry doesn't count.
+
+## Rules that must always hold
+1. No drop is ever made or lost.
+2. A transfer goes on until the giver is empty or the receiver is full.
+3. No ant is ever in a space too small for her, or in the same place as another.
+4. Empty sisters follow me, half-full ones can be pushed, and full ones never budge, so they plug a shaft.
+5. A move that's refused changes nothing, and I can take back any other.
+6. Every nest can be won, in the number of moves that it shows as par.
