@@ -1,0 +1,13 @@
+// One ant. Her size is the number of drops that she holds.
+import ./burrow { Spot }
+
+pub type Drops = Int where 0 <= it <= 4
+
+// The player is the forager. Minors and majors are her small and big sisters.
+pub table Caste | capacity: Drops {
+  forager       | 3
+  minor         | 2
+  major         | 4
+}
+
+pub data Ant { caste: Caste, drops: Drops, spot: Spot } where drops <= caste.capacity
