@@ -13,3 +13,7 @@
 4. Empty sisters follow me, half-full ones can be pushed, and full ones never budge, so they plug a shaft.
 5. A move that's refused changes nothing, and I can take back any other.
 6. Every nest can be won, in the number of moves that it shows as par.
+
+## Other rules
+- If several empty sisters could follow, the one straight behind does, and otherwise the one above, below, left or right, in that order. Nobody follows when you trade places.
+- Only one sister is pushed at a time, and any ant behind her blocks the push, even an empty one.

@@ -11,3 +11,10 @@ pub table Caste | capacity: Drops {
 }
 
 pub data Ant { caste: Caste, drops: Drops, spot: Spot } where drops <= caste.capacity
+
+pub fn Ant.is_empty(self) -> Bool { @drops == 0 }
+
+pub fn Ant.is_full(self) -> Bool { @drops == @caste.capacity }
+
+// The player can walk however much she carries.
+pub fn Ant.is_stuck(self) -> Bool { @caste != :forager and @is_full() }

@@ -10,6 +10,13 @@ pub table Direction | columns: Int | rows: Int {
   right             | 1            | 0
 }
 
+pub table opposite(direction: Direction) -> Direction {
+  :up    => :down
+  :down  => :up
+  :left  => :right
+  :right => :left
+}
+
 pub fn Spot.toward(self, direction: Direction) -> Spot {
   Spot { column: @column + direction.columns, row: @row + direction.rows }
 }

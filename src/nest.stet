@@ -1,11 +1,16 @@
 // The rules of the game: a burrow, the ants in it, and what each move does to them.
 import ./ant { Ant }
-import ./burrow { Burrow, Direction, Spot }
+import ./burrow { Burrow, Direction, Spot, opposite }
 
 pub type Move = step(Direction)
 
 // Why a move can't be made.
-pub type Refusal = solid_earth | you_dont_fit | sister_is_blocked
+pub type Refusal =
+  | solid_earth
+  | you_dont_fit
+  | sister_is_stuck
+  | sister_is_blocked
+  | sister_doesnt_fit
 
 pub type InvalidNest = no_forager_first | ant_doesnt_fit | ants_overlap
 
@@ -50,9 +55,53 @@ pub fn Nest.after(self, move: Move) -> Nest {
 }
 
 fn Nest.step(edit self, direction: Direction) {
-  target = @ants[you].spot.toward(direction)
+  start = @ants[you].spot
+  target = start.toward(direction)
   if @burrow.space_at(target) is none { fail Refusal.solid_earth }
   if not @burrow.has_room(target, @ants[you].drops) { fail Refusal.you_dont_fit }
-  if @find_ant(target) is not none { fail Refusal.sister_is_blocked }
+
+  if @find_ant(target) is some(sister) {
+    // An empty sister climbs over you, or your own followers could wall you in.
+    if @ants[sister].is_empty() { return @trade_places(you, sister) }
+    @push(sister, direction)
+  }
+
   @ants[you].spot = target
+  @lead_followers(start, direction)
+}
+
+fn Nest.push(edit self, sister: Size, direction: Direction) {
+  if @ants[sister].is_stuck() { fail Refusal.sister_is_stuck }
+  target = @ants[sister].spot.toward(direction)
+  if @burrow.space_at(target) is none or @find_ant(target) is not none {
+    fail Refusal.sister_is_blocked
+  }
+
+  if not @burrow.has_room(target, @ants[sister].drops) { fail Refusal.sister_doesnt_fit }
+  @ants[sister].spot = target
+}
+
+fn Nest.trade_places(edit self, first: Size, second: Size) {
+  (@ants[first].spot, @ants[second].spot) = (@ants[second].spot, @ants[first].spot)
+}
+
+// An empty sister steps into the gap that you left, another steps into hers, and so on.
+fn Nest.lead_followers(edit self, start: Spot, direction: Direction) {
+  var gap = start, heading = direction, line: List<Size> = [you]
+  while @next_follower(gap, heading, line) is some((follower, side)) {
+    gap = replace(edit @ants[follower].spot, gap)
+    heading = opposite(side)
+    line.push(follower)
+  }
+}
+
+// Returns an empty sister beside the gap who isn't in the line yet, and the side that she's on. The
+// one straight behind has the first turn.
+fn Nest.next_follower(self, gap: Spot, heading: Direction, line: [Size]) -> (Size, Direction)? {
+  for side in [opposite(heading), :up, :down, :left, :right] {
+    sister = @find_ant(gap.toward(side)) else continue
+    if @ants[sister].is_empty() and not line.has(sister) { return (sister, side) }
+  }
+
+  none
 }

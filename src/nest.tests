@@ -25,3 +25,39 @@ test "two ants can't start in one place" {
   ants: List<Ant> = [Ant { caste: :forager, drops: 0, spot }, Ant { caste: :minor, drops: 0, spot }]
   expect Nest.new(burrow, ants) fails InvalidNest.ants_overlap
 }
+
+test "a half-full sister is pushed, whatever you carry" {
+  expect after_steps(".@0 .s1 .", [:right]) == ". .@0 .s1"
+  expect after_steps("=\n.B2\n.@3", [:up]) == "=B2\n.@3\n."
+}
+
+test "a full sister doesn't budge" {
+  expect after_steps(each(".@0 .s2 .", ".@0 .B4 ."), [:right]) fails Refusal.sister_is_stuck
+}
+
+test "a push needs a free space that she fits" {
+  expect after_steps(each(".@0 .s1", ".@0 .s1 .s1 .", ".@0 .s1 .s0 ."), [
+    :right,
+  ]) fails Refusal.sister_is_blocked
+  expect after_steps(each(".@0 .s1 -", ".@0 .B3 ="), [:right]) fails Refusal.sister_doesnt_fit
+  expect after_steps(".@3 =s1 .", [:right]) fails Refusal.you_dont_fit
+}
+
+test "empty sisters follow in a line, round corners and through cracks" {
+  expect after_steps(".B0 .s0 -@0\n# # .\n# # .", [:down, :down]) == ". . -B0\n# # .s0\n# # .@0"
+  expect after_steps(".s0 .@0 .s1 .", [:right]) == ". .s0 .@0 .s1"
+}
+
+test "a sister stays if she holds anything, or isn't beside you" {
+  expect after_steps(".s0 .s1 .@0 .", [:right]) == ".s0 .s1 . .@0"
+  expect after_steps(".s0 . .@0 .", [:right]) == ".s0 . . .@0"
+}
+
+test "of two who could follow, the one straight behind does" {
+  expect after_steps("# .s0 #\n.B0 .@0 .", [:right]) == "# .s0 #\n. .B0 .@0"
+}
+
+test "you trade places with an empty sister, if you fit where she is" {
+  expect after_steps(".B0 .@2 =s0", [:right]) == ".B0 .s0 =@2"
+  expect after_steps(".@1 -s0", [:right]) fails Refusal.you_dont_fit
+}
