@@ -2,7 +2,7 @@
 import ./ant { Ant }
 import ./burrow { Burrow, Direction, Spot, opposite }
 
-pub type Move = step(Direction)
+pub type Move = step(Direction) | sip(Direction) | feed(Direction)
 
 // Why a move can't be made.
 pub type Refusal =
@@ -11,6 +11,10 @@ pub type Refusal =
   | sister_is_stuck
   | sister_is_blocked
   | sister_doesnt_fit
+  | nobody_there
+  | giver_is_empty
+  | receiver_is_full
+  | no_room_to_swell
 
 pub type InvalidNest = no_forager_first | ant_doesnt_fit | ants_overlap
 
@@ -49,9 +53,28 @@ pub fn Nest.after(self, move: Move) -> Nest {
   var next = copy self
   match move {
     :step(direction) => next.step(direction)
+    :sip(direction) => next.transfer(@neighbor(direction), you)
+    :feed(direction) => next.transfer(you, @neighbor(direction))
   }
 
   next
+}
+
+fn Nest.neighbor(self, direction: Direction) -> Size {
+  @find_ant(@ants[you].spot.toward(direction)) else fail Refusal.nobody_there
+}
+
+// A transfer can't stop early, so one that the receiver has no room for is refused altogether.
+fn Nest.transfer(edit self, giver: Size, receiver: Size) {
+  if @ants[giver].is_empty() { fail Refusal.giver_is_empty }
+  if @ants[receiver].is_full() { fail Refusal.receiver_is_full }
+  amount = min(@ants[giver].drops, @ants[receiver].caste.capacity - @ants[receiver].drops)
+  if not @burrow.has_room(@ants[receiver].spot, @ants[receiver].drops + amount) {
+    fail Refusal.no_room_to_swell
+  }
+
+  @ants[giver].drops -= amount
+  @ants[receiver].drops += amount
 }
 
 fn Nest.step(edit self, direction: Direction) {

@@ -7,6 +7,8 @@ fn after_steps(text: Str, directions: [Direction]) -> Text {
   layout.format(current)
 }
 
+fn after_move(text: Str, move: Move) -> Text { layout.format(layout.parse(text).after(move)) }
+
 test "you walk through open spaces, but not through earth" {
   expect after_steps(".@0 .\n# .", [:right, :down]) == ". .\n# .@0"
   expect after_steps(".@0 .\n# .", [each(:up, :down, :left)]) fails Refusal.solid_earth
@@ -60,4 +62,27 @@ test "of two who could follow, the one straight behind does" {
 test "you trade places with an empty sister, if you fit where she is" {
   expect after_steps(".B0 .@2 =s0", [:right]) == ".B0 .s0 =@2"
   expect after_steps(".@1 -s0", [:right]) fails Refusal.you_dont_fit
+}
+
+test "a transfer goes on until the giver is empty" {
+  expect after_move(".@1 .s2", :sip(:right)) == ".@3 .s0"
+  expect after_move(".B0 .@3", :feed(:left)) == ".B3 .@0"
+}
+
+test "a transfer stops when the receiver is full" {
+  expect after_move(".@0 .B4", :sip(:right)) == ".@3 .B1"
+  expect after_move(".@3 =s1", :feed(:right)) == ".@2 =s2"
+}
+
+test "a transfer that would overfill a space is refused, not cut short" {
+  expect after_move(each("=@0 .B3", "-@0 .s1"), :sip(:right)) fails Refusal.no_room_to_swell
+  expect after_move(each(".@2 =B1", ".@1 -s0"), :feed(:right)) fails Refusal.no_room_to_swell
+}
+
+test "a transfer needs a sister, something to give and somewhere to put it" {
+  expect after_move(".@1 . .s1", each(:sip(:right), :feed(:up))) fails Refusal.nobody_there
+  expect after_move(".@1 .s0", :sip(:right)) fails Refusal.giver_is_empty
+  expect after_move(".@0 .s1", :feed(:right)) fails Refusal.giver_is_empty
+  expect after_move(".@3 .s1", :sip(:right)) fails Refusal.receiver_is_full
+  expect after_move(".@1 .s2", :feed(:right)) fails Refusal.receiver_is_full
 }
