@@ -17,3 +17,5 @@
 ## Other rules
 - If several empty sisters could follow, the one straight behind does, and otherwise the one above, below, left or right, in that order. Nobody follows when you trade places.
 - Only one sister is pushed at a time, and any ant behind her blocks the push, even an empty one.
+- A slide ends on a laden ant, above earth or a space that's too small, or in the first space below the shaft. It goes past an empty ant, who moves up a cell.
+- A laden ant can't step up into a shaft, or be pushed up into one.

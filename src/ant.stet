@@ -18,3 +18,6 @@ pub fn Ant.is_full(self) -> Bool { @drops == @caste.capacity }
 
 // The player can walk however much she carries.
 pub fn Ant.is_stuck(self) -> Bool { @caste != :forager and @is_full() }
+
+// In a shaft, an empty ant clings to the wall and a stuck one is wedged. Any other is too heavy.
+pub fn Ant.is_heavy(self) -> Bool { not @is_empty() and not @is_stuck() }

@@ -26,6 +26,7 @@ pub table Space | room: Int {
   crack         | 0
   tunnel        | 2
   chamber       | 4
+  shaft         | 4
   store         | 4
 }
 

@@ -1,8 +1,8 @@
 // Nests written as text, with a word for each cell.
 //
-// A word starts with its space: # earth, - crack, = tunnel, . chamber or _ store. If an ant is
-// there, her caste and her drops follow: @ is the player, s a small sister and B a big one. So =B2
-// is a big sister in a tunnel, holding two drops.
+// A word starts with its space: # earth, - crack, = tunnel, . chamber, | shaft or _ store. If an
+// ant is there, her caste and her drops follow: @ is the player, s a small sister and B a big one.
+// So =B2 is a big sister in a tunnel, holding two drops.
 import ./ant { Ant, Caste, Drops }
 import ./burrow { Burrow, Space, Spot }
 import ./nest { Nest }
@@ -15,6 +15,7 @@ table space_symbol(space: Space) -> Str {
   :crack   => "-"
   :tunnel  => "="
   :chamber => "."
+  :shaft   => "|"
   :store   => "_"
 }
 

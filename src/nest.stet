@@ -11,12 +11,13 @@ pub type Refusal =
   | sister_is_stuck
   | sister_is_blocked
   | sister_doesnt_fit
+  | too_heavy_to_climb
   | nobody_there
   | giver_is_empty
   | receiver_is_full
   | no_room_to_swell
 
-pub type InvalidNest = no_forager_first | ant_doesnt_fit | ants_overlap
+pub type InvalidNest = no_forager_first | ant_doesnt_fit | ants_overlap | ant_is_sliding
 
 // The player's position in `ants`.
 pub const you = 0
@@ -42,7 +43,9 @@ pub fn Nest.new(take burrow: Burrow, take ants: List<Ant>) -> Nest {
     if ants[..i].any(other => other.spot == ant.spot) { fail InvalidNest.ants_overlap }
   }
 
-  Nest { burrow: Frozen.of(burrow), ants }
+  nest = Nest { burrow: Frozen.of(burrow), ants }
+  if nest.find_slider() is not none { fail InvalidNest.ant_is_sliding }
+  nest
 }
 
 // Returns the position in `ants` of the ant who is there.
@@ -57,6 +60,7 @@ pub fn Nest.after(self, move: Move) -> Nest {
     :feed(direction) => next.transfer(you, @neighbor(direction))
   }
 
+  next.settle()
   next
 }
 
@@ -82,6 +86,7 @@ fn Nest.step(edit self, direction: Direction) {
   target = start.toward(direction)
   if @burrow.space_at(target) is none { fail Refusal.solid_earth }
   if not @burrow.has_room(target, @ants[you].drops) { fail Refusal.you_dont_fit }
+  if @is_too_steep(@ants[you], direction) { fail Refusal.too_heavy_to_climb }
 
   if @find_ant(target) is some(sister) {
     // An empty sister climbs over you, or your own followers could wall you in.
@@ -101,7 +106,12 @@ fn Nest.push(edit self, sister: Size, direction: Direction) {
   }
 
   if not @burrow.has_room(target, @ants[sister].drops) { fail Refusal.sister_doesnt_fit }
+  if @is_too_steep(@ants[sister], direction) { fail Refusal.too_heavy_to_climb }
   @ants[sister].spot = target
+}
+
+fn Nest.is_too_steep(self, ant: Ant, direction: Direction) -> Bool {
+  direction == :up and ant.is_heavy() and @burrow.space_at(ant.spot.toward(:up)) == :shaft
 }
 
 fn Nest.trade_places(edit self, first: Size, second: Size) {
@@ -127,4 +137,27 @@ fn Nest.next_follower(self, gap: Spot, heading: Direction, line: [Size]) -> (Siz
   }
 
   none
+}
+
+// Lets heavy ants slide down their shafts, a cell at a time, until all are at rest.
+fn Nest.settle(edit self) {
+  while @find_slider() is some(slider) {
+    below = @ants[slider].spot.toward(:down)
+    if @find_ant(below) is some(other) {
+      @trade_places(slider, other)
+    } else {
+      @ants[slider].spot = below
+    }
+  }
+}
+
+fn Nest.find_slider(self) -> Size? { @ants.find_where(ant => @is_sliding(ant)) }
+
+// An empty ant is too slim to hold another up, so only one with nectar stops a slide.
+fn Nest.is_sliding(self, ant: Ant) -> Bool {
+  below = ant.spot.toward(:down)
+  ant.is_heavy()
+    and @burrow.space_at(ant.spot) == :shaft
+    and @burrow.has_room(below, ant.drops)
+    and @ants.all(other => other.spot != below or other.is_empty())
 }

@@ -86,3 +86,37 @@ test "a transfer needs a sister, something to give and somewhere to put it" {
   expect after_move(".@3 .s1", :sip(:right)) fails Refusal.receiver_is_full
   expect after_move(".@1 .s2", :feed(:right)) fails Refusal.receiver_is_full
 }
+
+test "an empty ant climbs a shaft, and a laden one can't" {
+  expect after_steps("|\n|@0\n.s0", [:up]) == "|@0\n|s0\n."
+  expect after_steps(each("|\n.@1", "|\n.s1\n.@0"), [:up]) fails Refusal.too_heavy_to_climb
+}
+
+test "a laden ant slides to the foot of a shaft, and leaves her followers behind" {
+  expect after_steps(".@0 .s1 |\n# # |\n# # .\n# # .", [:right]) == ". .@0 |\n# # |\n# # .s1\n# # ."
+  expect after_steps(".s0 .@3 |\n# # |\n# # _", [:right]) == ". .s0 |\n# # |\n# # _@3"
+}
+
+test "a slide stops above a space that's too small, or a laden ant" {
+  expect after_steps(".@3 |\n# |\n# =", [:right]) == ". |\n# |@3\n# ="
+  expect after_steps(".@3 |\n# |\n# .s1", [:right]) == ". |\n# |@3\n# .s1"
+}
+
+test "a full sister plugs a shaft, and an empty one doesn't" {
+  expect after_steps(".@0 .B3 | .\n# # |s2 #\n# # . #", [:right, :right])
+    == ". . |@0 .B3\n# # |s2 #\n# # . #"
+  expect after_steps(".@0 .B3 |\n# # |s0\n# # .", [:right]) == ". .@0 |s0\n# # |\n# # .B3"
+}
+
+test "filling a sister in a shaft makes a plug, but half-filling her drops her" {
+  expect after_move(".@2 |s0\n# .", :feed(:right)) == ".@0 |s2\n# ."
+  expect after_move(".@2 |B0\n# .", :feed(:right)) == ".@0 |\n# .B2"
+}
+
+test "sipping from a plug lets go of all that she held up" {
+  expect after_move("# |s1\n.@0 |B4\n# |\n# .", :sip(:right)) == "# |\n.@3 |\n# |s1\n# .B1"
+}
+
+test "a nest can't start with an ant in mid-slide" {
+  expect layout.parse("|@1\n.") fails InvalidNest.ant_is_sliding
+}
