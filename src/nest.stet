@@ -53,6 +53,36 @@ pub fn Nest.find_ant(self, spot: Spot) -> Size? { @ants.find_where(ant => ant.sp
 
 // Returns the nest as it would be after the move, so a refusal can't change anything.
 pub fn Nest.after(self, move: Move) -> Nest {
+  // No drop is made or lost, no ant comes or goes, and nobody digs.
+  claim if succeeds {
+    result.ants.sum(ant => ant.drops) == @ants.sum(ant => ant.drops)
+  }
+
+  claim if succeeds {
+    are_same_ants(result.ants, @ants) and identical(result.burrow, @burrow)
+  }
+
+  // A sister who is full at the end of a move hasn't budged, even in a shaft.
+  claim if succeeds { have_stuck_stayed(result.ants, @ants) }
+
+  // Walking, pushing and sliding leave every belly as it was.
+  claim if succeeds and move is :step(_) { hold_same_drops(result.ants, @ants) }
+
+  // A transfer happens exactly when it can, goes to the end, and involves nobody else.
+  claim every sister in 0..@ants.size {
+    if move is :sip(side) and @ants[sister].spot == @ants[you].spot.toward(side) {
+      succeeds == @can_transfer(sister, you)
+        and if succeeds { is_whole_transfer(result.ants, @ants, sister, you) }
+    }
+  }
+
+  claim every sister in 0..@ants.size {
+    if move is :feed(side) and @ants[sister].spot == @ants[you].spot.toward(side) {
+      succeeds == @can_transfer(you, sister)
+        and if succeeds { is_whole_transfer(result.ants, @ants, you, sister) }
+    }
+  }
+
   var next = copy self
   match move {
     :step(direction) => next.step(direction)
@@ -62,6 +92,36 @@ pub fn Nest.after(self, move: Move) -> Nest {
 
   next.settle()
   next
+}
+
+spec fn are_same_ants(now: [Ant], before: [Ant]) -> Bool {
+  now.size == before.size and every i in 0..now.size { now[i].caste == before[i].caste }
+}
+
+spec fn hold_same_drops(now: [Ant], before: [Ant]) -> Bool {
+  now.size == before.size and every i in 0..now.size { now[i].drops == before[i].drops }
+}
+
+spec fn have_stuck_stayed(now: [Ant], before: [Ant]) -> Bool {
+  now.size == before.size and every i in 0..now.size {
+    if now[i].caste != :forager and now[i].drops == now[i].caste.capacity {
+      now[i].spot == before[i].spot
+    }
+  }
+}
+
+spec fn Nest.can_transfer(self, giver: Size, receiver: Size) -> Bool {
+  taker = @ants[receiver]
+  swollen = min(taker.drops + @ants[giver].drops, taker.caste.capacity)
+  swollen > taker.drops and @burrow.has_room(taker.spot, swollen)
+}
+
+spec fn is_whole_transfer(now: [Ant], before: [Ant], giver: Size, receiver: Size) -> Bool {
+  (now[giver].drops == 0 or now[receiver].drops == now[receiver].caste.capacity)
+    and now[receiver].drops > before[receiver].drops
+    and every i in 0..now.size {
+      if i != giver and i != receiver { now[i].drops == before[i].drops }
+    }
 }
 
 fn Nest.neighbor(self, direction: Direction) -> Size {
@@ -115,13 +175,26 @@ fn Nest.is_too_steep(self, ant: Ant, direction: Direction) -> Bool {
 }
 
 fn Nest.trade_places(edit self, first: Size, second: Size) {
+  proved require first < @ants.size and second < @ants.size
+  proved require @burrow.has_room(@ants[second].spot, @ants[first].drops)
+  proved require @burrow.has_room(@ants[first].spot, @ants[second].drops)
+
   (@ants[first].spot, @ants[second].spot) = (@ants[second].spot, @ants[first].spot)
+}
+
+spec fn Nest.is_vacant(self, spot: Spot) -> Bool {
+  @burrow.has_room(spot, 0) and every ant in @ants { ant.spot != spot }
 }
 
 // An empty sister steps into the gap that you left, another steps into hers, and so on.
 fn Nest.lead_followers(edit self, start: Spot, direction: Direction) {
+  proved require @is_vacant(start)
+  claim are_same_ants(@ants, old @ants) and hold_same_drops(@ants, old @ants)
+  claim have_stuck_stayed(@ants, old @ants)
+
   var gap = start, heading = direction, line: List<Size> = [you]
   while @next_follower(gap, heading, line) is some((follower, side)) {
+    invariant @is_vacant(gap)
     gap = replace(edit @ants[follower].spot, gap)
     heading = opposite(side)
     line.push(follower)
@@ -141,6 +214,9 @@ fn Nest.next_follower(self, gap: Spot, heading: Direction, line: [Size]) -> (Siz
 
 // Lets heavy ants slide down their shafts, a cell at a time, until all are at rest.
 fn Nest.settle(edit self) {
+  claim are_same_ants(@ants, old @ants) and hold_same_drops(@ants, old @ants)
+  claim have_stuck_stayed(@ants, old @ants)
+
   while @find_slider() is some(slider) {
     below = @ants[slider].spot.toward(:down)
     if @find_ant(below) is some(other) {
