@@ -195,6 +195,7 @@ fn Nest.lead_followers(edit self, start: Spot, direction: Direction) {
   var gap = start, heading = direction, line: List<Size> = [you]
   while @next_follower(gap, heading, line) is some((follower, side)) {
     invariant @is_vacant(gap)
+
     gap = replace(edit @ants[follower].spot, gap)
     heading = opposite(side)
     line.push(follower)
