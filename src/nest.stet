@@ -51,6 +51,19 @@ pub fn Nest.new(take burrow: Burrow, take ants: List<Ant>) -> Nest {
 // Returns the position in `ants` of the ant who is there.
 pub fn Nest.find_ant(self, spot: Spot) -> Size? { @ants.find_where(ant => ant.spot == spot) }
 
+pub fn Nest.total_drops(self) -> Int { @ants.sum(ant => ant.drops) }
+
+// Returns the drops that are safe, in sisters who are in a store.
+pub fn Nest.stored_drops(self) -> Int {
+  @ants.sum(ant => if @is_stored(ant) { ant.drops } else { 0 })
+}
+
+pub fn Nest.is_won(self) -> Bool { @ants.all(ant => ant.is_empty() or @is_stored(ant)) }
+
+fn Nest.is_stored(self, ant: Ant) -> Bool {
+  ant.caste != :forager and @burrow.space_at(ant.spot) == :store
+}
+
 // Returns the nest as it would be after the move, so a refusal can't change anything.
 pub fn Nest.after(self, move: Move) -> Nest {
   // No drop is made or lost, no ant comes or goes, and nobody digs.

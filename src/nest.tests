@@ -120,3 +120,11 @@ test "sipping from a plug lets go of all that she held up" {
 test "a nest can't start with an ant in mid-slide" {
   expect layout.parse("|@1\n.") fails InvalidNest.ant_is_sliding
 }
+
+test "a nest is won when sisters in the store hold every drop" {
+  expect layout.parse(".@0 _B3 _s2 .s0").is_won()
+  for text in ["_@1 _B3", ".@0 _B3 .s1", ".@0 _B3 |s1"] {
+    short = layout.parse(text)
+    expect not short.is_won() and short.stored_drops() == 3 and short.total_drops() == 4
+  }
+}

@@ -1,0 +1,57 @@
+// A nest to play, together with a solution that has been checked against the rules.
+import ./burrow { Direction }
+import ./layout
+import ./nest { Move, Nest }
+
+pub type Puzzle {
+  pub readonly title: Text,
+  pub readonly lesson: Text,
+  pub readonly start: Nest,
+  pub readonly solution: List<Move>,
+}
+  claim is_solution(@start, @solution)
+
+pub type InvalidPuzzle = unreadable_move | not_a_solution
+
+// `picture` is as layout.stet describes. `moves` has U, D, L or R for each step, and the same after
+// s for a sip or f for a feed.
+pub fn Puzzle.new(title: Str, lesson: Str, picture: Str, moves: Str) -> Puzzle {
+  start = layout.parse(picture)
+  solution = parse_moves(moves) else fail InvalidPuzzle.unreadable_move
+  if not is_solution(start, solution) { fail InvalidPuzzle.not_a_solution }
+  Puzzle { title, lesson, start, solution }
+}
+
+pub fn Puzzle.par(self) -> Size { @solution.size }
+
+// Returns whether every move is allowed in its turn, and the nest is won at the end.
+pub fn is_solution(start: Nest, moves: [Move]) -> Bool {
+  var current = copy start
+  for move in moves {
+    current = current.after(move) catch _ { return false }
+  }
+
+  current.is_won()
+}
+
+table direction_for(letter: u8) -> Direction? {
+  'U'  => :up
+  'D'  => :down
+  'L'  => :left
+  'R'  => :right
+  else => none
+}
+
+fn parse_moves(text: Str) -> List<Move>? {
+  var moves = List<Move>()
+  for word in text.words() {
+    moves.push(match word.bytes {
+      [letter] => :step(try direction_for(letter))
+      ['s', letter] => :sip(try direction_for(letter))
+      ['f', letter] => :feed(try direction_for(letter))
+      else => return none
+    })
+  }
+
+  moves
+}
