@@ -1,12 +1,95 @@
-// What the player is doing. This module knows nothing about the screen.
+// What the player is doing, and what she can do next. This module knows nothing about the screen.
+import ./attempt { Attempt }
 import ./burrow { Direction }
-import ./nest { Nest }
-import ./nests
+import ./nest { Move, Refusal }
+import ./puzzle { Puzzle }
 
-pub type App { pub readonly nest: Nest }
+pub type Transfer = sip | feed
 
-pub fn App.new() -> App { App { nest: nests.all()[0].start } }
+// What the game has to say about the last key.
+pub type Notice =
+  | refused(Move, Refusal)
+  | which_sister(Transfer)  // The next direction chooses her.
+  | nothing_to_undo
 
-pub fn App.step(edit self, direction: Direction) {
-  @nest = @nest.after(:step(direction)) catch _ { return }
+// Each nest keeps its own attempt, so that looking at another loses nothing.
+pub type App {
+  pub readonly attempts: List<Attempt>,
+  pub readonly current: Size = 0,
+  pub readonly notice: Notice? = none,
+}
+  claim @current < @attempts.size
+
+pub fn App.new(puzzles: [Puzzle]) -> App {
+  require puzzles.size > 0
+
+  App { attempts: puzzles.map(puzzle => Attempt(puzzle)) }
+}
+
+pub fn App.attempt(self) -> read Attempt { @attempts[@current] }
+
+pub fn App.is_won(self) -> Bool { @attempt().now.nest.is_won() }
+
+// Takes a step, or answers the question of which sister.
+pub fn App.point(edit self, direction: Direction) {
+  @play(
+    if @notice is some(:which_sister(transfer)) {
+      transfer.toward(direction)
+    } else {
+      :step(direction)
+    }
+  )
+}
+
+// Sips or feeds at once if it's clear which sister is meant, and otherwise asks.
+pub fn App.begin_transfer(edit self, transfer: Transfer) {
+  if @is_won() { return }
+  moves = Direction.all.map(direction => transfer.toward(direction))
+  meant = moves.filter(move => @refusal(move) is none or @refusal(move) == :no_room_to_swell)
+  match meant {
+    // This one is refused, and the refusal says why.
+    [] => @play(moves.first_where(move => @refusal(move) != :nobody_there) else moves[0])
+    [move] => @play(move)
+    else => @notice = :which_sister(transfer)
+  }
+}
+
+pub fn App.dismiss_notice(edit self) { @notice = none }
+
+pub fn App.undo(edit self) {
+  @notice = if @attempts[@current].undo() { none } else { :nothing_to_undo }
+}
+
+pub fn App.restart(edit self) {
+  @attempts[@current].restart()
+  @notice = none
+}
+
+// After the last nest comes the first.
+pub fn App.open_next(edit self) { @open((@current + 1) % @attempts.size) }
+
+pub fn App.open(edit self, index: Size) {
+  require index < @attempts.size
+
+  @current = index
+  @notice = none
+}
+
+// A nest that's won stays as it is, so that a key held too long can't spoil it.
+fn App.play(edit self, move: Move) {
+  if @is_won() { return }
+  @notice = none
+  @attempts[@current].play(move) catch refusal { @notice = :refused(move, refusal) }
+}
+
+fn App.refusal(self, move: Move) -> Refusal? {
+  _ = @attempt().now.nest.after(move) catch refusal { return refusal }
+  none
+}
+
+fn Transfer.toward(self, direction: Direction) -> Move {
+  match self {
+    :sip => :sip(direction)
+    :feed => :feed(direction)
+  }
 }

@@ -7,6 +7,7 @@ import screen_io { ScreenIo }
 import terminal
 import extra/term_ui as ui
 import ./app { App }
+import ./nests
 import ./view
 
 // The Living Pantry, a pushing puzzle in a honeypot ant nest. Press ? in the game for its rules.
@@ -30,7 +31,7 @@ fn run_on_screen(edit app: App) -> ui.Ending {
 
 fn main() -> u8 {
   _ = cli.read<Options>("pantry") catch e { return cli.report(e) }
-  var app = App.new()
+  var app = App(nests.all())
   ending = run_on_screen(edit app) catch e {
     return io.report(1, "pantry: can't use the terminal: {e}")
   }

@@ -1,11 +1,71 @@
 // A Session runs the view with no terminal.
+import ./nests
 
-// Returns the text on the screen after these keys are typed.
-fn screen_after(keys: Str) -> Text {
-  var app = App.new(), session = ui.Session.new((40, 10))
-  session.send_keys(keys)
-  frame = session.render((edit provider) => with ui.View = edit provider { show(edit app) })
-  frame.text()
+const escape = "\x1b"
+const first_solution = "jllkljjj"
+
+fn render(edit session: ui.Session, edit app: App) -> Text {
+  session.render((edit provider) => with ui.View = edit provider { show(edit app) }).text()
 }
 
-test "an arrow moves the player" { expect screen_after("\x1b[C").contains(". .@0 .") }
+// Returns the state and the screen after these keys are typed in a nest, which counts from 1.
+fn after_typing(keys: Str, nest: Int = 1) -> (App, Text) {
+  var app = App(nests.all()), session = ui.Session.new((80, 24))
+  app.open(nest - 1)
+  session.send_keys(keys, uses_alt: false)
+  screen = render(edit session, edit app)
+  (app, screen)
+}
+
+fn screen_after(keys: Str, nest: Int = 1) -> Text { after_typing(keys, nest).1 }
+
+fn top_row_after(keys: Str, nest: Int) -> Text {
+  layout.format(after_typing(keys, nest).0.attempt().now.nest).lines()[0]
+}
+
+test "the game opens on the first nest, with its lesson and the keys" {
+  screen = screen_after("")
+  expect screen.contains(
+    each("The First Jar", "Stored ○○ ", "Moves 0, par 8", "push her", "q quit")
+  )
+}
+
+test "the arrows do what h, j, k and l do" {
+  expect screen_after("\x1b[B\x1b[C\x1b[A\x1b[D") == screen_after("jlkh")
+  expect screen_after("jlkh").contains("Moves 4")
+}
+
+test "a refusal says why, until the next move" {
+  expect screen_after("k").contains("solid earth") and screen_after("k").contains("Moves 0")
+  expect not screen_after("kl").contains("solid earth")
+  expect screen_after("s").contains("no sister there")
+  expect screen_after("jlf").contains("You have nothing to give")
+  expect screen_after("jlss").contains("She has nothing to give")
+  expect screen_after("ls", nest: 5).contains("You'd swell too big")
+}
+
+test "s and f act at once if only one sister could be meant" {
+  expect top_row_after("hs", nest: 2) == ".s0 .@2 . . .s1"
+  expect top_row_after("hslls", nest: 2) == ". . .s0 .@3 .s0"
+}
+
+test "they ask if several could, and Esc cancels" {
+  expect screen_after("hsllf", nest: 2).contains("Feed which sister?")
+  expect top_row_after("hsllfl", nest: 2) == ". . .s0 .@1 .s2"
+  expect top_row_after("hsllfh", nest: 2) == ". . .s2 .@0 .s1"
+  expect top_row_after("hsllf{escape}h", nest: 2) == ". . .@2 .s0 .s1"
+}
+
+test "u undoes a move or a restart" {
+  expect screen_after(each("lu", "l\x7f", "llr")) == screen_after("")
+  expect screen_after("llru") == screen_after("ll")
+  expect screen_after("u").contains("nothing to undo")
+}
+
+test "a win is announced and stays put, and only then does Enter go on" {
+  expect screen_after(first_solution).contains(each("Stored ●● ", "a perfect 8 moves"))
+  expect screen_after("lh{first_solution}").contains("in 10 moves. It can be done in 8.")
+  expect screen_after("{first_solution}kksf") == screen_after(first_solution)
+  expect screen_after("{first_solution}\r").contains("Mouth to Mouth")
+  expect screen_after("\r") == screen_after("")
+}

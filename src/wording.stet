@@ -1,0 +1,44 @@
+// What the game says to the player.
+import ./app { Notice }
+import ./attempt { Attempt }
+import ./nest { Move, Refusal }
+
+pub fn for_notice(notice: Notice) -> Text {
+  match notice {
+    :refused(move, refusal) => for_refusal(move, refusal)
+    :which_sister(:sip) => "Sip from which sister? Press an arrow, or Esc to cancel."
+    :which_sister(:feed) => "Feed which sister? Press an arrow, or Esc to cancel."
+    :nothing_to_undo => "There's nothing to undo."
+  }
+}
+
+table for_refusal(move: Move, refusal: Refusal) -> Str {
+  _       | :solid_earth        => "That's solid earth."
+  _       | :you_dont_fit       => "Your belly is too big to fit in there."
+  _       | :sister_is_stuck    => "She's full, and won't budge until you sip from her."
+  _       | :sister_is_blocked  => "There's no free space behind her."
+  _       | :sister_doesnt_fit  => "Her belly is too big to fit in there."
+  _       | :too_heavy_to_climb => "Nectar is too heavy to take up a shaft."
+  _       | :nobody_there       => "There's no sister there. You have to be right beside her."
+  :sip(_) | :giver_is_empty     => "She has nothing to give."
+  _       | :giver_is_empty     => "You have nothing to give."
+  :sip(_) | :receiver_is_full   => "You can't hold any more."
+  _       | :receiver_is_full   => "She can't hold any more."
+  :sip(_) | :no_room_to_swell   => "You'd swell too big for this space, and a sip can't stop halfway."
+  _       | :no_room_to_swell   => "She'd swell too big for her space, and a feed can't stop halfway."
+}
+
+pub fn for_win(attempt: Attempt, are_all_won: Bool) -> Text {
+  moves = attempt.now.moves
+  score = if moves == attempt.puzzle.par() {
+    "Every drop is safe, in a perfect {moves} moves!"
+  } else {
+    "Every drop is safe, in {moves} moves. It can be done in {attempt.puzzle.par()}."
+  }
+
+  if are_all_won {
+    "{score}\nAll the nests are stocked. The colony will live to see the rains again."
+  } else {
+    "{score}\nPress Enter for the next nest."
+  }
+}
