@@ -3,7 +3,7 @@ import extra/term_ui as ui
 import extra/tui { Key, Run, Style }
 import ./app { App }
 import ./burrow { Direction }
-import ./layout
+import ./picture
 import ./wording
 
 const key_style = Style { color: :yellow, bold: true }
@@ -18,7 +18,7 @@ table keys_for(direction: Direction) -> [Key; 2] {
 // This runs again after every key, so the state may only change inside a handler.
 pub fn show(edit app: App) {
   heading(app)
-  ui.column(height: :fill, () => ui.text(layout.format(app.attempt().now.nest)))
+  ui.canvas((edit frame) => picture.draw(edit frame, app.attempt().now.nest))
   ui.column(height: :fixed(2), padding: (1, 0), () => message(app))
   key_line([
     ("←↑↓→", "move"),

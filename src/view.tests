@@ -1,4 +1,5 @@
 // A Session runs the view with no terminal.
+import ./layout
 import ./nests
 
 const escape = "\x1b"
