@@ -3,6 +3,7 @@ import ./attempt { Attempt }
 import ./burrow { Direction }
 import ./nest { Move, Refusal }
 import ./puzzle { Puzzle }
+import ./solver
 
 pub type Transfer = sip | feed
 
@@ -11,6 +12,8 @@ pub type Notice =
   | refused(Move, Refusal)
   | which_sister(Transfer)  // The next direction chooses her.
   | nothing_to_undo
+  | tip(Move, moves_left: Size)
+  | no_way_to_win
 
 // Each nest keeps its own attempt, so that looking at another loses nothing.
 pub type App {
@@ -51,6 +54,15 @@ pub fn App.begin_transfer(edit self, transfer: Transfer) {
     [] => @play(moves.first_where(move => @refusal(move) != :nobody_there) else moves[0])
     [move] => @play(move)
     else => @notice = :which_sister(transfer)
+  }
+}
+
+// Names the next move on a shortest way to win from here.
+pub fn App.ask_for_tip(edit self) {
+  if @is_won() { return }
+  @notice = match solver.shortest_solution(@attempt().now.nest) {
+    some(moves) => :tip(moves[0], moves.size)
+    none => :no_way_to_win
   }
 }
 

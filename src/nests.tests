@@ -1,3 +1,5 @@
+import ./solver
+
 test "every supplied nest starts unwon, and is won by the last move of its solution" {
   for puzzle in all() {
     var current = copy puzzle.start
@@ -7,5 +9,11 @@ test "every supplied nest starts unwon, and is won by the last move of its solut
     }
 
     expect current.is_won() and current.stored_drops() == puzzle.start.total_drops()
+  }
+}
+
+test "no nest can be won in fewer moves than its par" {
+  for puzzle in all() {
+    expect solver.shortest_solution(puzzle.start)?.size == puzzle.par()
   }
 }

@@ -26,6 +26,7 @@ pub fn show(edit app: App) {
     ("f", "feed"),
     ("u", "undo"),
     ("r", "restart"),
+    ("t", "tip"),
     ("q", "quit"),
   ])
   handle_play_keys(edit app)
@@ -44,6 +45,7 @@ fn handle_play_keys(edit app: App) {
   if ui.is_pressed(:escape) { app.dismiss_notice() }
   if ui.is_pressed(:char('u')) or ui.is_pressed(:backspace) { app.undo() }
   if ui.is_pressed(:char('r')) { app.restart() }
+  if ui.is_pressed(:char('t')) { app.ask_for_tip() }
   if app.is_won() and ui.is_pressed(:enter) { app.open_next() }
 }
 

@@ -70,3 +70,11 @@ test "a win is announced and stays put, and only then does Enter go on" {
   expect screen_after("{first_solution}\r").contains("Mouth to Mouth")
   expect screen_after("\r") == screen_after("")
 }
+
+test "t names the next move, or says that the nest is lost" {
+  expect screen_after("t").contains("Tip: go down. You can win in 8 moves from here.")
+  expect screen_after("hsllshjjt", nest: 2)
+    .contains("feed the sister below you. You can win in 1 move ")
+  expect screen_after("llllsjt", nest: 7).contains("can't be won from here")
+  expect screen_after("{first_solution}t") == screen_after(first_solution)
+}

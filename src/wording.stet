@@ -1,6 +1,7 @@
 // What the game says to the player.
 import ./app { Notice }
 import ./attempt { Attempt }
+import ./burrow { Direction }
 import ./nest { Move, Refusal }
 
 pub fn for_notice(notice: Notice) -> Text {
@@ -9,7 +10,25 @@ pub fn for_notice(notice: Notice) -> Text {
     :which_sister(:sip) => "Sip from which sister? Press an arrow, or Esc to cancel."
     :which_sister(:feed) => "Feed which sister? Press an arrow, or Esc to cancel."
     :nothing_to_undo => "There's nothing to undo."
+    :tip(move, moves_left) =>
+      "Tip: {for_move(move)}. You can win in {moves_left.with_noun("move", "moves")} from here."
+    :no_way_to_win => "This nest can't be won from here. Press u to undo, or r to restart."
   }
+}
+
+fn for_move(move: Move) -> Text {
+  match move {
+    :step(direction) => "go {direction.name}"
+    :sip(direction) => "sip from the sister {side(direction)}"
+    :feed(direction) => "feed the sister {side(direction)}"
+  }
+}
+
+table side(direction: Direction) -> Str {
+  :up    => "above you"
+  :down  => "below you"
+  :left  => "on the left"
+  :right => "on the right"
 }
 
 table for_refusal(move: Move, refusal: Refusal) -> Str {

@@ -1,0 +1,57 @@
+// Finds the shortest way to win, by trying every position in order of its distance.
+import ./ant { Caste }
+import ./burrow { Direction }
+import ./nest { Move, Nest }
+import ./puzzle { is_solution }
+
+// Sisters of one caste are alike, so a position is known by its ants in sorted order.
+type PositionKey = List<(Int, Int, Caste, Int)>
+
+// How a position was first reached: by this move, from that earlier entry in the list of links.
+type Link { move: Move, previous: Size? }
+
+// Returns none if the nest can't be won from here.
+pub fn shortest_solution(start: Nest) -> List<Move>? {
+  claim if result is some(moves) { is_solution(start, moves) }
+
+  moves = try search(start)
+  if not is_solution(start, moves) { panic("the search found moves that don't win") }
+  moves
+}
+
+fn search(start: Nest) -> List<Move>? {
+  moves = Direction.all.flat_map(way => [Move.step(way), Move.sip(way), Move.feed(way)])
+  var seen = Set<PositionKey>(), links = List<Link>(), queue = Deque<(Nest, Size?)>()
+  seen.add(key_of(start))
+  queue.push_back((start, none))
+  while queue.pop_front() is some((position, link)) {
+    if position.is_won() { return moves_to(links, link) }
+    for move in moves {
+      next = position.after(move) catch _ { continue }
+      key = key_of(next)
+      if seen.has(key) { continue }
+      seen.add(key)
+      queue.push_back((next, links.size))
+      links.push(Link { move, previous: link })
+    }
+  }
+
+  none
+}
+
+fn key_of(position: Nest) -> PositionKey {
+  var key: PositionKey =
+    position.ants.map(ant => (ant.spot.column, ant.spot.row, ant.caste, Int(ant.drops)))
+  key.sort_by(entry => (entry.0, entry.1))
+  key
+}
+
+fn moves_to(links: [Link], last: Size?) -> List<Move> {
+  var moves = List<Move>(), link = last
+  while link is some(index) {
+    moves.push(links[index].move)
+    link = links[index].previous
+  }
+
+  moves.reversed()
+}
