@@ -84,6 +84,86 @@ pub fn all() -> List<Puzzle> {
         """,
       "R R R R R L sD R fR",
     ),
+    supplied(
+      "Two Cellars",
+      "The near store has room for just one sister. Think before you let anyone fall.",
+      """
+        .   .   .   #   #   #   #   #
+        .B3 .@0 .   .   |   .   .   |
+        #   #   #   #   |s2 .   #   |
+        #   #   #   #   |   #   #   |
+        #   #   #   #   |   #   #   |
+        #   #   #   #   _   #   _   _
+        """,
+      "sL L fR R R R R R D sL U fR fD sR R R fD U U U L L sD R fL L",
+    ),
+    supplied(
+      "Small Sips",
+      "You can't choose how much to pour, but you can choose whom to pour it into.",
+      """
+        .   .   .   .B4 .   .   .
+        .   .   .@0 =   .   .s1 .
+        #   #   #   .   #   -   #
+        #   #   #   .   #   .   #
+        #   #   #   .   =   .   #
+        #   #   #   _   _   #   #
+        """,
+      "U sR R R D R fR sU L R fL sR sL L U fD L D fD sR D D D R D U fD",
+    ),
+    supplied(
+      "The Side Gallery",
+      "One sister is too round for the only way out of her room.",
+      """
+        .@0 .   .   #   #   #   #   #
+        .   .   .   =   |   =   .s1 .
+        #   #   #   #   |   #   .   .B2
+        #   .   .B3 =   |   #   =   #
+        #   .   .   #   |   #   =   #
+        #   #   #   _   _   #   _   _
+        """,
+      "D R R R R R R D sR U fD sR D D D fD U U U L L D D L L D U sL fD L fR R sD R R fD",
+    ),
+    supplied(
+      "Cork It Yourself",
+      "Nobody has plugged this shaft. An empty sister could cling there while you fill her.",
+      """
+        .   .s1 .   #   .s1 #   #   #
+        .   .@0 .   .   |   .   .   |
+        #   .   .B4 .   |   .   #   |
+        #   #   .   #   |   #   #   |
+        #   #   #   #   |   #   #   |
+        #   #   #   #   _   #   _   _
+        """,
+      "sU L fR R R R R sU fD U U U D L sL fR sL U L fR R R R D sL U R R fD",
+    ),
+    supplied(
+      "The Dry Well",
+      "This well leads nowhere, and it lies between the nectar and the store.",
+      """
+        .   .   .   #   #   #   #   #
+        .B4 .   .   .   |   .@0 .   |
+        #   =   #   #   |   =   #   |
+        #   .   .   .   |   #   #   |
+        #   #   #   .   |s0 #   #   |
+        #   #   #   #   #   #   _   _
+        """,
+      "D L D L L L U U sL fD sL L fR R sD R R R fD U U D D sD fU sD L U L L U U L fR R R R R "
+        + "R D sL U R R fD",
+    ),
+    supplied(
+      "The Last Rain",
+      "The dry season is here, and this is the last of the nectar. Use all that you know.",
+      """
+        #   #   #   =   .B4 .   #   #   #
+        .   .@0 .   .   #   -   |   .s1 |
+        .   .   #   .B1 .   .   |   #   |
+        #   #   #   #   .   #   |   =   |
+        #   #   #   #   #   #   |   #   |
+        #   #   #   #   #   #   _   #   _
+        """,
+      "R R sD D R L fR R R U R sR fD U U U L U sL L fR sL L D U fD R sR L D fD U R R D D L sL "
+        + "fR sL sR R L fR R R sD fD R L fR R L sD fD",
+    ),
   ]
 }
 
