@@ -20,3 +20,4 @@
 - A slide ends on a laden ant, above earth or a space that's too small, or in the first space below the shaft. It goes past an empty ant, who moves up a cell.
 - A laden ant can't step up into a shaft, or be pushed up into one.
 - Each step, sip and feed counts as one move. A restart can be undone. A nest that's won takes no more moves until it's undone or restarted.
+- Every nest is open from the start, and keeps its position and best win until you quit. Nothing is saved to disk.

@@ -15,11 +15,14 @@ pub type Notice =
   | tip(Move, moves_left: Size)
   | no_way_to_win
 
+pub type Page = nest | menu(selected: Size) | rules
+
 // Each nest keeps its own attempt, so that looking at another loses nothing.
 pub type App {
   pub readonly attempts: List<Attempt>,
   pub readonly current: Size = 0,
   pub readonly notice: Notice? = none,
+  pub page: Page = :nest,
 }
   claim @current < @attempts.size
 
@@ -84,6 +87,7 @@ pub fn App.open(edit self, index: Size) {
   require index < @attempts.size
 
   @current = index
+  @page = :nest
   @notice = none
 }
 

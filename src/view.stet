@@ -2,11 +2,19 @@
 import extra/term_ui as ui
 import extra/tui { Key, Run, Style }
 import ./app { App }
+import ./attempt { Attempt }
 import ./burrow { Direction }
 import ./picture
 import ./wording
 
 const key_style = Style { color: :yellow, bold: true }
+
+const menu_columns = [
+  ui.TableColumn { title: "Nest", width: :fixed(4), align: :right },
+  ui.TableColumn { title: "Name", width: :fixed(24) },
+  ui.TableColumn { title: "Par", width: :fixed(6) },
+  ui.TableColumn { title: "Your best" },
+]
 
 table keys_for(direction: Direction) -> [Key; 2] {
   :up    => [:up, :char('k')]
@@ -17,6 +25,16 @@ table keys_for(direction: Direction) -> [Key; 2] {
 
 // This runs again after every key, so the state may only change inside a handler.
 pub fn show(edit app: App) {
+  match app.page {
+    :nest => nest_page(edit app)
+    :menu(selected) => menu_page(edit app, selected)
+    :rules => rules_page(edit app)
+  }
+
+  if ui.is_pressed(:char('q')) { ui.quit() }
+}
+
+fn nest_page(edit app: App) {
   heading(app)
   ui.canvas((edit frame) => picture.draw(edit frame, app.attempt().now.nest))
   ui.column(height: :fixed(2), padding: (1, 0), () => message(app))
@@ -27,10 +45,11 @@ pub fn show(edit app: App) {
     ("u", "undo"),
     ("r", "restart"),
     ("t", "tip"),
+    ("n", "nests"),
+    ("?", "rules"),
     ("q", "quit"),
   ])
   handle_play_keys(edit app)
-  if ui.is_pressed(:char('q')) { ui.quit() }
 }
 
 fn handle_play_keys(edit app: App) {
@@ -47,6 +66,8 @@ fn handle_play_keys(edit app: App) {
   if ui.is_pressed(:char('r')) { app.restart() }
   if ui.is_pressed(:char('t')) { app.ask_for_tip() }
   if app.is_won() and ui.is_pressed(:enter) { app.open_next() }
+  if ui.is_pressed(:char('n')) { app.page = :menu(app.current) }
+  if ui.is_pressed(:char('?')) { app.page = :rules }
 }
 
 fn heading(app: App) {
@@ -71,6 +92,43 @@ fn message(app: App) {
   } else {
     ui.text(app.attempt().puzzle.lesson)
   }
+}
+
+fn menu_page(edit app: App, selected: Size) {
+  count = app.attempts.size
+  ui.panel("The Living Pantry", height: :fill, padding: (2, 1), () => {
+    var chosen = ui.table_list("nests", menu_columns, count, selected, (row, column) => {
+      ui.label(menu_cell(app.attempts[row], row, column), align: menu_columns[column].align)
+    })
+
+    if ui.is_pressed(:char('j')) { chosen = min(chosen + 1, count - 1) }
+    if ui.is_pressed(:char('k')) { chosen = max(chosen - 1, 0) }
+    if chosen != selected { app.page = :menu(chosen) }
+    if ui.is_pressed(:enter) { app.open(chosen) }
+  })
+
+  key_line([("↑↓", "choose"), ("Enter", "play"), ("Esc", "back"), ("q", "quit")])
+  if ui.is_pressed(:escape) or ui.is_pressed(:char('n')) { app.page = :nest }
+}
+
+fn menu_cell(attempt: Attempt, row: Size, column: Size) -> Text {
+  par = attempt.puzzle.par()
+  match (column, attempt.fewest_moves) {
+    (0, _) => "{row + 1}"
+    (1, _) => attempt.puzzle.title
+    (2, _) => "{par}"
+    (_, some(moves)) => if moves == par { "{moves}, perfect" } else { "{moves}" }
+    (_, none) => if attempt.now.moves > 0 { "begun" } else { "" }
+  }
+}
+
+fn rules_page(edit app: App) {
+  ui.panel("The Living Pantry", height: :fill, padding: (1, 0), () => {
+    ui.scroll("rules", () => ui.text(wording.rules))
+  })
+
+  key_line([("Esc", "back"), ("q", "quit")])
+  if ui.is_pressed(:escape) or ui.is_pressed(:char('?')) { app.page = :nest }
 }
 
 // Shows each key beside what it does.

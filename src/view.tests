@@ -78,3 +78,19 @@ test "t names the next move, or says that the nest is lost" {
   expect screen_after("llllsjt", nest: 7).contains("can't be won from here")
   expect screen_after("{first_solution}t") == screen_after(first_solution)
 }
+
+test "n lists the nests with your best wins, and Enter opens one" {
+  expect screen_after("{first_solution}n").contains("8, perfect")
+  expect screen_after(each("njj\r", "n\x1b[B\x1b[B\r", "nkjjjk\r")) == screen_after("", nest: 3)
+  expect screen_after("n{"j".repeat(20)}\r") == screen_after("", nest: 13)
+  expect screen_after(each("njj{escape}", "nn")) == screen_after("")
+}
+
+test "a nest is as you left it when you come back" {
+  expect screen_after("llnj\rhnk\r") == screen_after("ll")
+}
+
+test "? shows all of the rules, and no key moves an ant meanwhile" {
+  for line in wording.rules.lines() { expect screen_after("?").contains(line) }
+  expect screen_after(each("?ll?", "?ll{escape}")) == screen_after("")
+}

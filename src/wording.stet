@@ -4,6 +4,28 @@ import ./attempt { Attempt }
 import ./burrow { Direction }
 import ./nest { Move, Refusal }
 
+pub const rules = """
+  The dry season is coming, and your sisters are the colony's only jars.
+  To win, get every drop of nectar into sisters who are in a deep store.
+
+  ANTS     You are @. 1/3 means that an ant holds 1 drop, and has room for 3.
+  Empty    She follows you. Walk into her to trade places.
+  Half     Walk into any sister who is part full, and you push her.
+  Full     She's stuck until you sip from her. You never get stuck.
+
+  SPACES   No ant may enter a space that's too small, or swell too big in it.
+  0        A crack only fits an empty ant.
+  ≤2       A tunnel fits an ant with up to 2 drops.
+  ↓        A shaft. Empty ants climb it, and a full sister plugs it. Others
+           slide down, past any empty ant, until they land on something.
+
+  NECTAR   Press s to sip from a sister beside you, or f to feed her. It
+           flows until the giver is empty or the receiver is full.
+
+  Move with the arrows, or h, j, k and l. If you're lost, t names a good
+  move, and u takes back as many as you like.
+  """
+
 pub fn for_notice(notice: Notice) -> Text {
   match notice {
     :refused(move, refusal) => for_refusal(move, refusal)
