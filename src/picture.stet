@@ -44,7 +44,7 @@ table sprite(drops: Drops) -> [Str; 3] {
   1 => ["v      ", "H•▐n/c▌", "╯╯╰    "]
   2 => ["v  ▄▄▄ ", "H•▐n/c▌", "╯╯ ▀▀▀ "]
   3 => ["v ▄███▄", "H•█n/c█", "╯╯▀███▀"]
-  4 => ["v▄█████", "H██n/c█", "╯▀█████"]
+  4 => ["v▄████▄", "H██n/c█", "╯▀████▀"]
 }
 
 // Fills the frame. The nest is in the middle, or scrolls with the player if it doesn't fit.

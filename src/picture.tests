@@ -17,9 +17,9 @@ test "each space has its own shape and mark" {
 
 test "a belly grows with each drop" {
   expect drawn(layout.parse(".@0 .B1 .s2 .B3 .B4"), (35, 3)).lines() == [
-    " v     v      v  ▄▄▄ v ▄███▄v▄█████",
+    " v     v      v  ▄▄▄ v ▄███▄v▄████▄",
     " @•0/3 ö•▐1/4▌ö•▐2/2▌ö•█3/4█ö██4/4█",
-    " ╯╯╰   ╯╯╰    ╯╯ ▀▀▀ ╯╯▀███▀╯▀█████",
+    " ╯╯╰   ╯╯╰    ╯╯ ▀▀▀ ╯╯▀███▀╯▀████▀",
   ]
 }
 
