@@ -1,5 +1,6 @@
 // A Session runs the view with no terminal.
 import ./layout
+import ./nest { Move }
 import ./nests
 
 const escape = "\x1b"
@@ -93,4 +94,45 @@ test "a nest is as you left it when you come back" {
 test "? shows all of the rules, and no key moves an ant meanwhile" {
   for line in wording.rules.lines() { expect screen_after("?").contains(line) }
   expect screen_after(each("?ll?", "?ll{escape}")) == screen_after("")
+}
+
+// Makes a move as a player would, naming a sister only if the game asks which.
+fn type_move(edit session: ui.Session, edit app: App, move: Move) {
+  (key, direction) = match move {
+    :step(way) => ("", way)
+    :sip(way) => ("s", way)
+    :feed(way) => ("f", way)
+  }
+
+  session.send_keys(key)
+  if render(edit session, edit app).contains("which sister?") or key.is_empty() {
+    session.send_event(:key(keys_for(direction)[0], :plain))
+    _ = render(edit session, edit app)
+  }
+}
+
+test "the whole game can be won from the keyboard, with nothing cut off at 80 by 24" {
+  var app = App(nests.all()), session = ui.Session.new((80, 24))
+  for puzzle in nests.all() {
+    opening = render(edit session, edit app)
+    expect opening.contains(puzzle.title) and not opening.contains("…")
+    for ant in puzzle.start.ants { expect opening.contains("{ant.drops}/{ant.caste.capacity}") }
+
+    for move in puzzle.solution { type_move(edit session, edit app, move) }
+    ending = render(edit session, edit app)
+    expect ending.contains("a perfect {puzzle.par()} moves") and not ending.contains("…")
+    expect ending.contains("All the nests are stocked") == (puzzle.title == "The Last Rain")
+    session.send_keys("\r")
+  }
+}
+
+test "any keys on any screen leave the nectar as it was" (choices: List<u8>, size: (u8, u8)) {
+  var app = App(nests.all()), session = ui.Session.new((size.0 % 100, size.1 % 30))
+  _ = render(edit session, edit app)
+  for choice in choices.first_items(60) {
+    events = session.active_events()
+    session.send_event(events[choice % events.size])
+    _ = render(edit session, edit app)
+    expect app.attempt().now.nest.total_drops() == app.attempt().puzzle.start.total_drops()
+  }
 }

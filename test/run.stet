@@ -1,6 +1,4 @@
 // Types into the built program, PROGRAM, on a terminal of its own, and checks what it draws.
-//
-// Keep this to starting, a key or two and quitting. Test whole screens with a ui.Session.
 import exec
 import net
 import settings
@@ -28,9 +26,13 @@ fn main() {
   :started(child) = exec.start(program, options) else panic("it didn't start")
   terminal = Exec.stream(child, :input) else panic("it has no terminal")
   var screen = tui.Pane.new(80, 24, 0)
-  wait_for(terminal, edit screen, "Moves 0")
-  terminal.add("\x1b[C".bytes)
-  wait_for(terminal, edit screen, "Moves 1")
+  wait_for(terminal, edit screen, "The First Jar")
+  terminal.add("\x1b[Bllkljjj".bytes)
+  wait_for(terminal, edit screen, "a perfect 8 moves")
+
+  // The last nest has the longest solution to search for.
+  terminal.add("n{"j".repeat(12)}\rt".bytes)
+  wait_for(terminal, edit screen, "You can win in 55 moves")
   terminal.add("q".bytes)
 
   // Read to the end, since it can't end while the terminal's buffer is full.
