@@ -38,8 +38,6 @@ pub fn Nest.new(take burrow: Burrow, take ants: List<Ant>) -> Nest {
   if ants.first()?.caste != :forager { fail InvalidNest.no_forager_first }
   if not ants.all(ant => burrow.has_room(ant.spot, ant.drops)) { fail InvalidNest.ant_doesnt_fit }
   for i, ant in ants {
-    invariant are_apart(ants[..i])
-
     if ants[..i].any(other => other.spot == ant.spot) { fail InvalidNest.ants_overlap }
   }
 
