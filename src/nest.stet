@@ -1,4 +1,6 @@
 // The rules of the game: a burrow, the ants in it, and what each move does to them.
+part rules
+
 import ./ant { Ant }
 import ./burrow { Burrow, Direction, Spot, opposite }
 
@@ -27,12 +29,6 @@ pub type Nest { pub readonly burrow: Frozen<Burrow>, pub readonly ants: List<Ant
   // No ant is in the earth, or in a space that's too small for her.
   claim every ant in @ants { @burrow.has_room(ant.spot, ant.drops) }
   claim are_apart(@ants)
-
-spec fn are_apart(ants: [Ant]) -> Bool {
-  every i in 0..ants.size {
-    every j in 0..i { ants[i].spot != ants[j].spot }
-  }
-}
 
 pub fn Nest.new(take burrow: Burrow, take ants: List<Ant>) -> Nest {
   if ants.first()?.caste != :forager { fail InvalidNest.no_forager_first }
@@ -105,36 +101,6 @@ pub fn Nest.after(self, move: Move) -> Nest {
   next
 }
 
-spec fn are_same_ants(now: [Ant], before: [Ant]) -> Bool {
-  now.size == before.size and every i in 0..now.size { now[i].caste == before[i].caste }
-}
-
-spec fn hold_same_drops(now: [Ant], before: [Ant]) -> Bool {
-  now.size == before.size and every i in 0..now.size { now[i].drops == before[i].drops }
-}
-
-spec fn have_stuck_stayed(now: [Ant], before: [Ant]) -> Bool {
-  now.size == before.size and every i in 0..now.size {
-    if now[i].caste != :forager and now[i].drops == now[i].caste.capacity {
-      now[i].spot == before[i].spot
-    }
-  }
-}
-
-spec fn Nest.can_transfer(self, giver: Size, receiver: Size) -> Bool {
-  taker = @ants[receiver]
-  swollen = min(taker.drops + @ants[giver].drops, taker.caste.capacity)
-  swollen > taker.drops and @burrow.has_room(taker.spot, swollen)
-}
-
-spec fn is_whole_transfer(now: [Ant], before: [Ant], giver: Size, receiver: Size) -> Bool {
-  (now[giver].drops == 0 or now[receiver].drops == now[receiver].caste.capacity)
-    and now[receiver].drops > before[receiver].drops
-    and every i in 0..now.size {
-      if i != giver and i != receiver { now[i].drops == before[i].drops }
-    }
-}
-
 fn Nest.neighbor(self, direction: Direction) -> Size {
   @find_ant(@ants[you].spot.toward(direction)) else fail Refusal.nobody_there
 }
@@ -191,10 +157,6 @@ fn Nest.trade_places(edit self, first: Size, second: Size) {
   proved require @burrow.has_room(@ants[first].spot, @ants[second].drops)
 
   (@ants[first].spot, @ants[second].spot) = (@ants[second].spot, @ants[first].spot)
-}
-
-spec fn Nest.is_vacant(self, spot: Spot) -> Bool {
-  @burrow.has_room(spot, 0) and every ant in @ants { ant.spot != spot }
 }
 
 // An empty sister steps into the gap that you left, another steps into hers, and so on.

@@ -1,0 +1,43 @@
+// The rules as the claims in nest.stet state them. None of this is built into the game. It doesn't
+// call the code that it judges, so that one slip can't change both.
+part of nest
+
+spec fn are_apart(ants: [Ant]) -> Bool {
+  every i in 0..ants.size {
+    every j in 0..i { ants[i].spot != ants[j].spot }
+  }
+}
+
+spec fn Nest.is_vacant(self, spot: Spot) -> Bool {
+  @burrow.has_room(spot, 0) and every ant in @ants { ant.spot != spot }
+}
+
+spec fn are_same_ants(now: [Ant], before: [Ant]) -> Bool {
+  now.size == before.size and every i in 0..now.size { now[i].caste == before[i].caste }
+}
+
+spec fn hold_same_drops(now: [Ant], before: [Ant]) -> Bool {
+  now.size == before.size and every i in 0..now.size { now[i].drops == before[i].drops }
+}
+
+spec fn have_stuck_stayed(now: [Ant], before: [Ant]) -> Bool {
+  now.size == before.size and every i in 0..now.size {
+    if now[i].caste != :forager and now[i].drops == now[i].caste.capacity {
+      now[i].spot == before[i].spot
+    }
+  }
+}
+
+spec fn Nest.can_transfer(self, giver: Size, receiver: Size) -> Bool {
+  taker = @ants[receiver]
+  swollen = min(taker.drops + @ants[giver].drops, taker.caste.capacity)
+  swollen > taker.drops and @burrow.has_room(taker.spot, swollen)
+}
+
+spec fn is_whole_transfer(now: [Ant], before: [Ant], giver: Size, receiver: Size) -> Bool {
+  (now[giver].drops == 0 or now[receiver].drops == now[receiver].caste.capacity)
+    and now[receiver].drops > before[receiver].drops
+    and every i in 0..now.size {
+      if i != giver and i != receiver { now[i].drops == before[i].drops }
+    }
+}
