@@ -11,7 +11,8 @@ test "a word that isn't a cell is refused" {
   expect parse(".@0 {word}") fails InvalidCell { word }
 }
 
-test "a nest needs a player, and room for every ant" {
+test "a nest needs one player, and room for every ant" {
   expect parse(". .s1") fails InvalidNest.no_forager_first
+  expect parse(".@0 .s1 .@0") fails InvalidNest.second_forager
   expect parse(each("-@1", ".@0 =B3")) fails InvalidNest.ant_doesnt_fit
 }

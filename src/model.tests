@@ -126,6 +126,10 @@ fn Model.after(self, move: Move) -> Model? {
   next
 }
 
+fn Model.is_won(self) -> Bool {
+  not @ants.any((cell, ant) => ant.1 > 0 and (ant.0 == '@' or @ground_at(cell) != '_'))
+}
+
 fn Model.picture(self) -> Text {
   lines = List.filled_by(rows, row => {
     words = List.filled_by(columns, column => {
@@ -169,6 +173,7 @@ test "the game agrees with the model, on every move from every position of a ran
   var model = random_model(edit rng), game = layout.parse(model.picture())
   moves = Direction.all.flat_map(way => [Move.step(way), Move.sip(way), Move.feed(way)])
   for _ in 0..30 {
+    expect game.is_won() == model.is_won()
     for move in moves {
       actual: Text? = layout.format(game.after(move)) catch _ { none }
       expect actual == model.after(move)?.picture()

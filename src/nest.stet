@@ -2,7 +2,7 @@
 part rules
 
 import ./ant { Ant }
-import ./burrow { Burrow, Direction, Spot, opposite }
+import ./burrow { Burrow, Direction, Space, Spot, opposite }
 
 pub type Move = step(Direction) | sip(Direction) | feed(Direction)
 
@@ -19,19 +19,26 @@ pub type Refusal =
   | receiver_is_full
   | no_room_to_swell
 
-pub type InvalidNest = no_forager_first | ant_doesnt_fit | ants_overlap | ant_is_sliding
+pub type InvalidNest =
+  | no_forager_first
+  | second_forager
+  | ant_doesnt_fit
+  | ants_overlap
+  | ant_is_sliding
 
 // The player's position in `ants`.
 pub const you = 0
 
 pub type Nest { pub readonly burrow: Frozen<Burrow>, pub readonly ants: List<Ant> }
   claim @ants.size > 0 and @ants[you].caste == :forager
+  claim every sister in 1..@ants.size { @ants[sister].caste != :forager }
   // No ant is in the earth, or in a space that's too small for her.
   claim every ant in @ants { @burrow.has_room(ant.spot, ant.drops) }
   claim are_apart(@ants)
 
 pub fn Nest.new(take burrow: Burrow, take ants: List<Ant>) -> Nest {
   if ants.first()?.caste != :forager { fail InvalidNest.no_forager_first }
+  if ants[1..].any(ant => ant.caste == :forager) { fail InvalidNest.second_forager }
   if not ants.all(ant => burrow.has_room(ant.spot, ant.drops)) { fail InvalidNest.ant_doesnt_fit }
   for i, ant in ants {
     if ants[..i].any(other => other.spot == ant.spot) { fail InvalidNest.ants_overlap }
@@ -49,10 +56,19 @@ pub fn Nest.total_drops(self) -> Int { @ants.sum(ant => ant.drops) }
 
 // Returns the drops that are safe, in sisters who are in a store.
 pub fn Nest.stored_drops(self) -> Int {
+  claim result == @drops_in_stores()
+
   @ants.sum(ant => if @is_stored(ant) { ant.drops } else { 0 })
 }
 
-pub fn Nest.is_won(self) -> Bool { @ants.all(ant => ant.is_empty() or @is_stored(ant)) }
+pub fn Nest.is_won(self) -> Bool {
+  claim result == @is_stocked()
+
+  // A win is never called while a drop is outside the stores, or withheld once they're all in.
+  claim result == (@drops_in_stores() == @ants.sum(ant => ant.drops))
+
+  @ants.all(ant => ant.is_empty() or @is_stored(ant))
+}
 
 fn Nest.is_stored(self, ant: Ant) -> Bool {
   ant.caste != :forager and @burrow.space_at(ant.spot) == :store

@@ -26,12 +26,21 @@ pub fn Puzzle.par(self) -> Size { @solution.size }
 
 // Returns whether every move is allowed in its turn, and the nest is won at the end.
 pub fn is_solution(start: Nest, moves: [Move]) -> Bool {
+  claim result == wins(start, moves)
+
   var current = copy start
-  for move in moves {
+  for at, move in moves {
+    invariant wins(start, moves) == wins(current, moves[at..])
+
     current = current.after(move) catch _ { return false }
   }
 
   current.is_won()
+}
+
+spec fn wins(start: Nest, moves: [Move]) -> Bool {
+  if moves.size == 0 { return start.is_stocked() }
+  start.after(moves[0]) returns next and wins(next, moves[1..])
 }
 
 table direction_for(letter: u8) -> Direction? {

@@ -41,3 +41,18 @@ spec fn is_whole_transfer(now: [Ant], before: [Ant], giver: Size, receiver: Size
       if i != giver and i != receiver { now[i].drops == before[i].drops }
     }
 }
+
+spec fn Nest.is_space(self, spot: Spot, space: Space) -> Bool {
+  @burrow.spaces.has(spot) and @burrow.spaces[spot] == space
+}
+
+// You carry nothing, and every sister who holds a drop is in a deep store.
+pub spec fn Nest.is_stocked(self) -> Bool {
+  @ants[you].drops == 0 and every sister in 1..@ants.size {
+    if @ants[sister].drops > 0 { @is_space(@ants[sister].spot, :store) }
+  }
+}
+
+spec fn Nest.drops_in_stores(self) -> Int {
+  @ants[1..].sum(sister => if @is_space(sister.spot, :store) { sister.drops } else { 0 })
+}
