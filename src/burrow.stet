@@ -18,6 +18,14 @@ pub table opposite(direction: Direction) -> Direction {
 }
 
 pub fn Spot.toward(self, direction: Direction) -> Spot {
+  // The claims on a move use this too, so it has to be right by itself.
+  claim match direction {
+    :up => result.column == @column and result.row == @row - 1
+    :down => result.column == @column and result.row == @row + 1
+    :left => result.column == @column - 1 and result.row == @row
+    :right => result.column == @column + 1 and result.row == @row
+  }
+
   Spot { column: @column + direction.columns, row: @row + direction.rows }
 }
 

@@ -88,6 +88,20 @@ pub fn Nest.after(self, move: Move) -> Nest {
   // A sister who is full at the end of a move hasn't budged, even in a shaft.
   claim if succeeds { have_stuck_stayed(result.ants, @ants) }
 
+  // A step is refused only when the rules forbid it.
+  claim if move is :step(direction) { succeeds == @can_step(direction) }
+
+  // Whatever you carry, you can walk into a free space that you fit, unless it's up a shaft.
+  claim if move is :step(direction) and direction != :up {
+    ahead = @ants[you].spot.toward(direction)
+    if @is_vacant(ahead) and @burrow.has_room(ahead, @ants[you].drops) { succeeds }
+  }
+
+  // Nectar only passes to or from a sister right beside you.
+  claim if move is :sip(side) | :feed(side) and succeeds {
+    any ant in @ants { ant.spot == @ants[you].spot.toward(side) }
+  }
+
   // Walking, pushing and sliding leave every belly as it was.
   claim if succeeds and move is :step(_) { hold_same_drops(result.ants, @ants) }
 

@@ -46,6 +46,27 @@ spec fn Nest.is_space(self, spot: Spot, space: Space) -> Bool {
   @burrow.spaces.has(spot) and @burrow.spaces[spot] == space
 }
 
+spec fn is_jar(ant: Ant) -> Bool { ant.caste != :forager and ant.drops == ant.caste.capacity }
+
+// She fits the next space, and wouldn't be taking nectar up into a shaft.
+spec fn Nest.can_enter(self, ant: Ant, direction: Direction) -> Bool {
+  ahead = ant.spot.toward(direction)
+  @burrow.has_room(ahead, ant.drops)
+    and not (direction == :up and ant.drops > 0 and @is_space(ahead, :shaft))
+}
+
+spec fn Nest.can_be_pushed(self, sister: Ant, direction: Direction) -> Bool {
+  not is_jar(sister) and @can_enter(sister, direction) and @is_vacant(sister.spot.toward(direction))
+}
+
+spec fn Nest.can_step(self, direction: Direction) -> Bool {
+  @can_enter(@ants[you], direction) and every sister in @ants {
+    if sister.spot == @ants[you].spot.toward(direction) {
+      sister.drops == 0 or @can_be_pushed(sister, direction)
+    }
+  }
+}
+
 // You carry nothing, and every sister who holds a drop is in a deep store.
 pub spec fn Nest.is_stocked(self) -> Bool {
   @ants[you].drops == 0 and every sister in 1..@ants.size {
