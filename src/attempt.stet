@@ -13,6 +13,8 @@ pub type Attempt {
   // However the player moves, undoes and restarts, the nest holds the drops that it began with.
   claim drops_in(@now.nest) == drops_in(@puzzle.start)
   claim every position in @past { drops_in(position.nest) == drops_in(@puzzle.start) }
+  // Nor does she ever see an ant in mid-slide.
+  claim @now.nest.is_at_rest() and every position in @past { position.nest.is_at_rest() }
 
 spec fn drops_in(nest: Nest) -> Int { nest.ants.sum(ant => ant.drops) }
 
@@ -42,7 +44,7 @@ pub fn Attempt.undo(edit self) -> Bool {
 }
 
 fn Attempt.go_to(edit self, take next: Position) {
-  proved require drops_in(next.nest) == drops_in(@puzzle.start)
+  proved require drops_in(next.nest) == drops_in(@puzzle.start) and next.nest.is_at_rest()
 
   @past.push(Frozen.of(replace(edit @now, next)))
 }

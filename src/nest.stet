@@ -1,5 +1,5 @@
 // The rules of the game: a burrow, the ants in it, and what each move does to them.
-part rules
+part rules, slide_proof
 
 import ./ant { Ant }
 import ./burrow { Burrow, Direction, Space, Spot, opposite }
@@ -37,6 +37,8 @@ pub type Nest { pub readonly burrow: Frozen<Burrow>, pub readonly ants: List<Ant
   claim are_apart(@ants)
 
 pub fn Nest.new(take burrow: Burrow, take ants: List<Ant>) -> Nest {
+  claim if succeeds { result.is_at_rest() }
+
   if ants.first()?.caste != :forager { fail InvalidNest.no_forager_first }
   if ants[1..].any(ant => ant.caste == :forager) { fail InvalidNest.second_forager }
   if not ants.all(ant => burrow.has_room(ant.spot, ant.drops)) { fail InvalidNest.ant_doesnt_fit }
@@ -101,6 +103,9 @@ pub fn Nest.after(self, move: Move) -> Nest {
   claim if move is :sip(side) | :feed(side) and succeeds {
     any ant in @ants { ant.spot == @ants[you].spot.toward(side) }
   }
+
+  // Nobody is left in mid-slide.
+  claim if succeeds { result.is_at_rest() }
 
   // Walking, pushing and sliding leave every belly as it was.
   claim if succeeds and move is :step(_) { hold_same_drops(result.ants, @ants) }
@@ -220,14 +225,23 @@ fn Nest.next_follower(self, gap: Spot, heading: Direction, line: [Size]) -> (Siz
 fn Nest.settle(edit self) {
   claim are_same_ants(@ants, old @ants) and hold_same_drops(@ants, old @ants)
   claim have_stuck_stayed(@ants, old @ants)
+  claim @is_at_rest() and @has_slid_from(old @ants)
 
   while @find_slider() is some(slider) {
+    invariant hold_same_drops(@ants, old @ants) and have_stuck_stayed(@ants, old @ants)
+    invariant @have_laden_fallen(old @ants)
+    invariant have_laden_kept_order(@ants, old @ants)
+    invariant have_empty_made_way(@ants, old @ants)
+
+    spec before = @ants
     below = @ants[slider].spot.toward(:down)
     if @find_ant(below) is some(other) {
       @trade_places(slider, other)
     } else {
       @ants[slider].spot = below
     }
+
+    proof empty_make_way(@ants, before, slider)
   }
 }
 

@@ -10,6 +10,7 @@ pub type Puzzle {
   pub readonly solution: List<Move>,
 }
   claim is_solution(@start, @solution)
+  claim @start.is_at_rest()
 
 pub type InvalidPuzzle = unreadable_move | not_a_solution
 

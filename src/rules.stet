@@ -67,6 +67,71 @@ spec fn Nest.can_step(self, direction: Direction) -> Bool {
   }
 }
 
+// Every ant with nectar who is in a shaft is a plug, or is on a laden ant, earth or a space that's
+// too small for her.
+pub spec fn Nest.is_at_rest(self) -> Bool {
+  every ant in @ants {
+    if ant.drops > 0 and not is_jar(ant) and @is_space(ant.spot, :shaft) {
+      below = ant.spot.toward(:down)
+      not @burrow.has_room(below, ant.drops)
+        or any other in @ants { other.spot == below and other.drops > 0 }
+    }
+  }
+}
+
+spec fn is_above(upper: Spot, lower: Spot) -> Bool {
+  upper.column == lower.column and upper.row < lower.row
+}
+
+// Only sliding has happened since `before`. Once all are at rest, this leaves each ant one place.
+spec fn Nest.has_slid_from(self, before: [Ant]) -> Bool {
+  hold_same_drops(@ants, before)
+    and have_stuck_stayed(@ants, before)
+    and @have_laden_fallen(before)
+    and have_laden_kept_order(@ants, before)
+    and have_empty_made_way(@ants, before)
+}
+
+// An ant with nectar has only gone straight down, and every space that she left is a shaft.
+spec fn Nest.have_laden_fallen(self, before: [Ant]) -> Bool {
+  @ants.size == before.size and every i in 0..before.size {
+    from = before[i].spot
+    to = @ants[i].spot
+    if before[i].drops > 0 {
+      to.column == from.column and to.row >= from.row and every left: Spot {
+        if left.column == from.column and from.row <= left.row < to.row { @is_space(left, :shaft) }
+      }
+    }
+  }
+}
+
+// No ant with nectar has gone past another, so a plug holds up all who are on her.
+spec fn have_laden_kept_order(now: [Ant], before: [Ant]) -> Bool {
+  now.size == before.size and every i in 0..now.size {
+    every j in 0..now.size {
+      if before[i].drops > 0 and before[j].drops > 0 and is_above(before[i].spot, before[j].spot) {
+        is_above(now[i].spot, now[j].spot)
+      }
+    }
+  }
+}
+
+// An empty ant has moved up one cell for each laden ant who went past her.
+spec fn have_empty_made_way(now: [Ant], before: [Ant]) -> Bool {
+  now.size == before.size and every i in 0..now.size {
+    from = before[i].spot
+    to = now[i].spot
+    if before[i].drops == 0 {
+      to.column == from.column
+        and from.row - to.row == laden_below(now, to) - laden_below(before, from)
+    }
+  }
+}
+
+spec fn laden_below(ants: [Ant], spot: Spot) -> Int {
+  ants.count(ant => ant.drops > 0 and is_above(spot, ant.spot))
+}
+
 // You carry nothing, and every sister who holds a drop is in a deep store.
 pub spec fn Nest.is_stocked(self) -> Bool {
   @ants[you].drops == 0 and every sister in 1..@ants.size {
