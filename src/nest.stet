@@ -104,6 +104,26 @@ pub fn Nest.after(self, move: Move) -> Nest {
     any ant in @ants { ant.spot == @ants[you].spot.toward(side) }
   }
 
+  // First the ants do as the move says. Then they slide, and nothing else happens.
+  claim if succeeds {
+    any moved: Nest {
+      is_move(moved.ants, @ants, move) and result.has_slid_from(moved.ants)
+    }
+  }
+
+  // Nectar that you've left outside a shaft stays put, unless you walk into the sister who has it.
+  claim if succeeds {
+    every i in 1..@ants.size {
+      is_pushed = move is :step(direction) and is_beside(@ants[i].spot, @ants[you].spot, direction)
+      if result.ants[i].drops > 0 and not is_pushed and not @is_space(@ants[i].spot, :shaft) {
+        result.ants[i].spot == @ants[i].spot
+      }
+    }
+  }
+
+  // No trick takes nectar up a shaft.
+  claim if succeeds { result.has_nothing_climbed(@ants) }
+
   // Nobody is left in mid-slide.
   claim if succeeds { result.is_at_rest() }
 
@@ -132,7 +152,14 @@ pub fn Nest.after(self, move: Move) -> Nest {
     :feed(direction) => next.transfer(you, @neighbor(direction))
   }
 
+  spec moved = next
+  prove is_move(moved.ants, @ants, move)
+
+  // These two steps make the proof much quicker and steadier.
+  prove are_same_ants(moved.ants, @ants) and have_stuck_stayed(moved.ants, @ants)
+  prove moved.has_nothing_climbed(@ants)
   next.settle()
+  prove next.has_slid_from(moved.ants)
   next
 }
 
@@ -154,6 +181,11 @@ fn Nest.transfer(edit self, giver: Size, receiver: Size) {
 }
 
 fn Nest.step(edit self, direction: Direction) {
+  claim if succeeds { is_step(@ants, old @ants, direction) }
+  claim succeeds == (old self).can_step(direction)
+  claim are_same_ants(@ants, old @ants) and have_stuck_stayed(@ants, old @ants)
+  claim @has_nothing_climbed(old @ants)
+
   start = @ants[you].spot
   target = start.toward(direction)
   if @burrow.space_at(target) is none { fail Refusal.solid_earth }
@@ -196,24 +228,58 @@ fn Nest.trade_places(edit self, first: Size, second: Size) {
 
 // An empty sister steps into the gap that you left, another steps into hers, and so on.
 fn Nest.lead_followers(edit self, start: Spot, direction: Direction) {
-  proved require @is_vacant(start)
+  proved require @is_vacant(start) and is_beside(@ants[you].spot, start, direction)
   claim are_same_ants(@ants, old @ants) and hold_same_drops(@ants, old @ants)
   claim have_stuck_stayed(@ants, old @ants)
+  claim have_followed(@ants, old @ants, start) and have_only_empty_moved(@ants, old @ants)
 
   var gap = start, heading = direction, line: List<Size> = [you]
   while @next_follower(gap, heading, line) is some((follower, side)) {
     invariant @is_vacant(gap)
+    invariant hold_same_drops(@ants, old @ants) and are_same_ants(@ants, old @ants)
+    invariant is_line(line, @ants, old @ants, start) and have_only_empty_moved(@ants, old @ants)
+    invariant gap == gap_behind(line, line.size - 1, old @ants, start)
+    invariant is_beside(@ants[line[line.size - 1]].spot, gap, heading)
 
     gap = replace(edit @ants[follower].spot, gap)
     heading = opposite(side)
     line.push(follower)
   }
+
+  prove is_whole_line(line, @ants, old @ants, start)
 }
 
 // Returns an empty sister beside the gap who isn't in the line yet, and the side that she's on. The
 // one straight behind has the first turn.
 fn Nest.next_follower(self, gap: Spot, heading: Direction, line: [Size]) -> (Size, Direction)? {
-  for side in [opposite(heading), :up, :down, :left, :right] {
+  proved require line.size > 0 and line[line.size - 1] < @ants.size
+  spec leader = @ants[line[line.size - 1]].spot
+  proved require is_beside(leader, gap, heading)
+  claim if result is some((sister, side)) {
+    sister < @ants.size
+      and @ants[sister].drops == 0
+      and not line.has(sister)
+      and is_beside(@ants[sister].spot, gap, side)
+  }
+
+  claim every other in 0..@ants.size {
+    if @ants[other].drops == 0 and not line.has(other) {
+      her_turn = turn(@ants[other].spot, gap, leader)
+      match result {
+        some((sister, _)) => turn(@ants[sister].spot, gap, leader) <= her_turn
+        none => her_turn == no_turn
+      }
+    }
+  }
+
+  sides = [opposite(heading), :up, :down, :left, :right]
+  for tried, side in sides {
+    invariant every other in 0..@ants.size {
+      if @ants[other].drops == 0 and not line.has(other) {
+        turn(@ants[other].spot, gap, leader) > tried
+      }
+    }
+
     sister = @find_ant(gap.toward(side)) else continue
     if @ants[sister].is_empty() and not line.has(sister) { return (sister, side) }
   }

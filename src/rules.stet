@@ -67,6 +67,116 @@ spec fn Nest.can_step(self, direction: Direction) -> Bool {
   }
 }
 
+// Where a move that's allowed puts each ant, before any of them slides.
+spec fn is_move(now: [Ant], before: [Ant], move: Move) -> Bool {
+  match move {
+    :step(direction) => is_step(now, before, direction)
+    :sip(_) | :feed(_) => now.size == before.size
+      and every i in 0..now.size { now[i].spot == before[i].spot }
+  }
+}
+
+// You go one cell. An empty sister who is there trades places with you, and nobody else moves.
+// Otherwise any sister who is there goes on a cell, the other laden ones stay, and empty ones
+// follow.
+spec fn is_step(now: [Ant], before: [Ant], direction: Direction) -> Bool {
+  if now.size != before.size or now.size == 0 { return false }
+  start = before[you].spot
+  ahead = now[you].spot
+  if not is_beside(ahead, start, direction) { return false }
+  if any sister in before { sister.spot == ahead and sister.drops == 0 } {
+    return every i in 1..now.size {
+      now[i].spot == if before[i].spot == ahead { start } else { before[i].spot }
+    }
+  }
+
+  have_followed(now, before, start) and every i in 1..now.size {
+    if before[i].drops > 0 {
+      if before[i].spot == ahead {
+        is_beside(now[i].spot, ahead, direction)
+      } else {
+        now[i].spot == before[i].spot
+      }
+    }
+  }
+}
+
+spec fn have_only_empty_moved(now: [Ant], before: [Ant]) -> Bool {
+  now.size == before.size and every i in 0..now.size {
+    if i == you or before[i].drops > 0 { now[i].spot == before[i].spot }
+  }
+}
+
+// The empty sisters have formed a line behind you, who left `start`.
+spec fn have_followed(now: [Ant], before: [Ant], start: Spot) -> Bool {
+  any line: List<Size> { is_whole_line(line, now, before, start) }
+}
+
+// The line only ends where no other empty sister is beside the last gap.
+spec fn is_whole_line(line: [Size], now: [Ant], before: [Ant], start: Spot) -> Bool {
+  is_line(line, now, before, start) and every other in 1..before.size {
+    last = line.size - 1
+    if before[other].drops == 0 and not line.has(other) {
+      turn(before[other].spot, gap_behind(line, last, before, start), now[line[last]].spot)
+        == no_turn
+    }
+  }
+}
+
+// `line` lists you and then your followers. The other empty sisters have stayed where they were.
+spec fn is_line(line: [Size], now: [Ant], before: [Ant], start: Spot) -> Bool {
+  now.size == before.size
+    and line.size > 0
+    and line[0] == you
+    and (every member in line { member < now.size })
+    and (every place in 1..line.size { has_filled_gap(line, place, now, before, start) })
+    and every i in 1..now.size {
+      if before[i].drops == 0 and not line.has(i) { now[i].spot == before[i].spot }
+    }
+}
+
+// The one at this place in the line is an empty sister who has stepped into the gap ahead of her.
+// Of those who weren't in the line yet, she had the first turn.
+spec fn has_filled_gap(line: [Size], place: Int, now: [Ant], before: [Ant], start: Spot) -> Bool {
+  if not (0 < place < line.size and now.size == before.size) { return false }
+  if line[place - 1] >= now.size or line[place] >= now.size { return false }
+  sister = line[place]
+  leader = now[line[place - 1]].spot
+  gap = gap_behind(line, place - 1, before, start)
+  her_turn = turn(before[sister].spot, gap, leader)
+  before[sister].drops == 0
+    and not line[..place].has(sister)
+    and now[sister].spot == gap
+    and her_turn != no_turn
+    and every other in 1..before.size {
+      if before[other].drops == 0 and not line[..place].has(other) {
+        her_turn <= turn(before[other].spot, gap, leader)
+      }
+    }
+}
+
+spec fn gap_behind(line: [Size], place: Int, before: [Ant], start: Spot) -> Spot {
+  if 0 < place < line.size and line[place] < before.size { before[line[place]].spot } else { start }
+}
+
+const no_turn = 6
+
+// The turn of a sister at `spot` to fill the gap that an ant left on her way to `leader`.
+spec fn turn(spot: Spot, gap: Spot, leader: Spot) -> Int {
+  is_straight_behind = spot.column - gap.column == gap.column - leader.column
+    and spot.row - gap.row == gap.row - leader.row
+  if is_straight_behind { return 1 }
+  if is_beside(spot, gap, :up) { return 2 }
+  if is_beside(spot, gap, :down) { return 3 }
+  if is_beside(spot, gap, :left) { return 4 }
+  if is_beside(spot, gap, :right) { return 5 }
+  no_turn
+}
+
+spec fn is_beside(spot: Spot, other: Spot, side: Direction) -> Bool {
+  spot.column == other.column + side.columns and spot.row == other.row + side.rows
+}
+
 // Every ant with nectar who is in a shaft is a plug, or is on a laden ant, earth or a space that's
 // too small for her.
 pub spec fn Nest.is_at_rest(self) -> Bool {
@@ -76,6 +186,13 @@ pub spec fn Nest.is_at_rest(self) -> Bool {
       not @burrow.has_room(below, ant.drops)
         or any other in @ants { other.spot == below and other.drops > 0 }
     }
+  }
+}
+
+// No ant who has nectar and is in a shaft is higher than she was.
+spec fn Nest.has_nothing_climbed(self, before: [Ant]) -> Bool {
+  @ants.size == before.size and every i, ant in @ants {
+    if ant.drops > 0 and @is_space(ant.spot, :shaft) { ant.spot.row >= before[i].spot.row }
   }
 }
 
