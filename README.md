@@ -43,7 +43,7 @@ Each nest's solution is replayed when the game starts, and the solution behind a
 | In src/ | What it has |
 |-|-|
 | burrow, ant, nest | The spaces, the ants and the rules |
-| rules | The rules again, as the claims state them |
+| rules, lemmas | The rules again, as the claims state them, and help for their proofs |
 | layout, puzzle, nests | The notation for a nest, the check of its solution, and the supplied nests |
 | solver | The search behind tips |
 | attempt, app | Undo, scores and what the player is doing |

@@ -1,5 +1,5 @@
 // The rules of the game: a burrow, the ants in it, and what each move does to them.
-part rules, slide_proof
+part rules, lemmas
 
 import ./ant { Ant }
 import ./burrow { Burrow, Direction, Space, Spot, opposite }
@@ -145,6 +145,10 @@ pub fn Nest.after(self, move: Move) -> Nest {
     }
   }
 
+  // No line of followers or slide goes on forever, and only a spot at an Int's limit can panic.
+  claim terminates
+  claim never panics except [Spot.toward]
+
   var next = copy self
   match move {
     :step(direction) => next.step(direction)
@@ -235,6 +239,7 @@ fn Nest.lead_followers(edit self, start: Spot, direction: Direction) {
 
   var gap = start, heading = direction, line: List<Size> = [you]
   while @next_follower(gap, heading, line) is some((follower, side)) {
+    decreases count_outside(line, @ants.size)
     invariant @is_vacant(gap)
     invariant hold_same_drops(@ants, old @ants) and are_same_ants(@ants, old @ants)
     invariant is_line(line, @ants, old @ants, start) and have_only_empty_moved(@ants, old @ants)
@@ -243,6 +248,7 @@ fn Nest.lead_followers(edit self, start: Spot, direction: Direction) {
 
     gap = replace(edit @ants[follower].spot, gap)
     heading = opposite(side)
+    proof one_fewer_outside(line, follower, @ants.size)
     line.push(follower)
   }
 
@@ -294,6 +300,7 @@ fn Nest.settle(edit self) {
   claim @is_at_rest() and @has_slid_from(old @ants)
 
   while @find_slider() is some(slider) {
+    decreases @ants.sum(ant => if ant.drops > 0 { Int.max_value() - ant.spot.row } else { 0 })
     invariant hold_same_drops(@ants, old @ants) and have_stuck_stayed(@ants, old @ants)
     invariant @have_laden_fallen(old @ants)
     invariant have_laden_kept_order(@ants, old @ants)

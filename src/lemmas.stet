@@ -1,5 +1,20 @@
-// Lemmas for the proof of `Nest.settle`.
+// Lemmas for the proofs of `Nest.lead_followers` and `Nest.settle`.
 part of nest
+
+// How many of the first `ants` aren't in the line.
+spec fn count_outside(line: [Size], ants: Int) -> Int {
+  claim result >= 0
+
+  if ants <= 0 { return 0 }
+  count_outside(line, ants - 1) + Int(not line.any(member => member == ants - 1))
+}
+
+proof fn one_fewer_outside(line: [Size], follower: Size, ants: Int) {
+  require not line.has(follower)
+  claim count_outside(line + [follower], ants) == count_outside(line, ants) - Int(follower < ants)
+
+  if ants > 0 { one_fewer_outside(line, follower, ants - 1) }
+}
 
 // One laden ant has gone down a cell, and any empty ant who was there has taken her place.
 spec fn is_one_slide(now: [Ant], before: [Ant], slider: Size) -> Bool {
