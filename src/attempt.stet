@@ -15,6 +15,18 @@ pub type Attempt {
   claim every position in @past { drops_in(position.nest) == drops_in(@puzzle.start) }
   // Nor does she ever see an ant in mid-slide.
   claim @now.nest.is_at_rest() and every position in @past { position.nest.is_at_rest() }
+  // A position that counts no moves is the start, so a restart has nothing to do there.
+  claim is_start_if_unmoved(@now, @puzzle.start)
+  claim every position in @past { is_start_if_unmoved(position, @puzzle.start) }
+
+spec fn is_start_if_unmoved(position: Position, start: Nest) -> Bool {
+  position.moves > 0 or identical(position.nest, start)
+}
+
+// This attempt's past is the earlier one's, followed by the position that it had reached.
+spec fn Attempt.has_remembered(self, earlier: Attempt) -> Bool {
+  identical(@puzzle, earlier.puzzle) and identical(@past, earlier.past + [Frozen.of(earlier.now)])
+}
 
 spec fn drops_in(nest: Nest) -> Int { nest.ants.sum(ant => ant.drops) }
 
@@ -24,6 +36,19 @@ pub fn Attempt.new(take puzzle: Puzzle) -> Attempt {
 
 pub fn Attempt.play(edit self, move: Move) {
   claim if fails { identical(self, old self) }
+  claim succeeds == ((old @now.nest).after(move) succeeds)
+  claim if succeeds {
+    identical(@now.nest, (old @now.nest).after(move))
+      and @now.moves == old @now.moves + 1
+      and @has_remembered(old self)
+  }
+
+  // Only a win sets the best score, and a slower win never spoils it.
+  claim if succeeds {
+    is_best =
+      @now.nest.is_stocked() and not (old @fewest_moves is some(best) and best <= @now.moves)
+    @fewest_moves == if is_best { @now.moves } else { old @fewest_moves }
+  }
 
   @go_to(Position { nest: @now.nest.after(move), moves: @now.moves + 1 })
   if @now.nest.is_won() {
@@ -33,11 +58,19 @@ pub fn Attempt.play(edit self, move: Move) {
 
 // A restart can be undone, like a move.
 pub fn Attempt.restart(edit self) {
+  claim identical(@now.nest, @puzzle.start) and @now.moves == 0
+  claim if old @now.moves > 0 { @has_remembered(old self) } else { identical(self, old self) }
+  claim @fewest_moves == old @fewest_moves
+
   if @now.moves > 0 { @go_to(Position { nest: @puzzle.start, moves: 0 }) }
 }
 
 // Returns false if there's nothing to take back.
 pub fn Attempt.undo(edit self) -> Bool {
+  claim result == (old @past.size > 0)
+  claim if result { (old self).has_remembered(self) } else { identical(self, old self) }
+  claim @fewest_moves == old @fewest_moves
+
   previous = @past.pop() else return false
   @now = previous.value
   true
@@ -45,6 +78,20 @@ pub fn Attempt.undo(edit self) -> Bool {
 
 fn Attempt.go_to(edit self, take next: Position) {
   proved require drops_in(next.nest) == drops_in(@puzzle.start) and next.nest.is_at_rest()
+  proved require is_start_if_unmoved(next, @puzzle.start)
 
   @past.push(Frozen.of(replace(edit @now, next)))
+}
+
+// Only the prover uses this. Undo takes back any move, and restores the past too, so the next undo
+// takes back the move before, and so on to the start.
+pub fn undo_takes_back(attempt: Attempt, move: Move) -> ProofOnly<Bool> {
+  claim if succeeds { result }
+
+  var later = copy attempt
+  later.play(move)
+  was_undone = later.undo()
+  proof_only(
+    was_undone and identical(later.now, attempt.now) and identical(later.past, attempt.past)
+  )
 }

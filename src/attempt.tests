@@ -1,4 +1,7 @@
+import ./burrow { Direction }
+import ./layout
 import ./nest { Refusal }
+import ./nests
 
 type Action = play(Move) | restart
 
@@ -18,6 +21,62 @@ test "undo goes back through every move and restart, to the start" (actions: Lis
 
   for position in reverse seen { expect attempt.undo() and attempt.now == position }
   expect not attempt.undo() and attempt.now == new_attempt().now
+}
+
+// What the player can see of the position.
+fn Attempt.shown(self) -> (Text, Size) { (layout.format(@now.nest), @now.moves) }
+
+// Between them, the solutions slide, plug and unplug shafts, and squeeze through narrow spaces.
+test "any move can be taken back from anywhere along each solution, and then the solution too" {
+  moves = Direction.all.flat_map(way => [Move.step(way), Move.sip(way), Move.feed(way)])
+  for puzzle in nests.all() {
+    var attempt = Attempt(puzzle), seen = List<(Text, Size)>()
+    for next in puzzle.solution {
+      before = attempt.shown()
+      for detour in moves {
+        attempt.play(detour) catch _ { continue }
+        expect attempt.undo() and attempt.shown() == before
+      }
+
+      seen.push(before)
+      attempt.play(next)
+    }
+
+    for shown in reverse seen { expect attempt.undo() and attempt.shown() == shown }
+    expect not attempt.undo() and attempt.fewest_moves == puzzle.par()
+  }
+}
+
+type Step = play(Move) | restart | undo
+
+test "moves, restarts and undos in any order agree with a plain list, in a supplied nest" (
+  choice: u8,
+  head_start: u8,
+  steps: List<Step>,
+) {
+  puzzles = nests.all()
+  puzzle = puzzles[choice % puzzles.size]
+  var attempt = Attempt(puzzle), seen: List<(Text, Size)> = [attempt.shown()]
+  start = attempt.shown()
+  opening = puzzle.solution.first_items(head_start % puzzle.par()).map(move => Step.play(move))
+  for step in opening + steps + List.filled(opening.size + steps.size, Step.undo) {
+    match step {
+      :play(move) => {
+        attempt.play(move) catch _ { continue }
+        seen.push((attempt.shown().0, seen[seen.size - 1].1 + 1))
+      }
+      :restart => {
+        attempt.restart()
+        if seen.last() != start { seen.push(start) }
+      }
+      :undo => {
+        expect attempt.undo() == (seen.size > 1)
+        if seen.size > 1 { _ = seen.pop() }
+      }
+    }
+
+    expect attempt.shown() == seen.last()
+  }
 }
 
 test "a move that's refused isn't counted" {
