@@ -1,5 +1,5 @@
-import ./burrow { Direction }
 import ./layout
+import ./model { all_moves }
 import ./nest { Refusal }
 import ./nests
 
@@ -28,12 +28,11 @@ fn Attempt.shown(self) -> (Text, Size) { (layout.format(@now.nest), @now.moves) 
 
 // Between them, the solutions slide, plug and unplug shafts, and squeeze through narrow spaces.
 test "any move can be taken back from anywhere along each solution, and then the solution too" {
-  moves = Direction.all.flat_map(way => [Move.step(way), Move.sip(way), Move.feed(way)])
   for puzzle in nests.all() {
     var attempt = Attempt(puzzle), seen = List<(Text, Size)>()
     for next in puzzle.solution {
       before = attempt.shown()
-      for detour in moves {
+      for detour in all_moves {
         attempt.play(detour) catch _ { continue }
         expect attempt.undo() and attempt.shown() == before
       }

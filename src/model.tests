@@ -8,10 +8,14 @@ import ./nest { Move }
 type Cell = (Int, Int)
 
 // `ground` has each cell's symbol, and `ants` each ant's letter and drops.
-type Model { ground: Map<Cell, Char>, ants: Map<Cell, (Char, Int)> }
+pub type Model {
+  columns: Size,
+  rows: Size,
+  ground: Frozen<Map<Cell, Char>>,
+  ants: Map<Cell, (Char, Int)>,
+}
 
-const columns = 4
-const rows = 4
+pub const all_moves = Direction.all.flat_map(way => [Move.step(way), Move.sip(way), Move.feed(way)])
 
 table room(ground: Char) -> Int {
   '#'  => -1
@@ -95,24 +99,23 @@ fn Model.pour(edit self, from: Cell, to: Cell) -> Bool {
   poured > 0 and @ants[to].1 <= room(@ground_at(to))
 }
 
+// The lowest ant who can fall goes first.
 fn Model.fall(edit self) {
-  for _ in 0..rows {
-    for row in reverse 0..rows {
-      for column in 0..columns {
-        cell = (column, row)
-        below = (column, row + 1)
-        is_loose = @ants.has(cell) and not @has_empty(cell) and not @has_jar(cell)
-        is_clear = not @ants.has(below) or @has_empty(below)
-        if @ground_at(cell) == '|' and is_loose and is_clear and @can_go(cell, (0, 1)) {
-          @exchange(cell, below)
-        }
-      }
-    }
+  while @ants.keys().filter(cell => @can_fall(cell)).max_by(cell => cell.1) is some(cell) {
+    @exchange(cell, plus(cell, (0, 1)))
   }
 }
 
+fn Model.can_fall(self, cell: Cell) -> Bool {
+  if @ground_at(cell) != '|' { return false }
+  below = plus(cell, (0, 1))
+  is_loose = not @has_empty(cell) and not @has_jar(cell)
+  is_clear = not @ants.has(below) or @has_empty(below)
+  is_loose and is_clear and @can_go(cell, (0, 1))
+}
+
 // Returns none if the move is refused.
-fn Model.after(self, move: Move) -> Model? {
+pub fn Model.after(self, move: Move) -> Model? {
   you = @ants.keys().first_where(cell => @ants[cell].0 == '@') else panic("the player is gone")
   var next = copy self
   is_allowed = match move {
@@ -126,13 +129,13 @@ fn Model.after(self, move: Move) -> Model? {
   next
 }
 
-fn Model.is_won(self) -> Bool {
+pub fn Model.is_won(self) -> Bool {
   not @ants.any((cell, ant) => ant.1 > 0 and (ant.0 == '@' or @ground_at(cell) != '_'))
 }
 
-fn Model.picture(self) -> Text {
-  lines = List.filled_by(rows, row => {
-    words = List.filled_by(columns, column => {
+pub fn Model.picture(self) -> Text {
+  lines = List.filled_by(@rows, row => {
+    words = List.filled_by(@columns, column => {
       ant = if @ants.get((column, row)) is some((letter, drops)) { "{letter}{drops}" } else { "" }
       "{@ground_at((column, row))}{ant}"
     })
@@ -143,20 +146,39 @@ fn Model.picture(self) -> Text {
   lines.join("\n")
 }
 
-fn random_model(edit rng: random.Rng) -> Model {
-  symbols = "#-==..._|||".char_list()
-  var model = Model { ground: Map(), ants: Map() }
-  for row in 0..rows {
-    for column in 0..columns {
-      model.ground[(column, row)] = symbols[rng.below(symbols.size)]
+// Two positions in one nest have the same key if they look the same.
+pub fn Model.key(self) -> List<(Cell, Char, Int)> {
+  @ants.map((cell, ant) => (cell, ant.0, ant.1)).sorted()
+}
+
+pub fn read_model(picture: Str) -> Model {
+  lines = picture.lines()
+  var ground = Map<Cell, Char>(), ants = Map<Cell, (Char, Int)>()
+  for row, line in lines {
+    for column, word in line.words().list() {
+      ground[(column, row)] = word.char_list()[0]
+      if word.size > 1 {
+        ants[(column, row)] = (word.char_list()[1], word[2..].to_int() else panic("no drops"))
+      }
     }
   }
 
+  Model { columns: lines[0].words().count(), rows: lines.size, ground: Frozen.of(ground), ants }
+}
+
+pub fn random_model(edit rng: random.Rng, columns: Size, rows: Size, most_sisters: Size) -> Model {
+  symbols = "#-==..._|||".char_list()
+  var ground = Map<Cell, Char>()
+  for row in 0..rows {
+    for column in 0..columns { ground[(column, row)] = symbols[rng.below(symbols.size)] }
+  }
+
   // With this corner open, the game's picture is always as large as the model's.
-  model.ground[(columns - 1, rows - 1)] = '_'
+  ground[(columns - 1, rows - 1)] = '_'
+  var model = Model { columns, rows, ground: Frozen.of(ground), ants: Map() }
   var open = model.ground.keys().filter(cell => model.ground_at(cell) != '#')
   rng.shuffle(edit open)
-  for i, cell in open.first_items(2 + rng.below(6)) {
+  for i, cell in open.first_items(2 + rng.below(most_sisters)) {
     letter: Char = if i == 0 { '@' } else if rng.below(2) == 0 { 's' } else { 'B' }
     most = min(capacity(letter), room(model.ground_at(cell)))
     model.ants[cell] = (letter, rng.below(most + 1))
@@ -170,16 +192,16 @@ test "the game agrees with the model, on every move from every position of a ran
   seed: u64,
 ) {
   var rng = random.new(seed)
-  var model = random_model(edit rng), game = layout.parse(model.picture())
-  moves = Direction.all.flat_map(way => [Move.step(way), Move.sip(way), Move.feed(way)])
+  var model = random_model(edit rng, columns: 4, rows: 4, most_sisters: 6)
+  var game = layout.parse(model.picture())
   for _ in 0..30 {
     expect game.is_won() == model.is_won()
-    for move in moves {
+    for move in all_moves {
       actual: Text? = layout.format(game.after(move)) catch _ { none }
       expect actual == model.after(move)?.picture()
     }
 
-    move = moves[rng.below(moves.size)]
+    move = all_moves[rng.below(all_moves.size)]
     model = model.after(move) else continue
     game = game.after(move)
   }
