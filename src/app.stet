@@ -1,8 +1,8 @@
 // What the player is doing, and what she can do next. This module knows nothing about the screen.
 import ./attempt { Attempt }
 import ./burrow { Direction }
-import ./nest { Move, Refusal }
-import ./puzzle { Puzzle }
+import ./nest { Move, Nest, Refusal }
+import ./puzzle { Puzzle, is_solution }
 import ./solver
 
 pub type Transfer = sip | feed
@@ -25,6 +25,33 @@ pub type App {
   pub page: Page = :nest,
 }
   claim @current < @attempts.size
+  // A tip is never stale. It begins a win, in the moves that it promises, from the nest as it is.
+  claim if @notice is some(:tip(move, moves_left)) {
+    begins_a_win(move, moves_left, @attempts[@current].now.nest)
+  }
+  // Nothing that's done in one nest touches another.
+  claim every method {
+    @attempts.size == old @attempts.size and every i in 0..@attempts.size {
+      if i != old @current { identical(@attempts[i], (old @attempts)[i]) }
+    }
+  }
+
+spec fn begins_a_win(move: Move, moves_left: Size, nest: Nest) -> Bool {
+  any moves: List<Move> {
+    moves.size == moves_left and moves.first() == move and is_solution(nest, moves)
+  }
+}
+
+// The move has been made, or the rules refuse it and the notice says so.
+spec fn App.has_tried(self, move: Move, earlier: App) -> Bool {
+  if earlier.attempt().now.nest.after(move) returns next {
+    @current == earlier.current and identical(@attempt().now.nest, next) and @notice is none
+  } else {
+    identical(@attempts, earlier.attempts)
+      and @notice is some(:refused(refused, _))
+      and refused == move
+  }
+}
 
 pub fn App.new(puzzles: [Puzzle]) -> App {
   require puzzles.size > 0
@@ -38,6 +65,16 @@ pub fn App.is_won(self) -> Bool { @attempt().now.nest.is_won() }
 
 // Takes a step, or answers the question of which sister.
 pub fn App.point(edit self, direction: Direction) {
+  claim if (old self).attempt().now.nest.is_stocked() {
+    identical(self, old self)
+  } else {
+    match old @notice {
+      some(:which_sister(:sip)) => @has_tried(:sip(direction), old self)
+      some(:which_sister(:feed)) => @has_tried(:feed(direction), old self)
+      else => @has_tried(:step(direction), old self)
+    }
+  }
+
   @play(
     if @notice is some(:which_sister(transfer)) {
       transfer.toward(direction)
@@ -49,6 +86,20 @@ pub fn App.point(edit self, direction: Direction) {
 
 // Sips or feeds at once if it's clear which sister is meant, and otherwise asks.
 pub fn App.begin_transfer(edit self, transfer: Transfer) {
+  spec nest = (old self).attempt().now.nest
+  claim if nest.is_stocked() { identical(self, old self) }
+
+  // A sister whose transfer would outgrow a space still counts, so she's never passed over.
+  claim every side: Direction {
+    if not nest.is_stocked() and nest.would_flow(transfer.toward(side)) {
+      if any other: Direction { other != side and nest.would_flow(transfer.toward(other)) } {
+        @notice == :which_sister(transfer) and identical(@attempts, old @attempts)
+      } else {
+        @has_tried(transfer.toward(side), old self)
+      }
+    }
+  }
+
   if @is_won() { return }
   moves = Direction.all.map(direction => transfer.toward(direction))
   meant = moves.filter(move => @refusal(move) is none or @refusal(move) == :no_room_to_swell)
@@ -85,6 +136,9 @@ pub fn App.open_next(edit self) { @open((@current + 1) % @attempts.size) }
 
 pub fn App.open(edit self, index: Size) {
   require index < @attempts.size
+
+  // No tip or question is carried into another nest, and no nest loses its position or score.
+  claim @current == index and @notice is none and identical(@attempts, old @attempts)
 
   @current = index
   @page = :nest

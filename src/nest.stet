@@ -145,6 +145,11 @@ pub fn Nest.after(self, move: Move) -> Nest {
     }
   }
 
+  // The keys s and f rely on this refusal to tell which sisters could be meant.
+  claim if move is not :step(_) {
+    @would_flow(move) == (succeeds or fails Refusal.no_room_to_swell)
+  }
+
   // No line of followers or slide goes on forever, and only a spot at an Int's limit can panic.
   claim terminates
   claim never panics except [Spot.toward]

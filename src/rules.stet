@@ -34,6 +34,22 @@ spec fn Nest.can_transfer(self, giver: Size, receiver: Size) -> Bool {
   swollen > taker.drops and @burrow.has_room(taker.spot, swollen)
 }
 
+// The move is a sip or a feed, and nectar would flow if the receiver's space were large enough.
+pub spec fn Nest.would_flow(self, move: Move) -> Bool {
+  player = @ants[you]
+  any sister in @ants {
+    match move {
+      :step(_) => false
+      :sip(side) => is_beside(sister.spot, player.spot, side)
+        and sister.drops > 0
+        and player.drops < player.caste.capacity
+      :feed(side) => is_beside(sister.spot, player.spot, side)
+        and player.drops > 0
+        and sister.drops < sister.caste.capacity
+    }
+  }
+}
+
 spec fn is_whole_transfer(now: [Ant], before: [Ant], giver: Size, receiver: Size) -> Bool {
   (now[giver].drops == 0 or now[receiver].drops == now[receiver].caste.capacity)
     and now[receiver].drops > before[receiver].drops
