@@ -2,6 +2,7 @@
 import ./layout
 import ./nest { Move }
 import ./nests
+import ./puzzle { Puzzle }
 
 const escape = "\x1b"
 const first_solution = "jllkljjj"
@@ -20,6 +21,14 @@ fn after_typing(keys: Str, nest: Int = 1) -> (App, Text) {
 }
 
 fn screen_after(keys: Str, nest: Int = 1) -> Text { after_typing(keys, nest).1 }
+
+// Returns the top row and the screen after keys are typed in a nest that's made for the test.
+fn after_typing_in(puzzle: Puzzle, keys: Str) -> (Text, Text) {
+  var app = App([puzzle]), session = ui.Session.new((80, 24))
+  session.send_keys(keys, uses_alt: false)
+  screen = render(edit session, edit app)
+  (layout.format(app.attempt().now.nest).lines()[0], screen)
+}
 
 fn top_row_after(keys: Str, nest: Int) -> Text {
   layout.format(after_typing(keys, nest).0.attempt().now.nest).lines()[0]
@@ -58,6 +67,18 @@ test "they ask if several could, and Esc cancels" {
   expect top_row_after("hsllf{escape}h", nest: 2) == ". . .@2 .s0 .s1"
 }
 
+test "they ask even if a space is too small for one of the two transfers" {
+  (puzzle, key, refusal, row) = each(
+    (Puzzle("Title", "Lesson", "_B3 =@0 .s1 _", "R"), "s", "You'd swell too big", "_B3 =@1 .s0 _"),
+    (Puzzle("Title", "Lesson", "-s0 .@1 _s0", "fR"), "f", "She'd swell too big", "-s0 .@0 _s1"),
+  )
+
+  (unchanged, question) = after_typing_in(puzzle, key)
+  expect question.contains("which sister?") and unchanged == layout.format(puzzle.start)
+  expect after_typing_in(puzzle, "{key}h").1.contains(refusal)
+  expect after_typing_in(puzzle, "{key}l").0 == row
+}
+
 test "u undoes a move or a restart" {
   expect screen_after(each("lu", "l\x7f", "llr")) == screen_after("")
   expect screen_after("llru") == screen_after("ll")
@@ -89,6 +110,13 @@ test "n lists the nests with your best wins, and Enter opens one" {
 
 test "a nest is as you left it when you come back" {
   expect screen_after("llnj\rhnk\r") == screen_after("ll")
+}
+
+test "a tip or a question is left behind when another nest is opened" {
+  expect screen_after("t").contains("Tip") and screen_after("tnj\r") == screen_after("", nest: 2)
+  expect screen_after("hsllfnj\r", nest: 2) == screen_after("", nest: 3)
+  expect screen_after("hsllfnj\rl", nest: 2) == screen_after("l", nest: 3)
+  expect screen_after("llllsjtnj\r", nest: 7) == screen_after("", nest: 8)
 }
 
 test "? shows all of the rules, and no key moves an ant meanwhile" {
@@ -124,6 +152,58 @@ test "the whole game can be won from the keyboard, with nothing cut off at 80 by
     expect ending.contains("All the nests are stocked") == (puzzle.title == "The Last Rain")
     session.send_keys("\r")
   }
+}
+
+test "the nests are only all stocked once each has been won, whichever is left for last" {
+  puzzles = nests.all()
+  last = each(0..puzzles.size)
+  var app = App(puzzles), session = ui.Session.new((80, 24))
+  for turn in 1..=puzzles.size {
+    index = (last + turn) % puzzles.size
+    app.open(index)
+    for move in puzzles[index].solution { type_move(edit session, edit app, move) }
+    ending = render(edit session, edit app)
+    expect ending.contains("All the nests are stocked") == (turn == puzzles.size)
+    expect ending.contains("Press Enter for the next nest") == (turn < puzzles.size)
+
+    // The win still counts after this.
+    app.restart()
+  }
+}
+
+// Each thing that a tip can say, with the keys that a player would press on reading it.
+const tip_keys = [
+  ("go up", "", "k"),
+  ("go down", "", "j"),
+  ("go left", "", "h"),
+  ("go right", "", "l"),
+  ("sip from the sister above you", "s", "k"),
+  ("sip from the sister below you", "s", "j"),
+  ("sip from the sister on the left", "s", "h"),
+  ("sip from the sister on the right", "s", "l"),
+  ("feed the sister above you", "f", "k"),
+  ("feed the sister below you", "f", "j"),
+  ("feed the sister on the left", "f", "h"),
+  ("feed the sister on the right", "f", "l"),
+]
+
+test "doing just what each tip says wins a nest in the moves that were promised" {
+  puzzle = each(nests.all())
+  var app = App([puzzle]), session = ui.Session.new((80, 24))
+  for moves_left in reverse 1..=puzzle.par() {
+    session.send_keys("t")
+    screen = render(edit session, edit app)
+    (_, transfer, direction) = tip_keys.first_where(tip => {
+      screen.contains("Tip: {tip.0}. You can win in {moves_left} move")
+    }) else panic("there's no such tip in {screen}")
+
+    session.send_keys(transfer)
+    if render(edit session, edit app).contains("which sister?") or transfer.is_empty() {
+      session.send_keys(direction)
+    }
+  }
+
+  expect render(edit session, edit app).contains("a perfect {puzzle.par()} moves")
 }
 
 test "any keys on any screen leave the nectar as it was" (choices: List<u8>, size: (u8, u8)) {

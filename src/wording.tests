@@ -1,0 +1,10 @@
+test for_move {
+  :step(:up)    => "go up"
+  :step(:down)  => "go down"
+  :step(:left)  => "go left"
+  :step(:right) => "go right"
+  :sip(:up)     => "sip from the sister above you"
+  :sip(:left)   => "sip from the sister on the left"
+  :feed(:down)  => "feed the sister below you"
+  :feed(:right) => "feed the sister on the right"
+}
