@@ -40,6 +40,11 @@ fn search(start: Nest) -> List<Move>? {
 }
 
 fn key_of(position: Nest) -> PositionKey {
+  // The key leaves nothing out, or the search could skip a position that it hasn't seen.
+  claim result.size == position.ants.size and every ant in position.ants {
+    result.has((ant.spot.column, ant.spot.row, ant.caste, Int(ant.drops)))
+  }
+
   var key: PositionKey =
     position.ants.map(ant => (ant.spot.column, ant.spot.row, ant.caste, Int(ant.drops)))
   key.sort_by(entry => (entry.0, entry.1))
