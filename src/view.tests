@@ -55,6 +55,20 @@ test "a refusal says why, until the next move" {
   expect screen_after("ls", nest: 5).contains("You'd swell too big")
 }
 
+test "each refusal names the right ant and the right reason" {
+  (nest, solution, keys, reason) = each(
+    ("- .@1 _s0", "fR", "h", "Your belly is too big"),
+    (". _s2 .@1 _s0", "fR", "h", "She's full, and won't budge"),
+    ("_s1 .@1 _s0", "fR", "h", "no free space behind her"),
+    ("- _s1 .@1 _s0", "fR", "h", "Her belly is too big"),
+    ("| #\n.@1 _s0", "fR", "k", "too heavy to take up a shaft"),
+    (".@3 _B1", "fR", "s", "You can't hold any more"),
+    ("_s2 .@1 . _s0", "R fR", "f", "She can't hold any more"),
+  )
+
+  expect after_typing_in(Puzzle("Title", "Lesson", nest, solution), keys).1.contains(reason)
+}
+
 test "s and f act at once if only one sister could be meant" {
   expect top_row_after("hs", nest: 2) == ".s0 .@2 . . .s1"
   expect top_row_after("hslls", nest: 2) == ". . .s0 .@3 .s0"
@@ -74,7 +88,8 @@ test "they ask even if a space is too small for one of the two transfers" {
   )
 
   (unchanged, question) = after_typing_in(puzzle, key)
-  expect question.contains("which sister?") and unchanged == layout.format(puzzle.start)
+  expect question.contains(if key == "s" { "Sip from which sister?" } else { "Feed which sister?" })
+  expect unchanged == layout.format(puzzle.start)
   expect after_typing_in(puzzle, "{key}h").1.contains(refusal)
   expect after_typing_in(puzzle, "{key}l").0 == row
 }
@@ -82,6 +97,7 @@ test "they ask even if a space is too small for one of the two transfers" {
 test "u undoes a move or a restart" {
   expect screen_after(each("lu", "l\x7f", "llr")) == screen_after("")
   expect screen_after("llru") == screen_after("ll")
+  expect screen_after(each("ltu", "ltr", "lku", "lkr")) == screen_after("")
   expect screen_after("u").contains("nothing to undo")
 }
 
@@ -108,7 +124,25 @@ test "n lists the nests with your best wins, and Enter opens one" {
   expect screen_after(each("njj{escape}", "nn")) == screen_after("")
 }
 
+test "the list has each nest's number, name and par, and how far you've got" {
+  lines = screen_after("lh{first_solution}\rhn").lines().map(line => line.words().list().join(" "))
+  row = each("1 The First Jar 8 10 ", "2 Mouth to Mouth 9 begun ", "13 The Last Rain 55 │")
+  expect lines.any(line => line.contains(" {row}"))
+}
+
+test "Enter only leaves a nest while it's won, and goes from the last to the first" {
+  expect screen_after("{first_solution}u\r") == screen_after("{first_solution}u")
+  expect screen_after("{first_solution}\r").contains("Nest 2 of 13: Mouth to Mouth")
+
+  var app = App(nests.all()), session = ui.Session.new((80, 24))
+  app.open(12)
+  for move in nests.all()[12].solution { type_move(edit session, edit app, move) }
+  session.send_keys("\r")
+  expect render(edit session, edit app) == screen_after("")
+}
+
 test "a nest is as you left it when you come back" {
+  expect screen_after("llnj\rhnk\ru") == screen_after("l")
   expect screen_after("llnj\rhnk\r") == screen_after("ll")
 }
 
