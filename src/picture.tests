@@ -15,6 +15,37 @@ test "each space has its own shape and mark" {
   ]
 }
 
+test "a narrow space opens toward each space beside it, and not toward the earth" {
+  expect drawn(layout.parse(".@0 = #\n# = -\n# # |s2"), (21, 9)).lines() == [
+    " v     ▀▀▀▀▀▀░░░░░░░░",
+    " @•0/3   ≤2  ░░░░░░░░",
+    " ╯╯╰   ▄     ░░░░░░░░",
+    "░░░░░░░░     ▀░░░░░░░",
+    "░░░░░░░░ ≤2      0░░░",
+    "░░░░░░░░▄▄▄▄▄▄░░░ ░░░",
+    "░░░░░░░░░░░░░░v  ▄▄▄┊",
+    "░░░░░░░░░░░░░░ö•▐2/2▌",
+    "░░░░░░░░░░░░░░╯╯ ▀▀▀┊",
+  ]
+}
+
+test "every ant is drawn once, where she is and with what she holds, all through each solution" {
+  puzzle = each(nests.all())
+  (columns, rows) = puzzle.start.burrow.size()
+  var current = copy puzzle.start
+  for move in puzzle.solution {
+    current = current.after(move)
+    text = drawn(current, (columns * 7, rows * 3))
+    expect text.count("/") == current.ants.size
+    for ant in current.ants {
+      middle = text.lines()[ant.spot.row * 3 + 1].char_list()[ant.spot.column * 7..].first_items(7)
+      tile = middle.map(symbol => "{symbol}").join("")
+      expect tile.contains("{ant.drops}/{ant.caste.capacity}")
+      expect tile.contains(if ant.caste == :forager { "@" } else { "ö" })
+    }
+  }
+}
+
 test "a belly grows with each drop" {
   expect drawn(layout.parse(".@0 .B1 .s2 .B3 .B4"), (35, 3)).lines() == [
     " v     v      v  ▄▄▄ v ▄███▄v▄████▄",

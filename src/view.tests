@@ -188,6 +188,21 @@ test "the whole game can be won from the keyboard, with nothing cut off at 80 by
   }
 }
 
+test "all of each nest is on an 80 by 24 screen" {
+  index = each(0..nests.all().size)
+  start = nests.all()[index].start
+  (columns, rows) = start.burrow.size()
+  var whole = tui.Frame.new((columns * 7, rows * 3))
+  picture.draw(edit whole, start)
+  lines = screen_after("", nest: index + 1).lines()
+  var at = 0
+  for line in whole.text().lines() {
+    at += 1 + (lines[at..].find_where(shown => shown.contains(line)) else panic("cut off: {line}"))
+  }
+
+  expect at < lines.size
+}
+
 test "the nests are only all stocked once each has been won, whichever is left for last" {
   puzzles = nests.all()
   last = each(0..puzzles.size)
