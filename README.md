@@ -25,19 +25,38 @@ You are `@`. The label `1/4` means that an ant holds 1 drop and has room for 4.
 | n, ?, q | List the nests, show the rules, quit |
 
 ## What's proved
+These hold in any nest, and not just the supplied ones.
+
+**Nectar**
 - No move, undo or restart changes the total number of drops.
-- A sip or feed with a sister beside you goes on until the giver is empty or the receiver is full, and changes nobody else's drops. It's refused only if nothing would flow, or the receiver would outgrow her space. Walking changes nobody's drops.
+- A sip or feed needs a sister beside you. It goes on until the giver is empty or the receiver is full, and changes nobody else's drops. It's refused exactly when nothing would flow, or the receiver would outgrow her space. Walking changes nobody's drops.
+- A nest is won exactly when every drop is in a sister who is in a deep store.
+
+**Moving**
 - No ant is ever in the earth, in a space too small for her, or in the same place as another.
+- A step is allowed exactly when you fit the next space, aren't taking nectar up into a shaft, and any sister there is empty or can be pushed. She can be pushed if she isn't full, and the space behind her is free, fits her and isn't up a shaft.
+- A step takes you one cell. An empty sister who is there trades places with you. Otherwise any sister there is pushed one cell, and empty sisters follow in a line, in the order that NOTES.md gives. Nobody else moves, except by a slide.
+- After any move, an ant with nectar slides straight down her shaft, and never past another who has nectar, so a plug holds up all who are on her. An empty ant moves up a cell for each one who passes her. Nobody is left in mid-slide.
 - A sister who is full at the end of a move hasn't budged, even in a shaft.
+- Every move comes to an end.
+
+**Playing**
 - A move that's refused leaves the position, the count of moves and the undo history as they were.
+- Undo takes back any other move, or a restart, and restores the position and the count of moves, all the way to the start.
+- A move sets your best score only by winning, and a slower win, an undo or a restart leaves it alone. A nest that's won takes no more moves, and nothing done in one nest changes another.
+- If nectar could pass on two sides, a sip or feed asks which, even if a space is too small for one of them. If it could pass on just one, that's the one that's tried.
+- A tip never outlasts the position that it was for, and opening a nest drops any tip or question.
+
+The proofs stop short of the keys and the screen. They take the sizes of bellies and spaces from the game's own tables, and don't cover a nest so wide or deep that a 64-bit number overflows.
 
 ## What's checked at run time
-Each nest's solution is replayed when the game starts, and the solution behind a tip is replayed before it's shown.
+Each nest's solution is replayed when the game starts, and the solution behind a tip is replayed before it's shown. It's proved that this check passes exactly the moves that are allowed in turn and end in a win.
 
 ## What's only tested
-- Which steps are allowed, pushing, following, sliding and what a plug holds up. These are also compared with a separate model, on random nests.
-- What counts as a win, that each par is the shortest win, and that a tip is right to call a nest lost.
-- That undo restores the earlier position, and the keys and the screen. A test wins every nest from the keyboard.
+- That each par and tip is a shortest win, and that a tip is right to call a nest lost. A separate model of the rules maps every position of each supplied nest, and of small random ones. The search is compared with that map from up to 80 positions in each.
+- The sizes of bellies and spaces. The same model has its own, and is compared with the game move by move on random nests.
+- Which reason a refusal gives, and that a nest is read as it's written.
+- The keys, the wording, the picture and when the ending appears. One test wins every nest from the keyboard, and another does so by obeying the words of each tip. Colors aren't tested.
 
 ## The code
 | In src/ | What it has |

@@ -1,5 +1,6 @@
-// The rules as the claims in nest.stet state them. None of this is built into the game. It doesn't
-// call the code that it judges, so that one slip can't change both.
+// The rules as the claims in nest.stet state them. None of this is built into the game. Of the
+// game's functions it only calls `has_room` and `toward`, which have claims of their own, so that
+// one slip can't change both a rule and its claim.
 part of nest
 
 spec fn are_apart(ants: [Ant]) -> Bool {
