@@ -35,33 +35,4 @@ spec fn is_one_slide(now: [Ant], before: [Ant], slider: Size) -> Bool {
 proof fn empty_make_way(now: [Ant], before: [Ant], slider: Size) {
   require are_apart(before), is_one_slide(now, before, slider)
   claim have_empty_made_way(now, before)
-
-  prove every i in 0..now.size {
-    if before[i].drops == 0 {
-      before[i].spot.row - now[i].spot.row
-        == laden_below(now, now[i].spot) - laden_below(before, before[i].spot)
-    }
-  } by {
-    only_slider_counts(now, before, now[i].spot, before[i].spot, slider)
-  }
-}
-
-spec fn is_laden_below(ant: Ant, spot: Spot) -> Bool { ant.drops > 0 and is_above(spot, ant.spot) }
-
-proof fn only_slider_counts(now: [Ant], before: [Ant], to: Spot, from: Spot, slider: Size) {
-  require now.size == before.size
-  require every j in 0..now.size {
-    j == slider or is_laden_below(now[j], to) == is_laden_below(before[j], from)
-  }
-
-  claim laden_below(now, to) - laden_below(before, from)
-    == if slider < now.size {
-      Int(is_laden_below(now[slider], to)) - Int(is_laden_below(before[slider], from))
-    } else {
-      0
-    }
-
-  if now.size > 0 {
-    only_slider_counts(now[..now.size - 1], before[..now.size - 1], to, from, slider)
-  }
 }

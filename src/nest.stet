@@ -164,11 +164,9 @@ pub fn Nest.after(self, move: Move) -> Nest {
   spec moved = next
   prove is_move(moved.ants, @ants, move)
 
-  // These two steps make the proof much quicker and steadier.
+  // This step makes the proof much quicker and steadier.
   prove are_same_ants(moved.ants, @ants) and have_stuck_stayed(moved.ants, @ants)
-  prove moved.has_nothing_climbed(@ants)
   next.settle()
-  prove next.has_slid_from(moved.ants)
   next
 }
 
