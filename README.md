@@ -45,7 +45,7 @@ These hold in any nest, and not just the supplied ones.
 - Undo takes back any other move, or a restart, and restores the position and the count of moves, all the way to the start.
 - A move sets your best score only by winning, and a slower win, an undo or a restart leaves it alone. A nest that's won takes no more moves, and nothing done in one nest changes another.
 - If nectar could pass on two sides, a sip or feed asks which, even if a space is too small for one of them. If it could pass on just one, that's the one that's tried.
-- A tip never outlasts the position that it was for, and opening a nest drops any tip or question.
+- No later action makes a tip stale: while it shows, its move begins a win in the number of moves that it promises. That starts from the check below. Opening a nest drops any tip or question.
 
 The proofs stop short of the keys and the screen. They take the sizes of bellies and spaces from the game's own tables, and don't cover a nest so wide or deep that a 64-bit number overflows.
 

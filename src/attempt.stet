@@ -31,6 +31,8 @@ spec fn Attempt.has_remembered(self, earlier: Attempt) -> Bool {
 spec fn drops_in(nest: Nest) -> Int { nest.ants.sum(ant => ant.drops) }
 
 pub fn Attempt.new(take puzzle: Puzzle) -> Attempt {
+  claim result.now.moves == 0 and result.past.is_empty() and result.fewest_moves is none
+
   Attempt { now: Position { nest: puzzle.start, moves: 0 }, puzzle: Frozen.of(puzzle) }
 }
 
