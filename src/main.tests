@@ -2,6 +2,7 @@
 import sockets { FakeSignals }
 import system { FakeEnv, FakeLog, FakeStdin, FakeStdout }
 import unix { FakeTerminal }
+import extra/tui
 
 with Env = FakeEnv.new(),
   Log = FakeLog.new(),
@@ -10,6 +11,16 @@ with Env = FakeEnv.new(),
   Stdout, Console = FakeStdout.new(),
   Terminal = FakeTerminal.new()
 
+// Runs the game until Ctrl-C, after the keys that are scheduled, and returns its last screen.
+fn last_screen() -> Text {
+  Stdin.after(1h, "\x03")
+  expect main() == 130
+  var screen = tui.Pane.new(80, 24, 0)
+  leaving = Stdout.out.find_bytes("\x1b[?1049l") else panic("it didn't leave the full screen")
+  _ = screen.push(Stdout.out[..leaving])
+  screen.frame(0).text()
+}
+
 test "q quits, and the terminal is put back" {
   // If the q were lost, the program would rightly keep running.
   run_as_written()
@@ -17,6 +28,15 @@ test "q quits, and the terminal is put back" {
   Stdin.after(2s, "q")
   expect main() == 0 and Terminal.mode is :normal
   expect Stdout.out.contains("The First Jar")
+}
+
+test "Esc cancels a question even if the next key comes right behind it" {
+  run_as_written()
+  Stdin.after(1s, "nj\rhsllf")
+  Stdin.after(2s, each("\x1bh", "\x1b\x1b[D"))
+  screen = last_screen()
+  expect not screen.contains("which sister?") and screen.contains("Moves 5")
+  expect screen.contains("2/3")
 }
 
 test "Ctrl-C isn't a success" {
