@@ -1,4 +1,5 @@
 // These tests run the real main on a fake terminal. Time is simulated, so waiting takes no time.
+import random
 import sockets { FakeSignals }
 import system { FakeEnv, FakeLog, FakeStdin, FakeStdout }
 import unix { FakeTerminal }
@@ -37,6 +38,25 @@ test "Esc cancels a question even if the next key comes right behind it" {
   screen = last_screen()
   expect not screen.contains("which sister?") and screen.contains("Moves 5")
   expect screen.contains("2/3")
+}
+
+const keys = "\x1b \r \x7f \x1b[A \x1b[B \x1b[C \x1b[D h j k l s f u r t n ?"
+
+test "keys do the same however quickly they come" (seed: u64) {
+  run_as_written()
+  var rng = random.new(seed), app = App(nests.all()), session = ui.Session.new((80, 24)), time = 1s
+  choices = keys.split(' ').list()
+  for _ in 0..30 {
+    key = choices[rng.below(choices.size)]
+    session.send_keys(key)
+    time += 1ms * rng.below(2) * rng.below(100)
+    Stdin.after(time, key)
+  }
+
+  one_by_one =
+    session.render((edit provider) => with ui.View = edit provider { view.show(edit app) })
+
+  expect last_screen() == one_by_one.text()
 }
 
 test "Ctrl-C isn't a success" {
