@@ -1,3 +1,4 @@
+import colors { ColorSupport }
 import ./layout
 import ./nests
 
@@ -5,6 +6,23 @@ fn drawn(nest: Nest, size: (Int, Int)) -> Text {
   var frame = Frame.new(size)
   draw(edit frame, nest)
   frame.text()
+}
+
+// Returns the picture as a terminal with this palette shows it.
+fn shown_with(palette: ColorSupport, nest: Nest) -> List<tui.Run> {
+  (columns, rows) = nest.burrow.size()
+  var frame = Frame.new((columns * 7, rows * 3)), display = tui.Display.new(tui.Modes { palette })
+  draw(edit frame, nest)
+  var screen = tui.Pane.new(frame.columns, frame.rows, 0)
+  _ = screen.push(display.draw(frame).bytes)
+  screen.frame(0).runs().flat_map(row => row)
+}
+
+test "a shaft's arrow and a store's name can be read on a terminal with 16 colors" {
+  mark = each("↓", "store")
+  run = shown_with(:ansi16, layout.parse(".@0 | . _")).first_where(run => run.text.contains(mark))
+    else panic("it isn't drawn")
+  expect run.style.color != run.style.background
 }
 
 test "each space has its own shape and mark" {
