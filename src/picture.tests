@@ -25,6 +25,23 @@ test "a shaft's arrow and a store's name can be read on a terminal with 16 color
   expect run.style.color != run.style.background
 }
 
+test "no part of a space or an ant is lost in its background, however few the colors" {
+  palette = each(ColorSupport.ansi16, ColorSupport.ansi256, ColorSupport.true_color)
+  space = each("-", "=", ".", "|", "_")
+  ant = each("", "@0", "@1", "@2", "@3", "s0", "s1", "s2", "B0", "B1", "B2", "B3", "B4")
+  room = if space == "-" { 0 } else if space == "=" { 2 } else { 4 }
+  if (ant.last_bytes(1).to_int() else 0) > room { return }
+
+  // A narrow space has earth or an opening behind the ant, according to what's beside it.
+  side = each("#", ".s1")
+  player = if ant.starts_with("@") { "." } else { ".@0" }
+  nest = layout.parse("{player} {side} #\n{side} {space}{ant} {side}\n# {side} #")
+  for run in shown_with(palette, nest) {
+    is_plain_earth_or_air = run.text.replace("░", "").is_blank()
+    expect is_plain_earth_or_air or run.style.color != run.style.background
+  }
+}
+
 test "each space has its own shape and mark" {
   expect drawn(layout.parse("-@0 - = | _"), (35, 3)).lines() == [
     "░v░░░░░░░░░░░░▀▀▀▀▀▀▀┊     ┊┌     ┐",
