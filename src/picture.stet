@@ -29,13 +29,14 @@ table wall_thickness(space: Space) -> (Int, Int) {
   :chamber or :shaft or :store => (0, 0)
 }
 
-// A space's marks, their color, and the color behind them.
+// A space's marks, their color, and the color behind them. Marks of the same hue as their
+// background have to be bright, or a terminal with 16 colors rounds both to one.
 table decoration(space: Space) -> ([Str; 3], Color, Color) {
   :crack   => (["       ", "   0   ", "       "], :rgb(190, 120, 100), dark)
   :tunnel  => (["       ", "  ≤2   ", "       "], :rgb(150, 124, 100), dark)
   :chamber => (["       ", "   ·   ", "       "], :rgb(84, 66, 54), dark)
-  :shaft   => (["┊     ┊", "┊  ↓  ┊", "┊     ┊"], :rgb(116, 140, 184), :rgb(20, 26, 44))
-  :store   => (["┌     ┐", " store ", "└     ┘"], :rgb(112, 190, 120), :rgb(20, 58, 36))
+  :shaft   => (["┊     ┊", "┊  ↓  ┊", "┊     ┊"], :rgb(132, 160, 224), :rgb(20, 26, 44))
+  :store   => (["┌     ┐", " store ", "└     ┘"], :rgb(120, 220, 130), :rgb(20, 58, 36))
 }
 
 // H is her head, and n/c her drops and capacity. A belly of two drops just fills a tunnel.
