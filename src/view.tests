@@ -69,6 +69,11 @@ test "each refusal names the right ant and the right reason" {
   expect after_typing_in(Puzzle("Title", "Lesson", nest, solution), keys).1.contains(reason)
 }
 
+test "an empty follower isn't blamed when it's your own belly that stops a sip" {
+  // You hold 3 of 3, with an empty sister above you and one who holds 2 on the right.
+  expect screen_after("sjss", nest: 11).contains("You can't hold any more")
+}
+
 test "s and f act at once if only one sister could be meant" {
   expect top_row_after("hs", nest: 2) == ".s0 .@2 . . .s1"
   expect top_row_after("hslls", nest: 2) == ". . .s0 .@3 .s0"
