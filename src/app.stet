@@ -100,6 +100,15 @@ pub fn App.begin_transfer(edit self, transfer: Transfer) {
     }
   }
 
+  // If nothing could flow, nothing changes. The player hasn't said which sister she means, so the
+  // reason that she's given is true of them all.
+  claim if not nest.is_stocked()
+      and every side: Direction { not nest.would_flow(transfer.toward(side)) } {
+    identical(@attempts, old @attempts)
+      and @notice is some(:refused(_, reason))
+      and every side: Direction { nest.is_true_of(reason, transfer.toward(side)) }
+  }
+
   if @is_won() { return }
   moves = Direction.all.map(direction => transfer.toward(direction))
   meant = moves.filter(move => @refusal(move) is none or @refusal(move) == :no_room_to_swell)

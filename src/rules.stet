@@ -51,6 +51,34 @@ pub spec fn Nest.would_flow(self, move: Move) -> Bool {
   }
 }
 
+// The refusal tells the truth about the sister, if any, whom this sip or feed is aimed at.
+pub spec fn Nest.is_true_of(self, refusal: Refusal, move: Move) -> Bool {
+  player = @ants[you]
+  every sister in @ants {
+    match move {
+      :step(_) => true
+      :sip(side) => if is_beside(sister.spot, player.spot, side) {
+        is_obstacle(refusal, giver: sister, receiver: player)
+      } else {
+        true
+      }
+      :feed(side) => if is_beside(sister.spot, player.spot, side) {
+        is_obstacle(refusal, giver: player, receiver: sister)
+      } else {
+        true
+      }
+    }
+  }
+}
+
+spec fn is_obstacle(refusal: Refusal, giver: Ant, receiver: Ant) -> Bool {
+  match refusal {
+    :giver_is_empty => giver.drops == 0
+    :receiver_is_full => receiver.drops == receiver.caste.capacity
+    else => false
+  }
+}
+
 spec fn is_whole_transfer(now: [Ant], before: [Ant], giver: Size, receiver: Size) -> Bool {
   (now[giver].drops == 0 or now[receiver].drops == now[receiver].caste.capacity)
     and now[receiver].drops > before[receiver].drops
