@@ -22,6 +22,7 @@
 - Each step, sip and feed counts as one move. A restart can be undone. A nest that's won takes no more moves until it's undone or restarted.
 - Every nest is open from the start, and keeps its position and best win until you quit. Nothing is saved to disk.
 - s and f ask which sister if nectar could pass on several sides. A side counts even if that transfer would be refused for outgrowing a space.
+- If nectar can't pass on any side, the reason that s or f gives is true of every sister beside you.
 - Esc and a key right behind it are two keys. A terminal sends Alt and a letter in the same way, so that counts as Esc and the letter.
 - A tip or a question goes when a nest is opened.
 - The ending is shown once every nest has been won, in any order. A win still counts after an undo or a restart.

@@ -113,8 +113,7 @@ pub fn App.begin_transfer(edit self, transfer: Transfer) {
   moves = Direction.all.map(direction => transfer.toward(direction))
   meant = moves.filter(move => @refusal(move) is none or @refusal(move) == :no_room_to_swell)
   match meant {
-    // This one is refused, and the refusal says why.
-    [] => @play(moves.first_where(move => @refusal(move) != :nobody_there) else moves[0])
+    [] => @notice = @why_nothing_flows(transfer)
     [move] => @play(move)
     else => @notice = :which_sister(transfer)
   }
@@ -156,12 +155,54 @@ pub fn App.open(edit self, index: Size) {
 
 // A nest that's won stays as it is, so that a key held too long can't spoil it.
 fn App.play(edit self, move: Move) {
+  claim if (old self).attempt().now.nest.is_stocked() {
+    identical(self, old self)
+  } else {
+    @has_tried(move, old self)
+  }
+
   if @is_won() { return }
   @notice = none
   @attempts[@current].play(move) catch refusal { @notice = :refused(move, refusal) }
 }
 
+// A receiver who is full comes first, or an empty follower would hide that you can't sip from any
+// sister.
+fn App.why_nothing_flows(self, transfer: Transfer) -> Notice {
+  spec nest = @attempt().now.nest
+  proved require every side: Direction { not nest.would_flow(transfer.toward(side)) }
+  claim result is :refused(_, reason)
+    and every side: Direction { nest.is_true_of(reason, transfer.toward(side)) }
+
+  moves = Direction.all.map(direction => transfer.toward(direction))
+  prove every side: Direction { moves.has(transfer.toward(side)) }
+  if moves.first_where(move => @refusal(move) == :receiver_is_full) is some(move) {
+    return :refused(move, :receiver_is_full)
+  }
+
+  if moves.first_where(move => @refusal(move) == :giver_is_empty) is some(move) {
+    return :refused(move, :giver_is_empty)
+  }
+
+  :refused(moves[0], :nobody_there)
+}
+
 fn App.refusal(self, move: Move) -> Refusal? {
+  spec nest = @attempt().now.nest
+  claim if move is not :step(_) {
+    nest.would_flow(move) == (result is none or result == :no_room_to_swell)
+  }
+
+  claim if move is not :step(_) and not nest.would_flow(move) {
+    result is some(reason)
+      and reason is :nobody_there | :giver_is_empty | :receiver_is_full
+      and nest.is_true_of(reason, move)
+  }
+
+  claim if result == :receiver_is_full and move is not :step(_) {
+    not nest.is_true_of(:giver_is_empty, move)
+  }
+
   _ = @attempt().now.nest.after(move) catch refusal { return refusal }
   none
 }

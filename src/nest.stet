@@ -150,6 +150,20 @@ pub fn Nest.after(self, move: Move) -> Nest {
     @would_flow(move) == (succeeds or fails Refusal.no_room_to_swell)
   }
 
+  // If nothing would flow, the refusal names what's in the way.
+  claim if move is :sip(side) | :feed(side) {
+    (fails Refusal.nobody_there)
+      == not (any ant in @ants { is_beside(ant.spot, @ants[you].spot, side) })
+  }
+
+  claim if move is not :step(_) and not @would_flow(move) {
+    (fails Refusal.nobody_there)
+      or ((fails Refusal.giver_is_empty) and @is_true_of(:giver_is_empty, move))
+      or ((fails Refusal.receiver_is_full)
+        and @is_true_of(:receiver_is_full, move)
+        and not @is_true_of(:giver_is_empty, move))
+  }
+
   // No line of followers or slide goes on forever, and only a spot at an Int's limit can panic.
   claim terminates
   claim never panics except [Spot.toward]
