@@ -193,6 +193,18 @@ test "the whole game can be won from the keyboard, with nothing cut off at 80 by
   }
 }
 
+// Returns what a screen of this size says, with one space between words.
+fn words_on(size: (Int, Int), edit app: App) -> Text {
+  var session = ui.Session.new(size)
+  render(edit session, edit app).words().list().join(" ")
+}
+
+test "a narrow screen shows the end of a lesson, and how to go on after a win" {
+  var won = after_typing(first_solution).0, second = after_typing("", nest: 2).0
+  expect words_on((60, 16), edit second).contains("the receiver is full.")
+  expect words_on((40, 12), edit won).contains("Press Enter for the next nest.")
+}
+
 test "all of each nest is on an 80 by 24 screen" {
   index = each(0..nests.all().size)
   start = nests.all()[index].start
