@@ -205,6 +205,26 @@ test "a narrow screen shows the end of a lesson, and how to go on after a win" {
   expect words_on((40, 12), edit won).contains("Press Enter for the next nest.")
 }
 
+// You're in sight, and so is the whole message, at every width from 40 to 80.
+fn expect_whole(message: Str, edit app: App) {
+  for columns in 40..=80 {
+    words = words_on((columns, 12), edit app)
+    expect words.contains(message.replace("\n", " ")) and words.contains("@")
+  }
+}
+
+test "every lesson and win can be read in full, on a screen as small as 40 by 12" {
+  puzzle = each(nests.all())
+
+  // With no other nest, a win brings the ending.
+  is_last = each(false, true)
+  var app = App(if is_last { [puzzle] } else { [puzzle, puzzle] })
+  var session = ui.Session.new((40, 12))
+  expect_whole(puzzle.lesson, edit app)
+  for move in puzzle.solution { type_move(edit session, edit app, move) }
+  expect_whole(wording.for_win(app.attempt(), is_last), edit app)
+}
+
 test "all of each nest is on an 80 by 24 screen" {
   index = each(0..nests.all().size)
   start = nests.all()[index].start
