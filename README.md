@@ -5,7 +5,7 @@ A pushing puzzle for the terminal, in which the crates are your sisters. The dry
     stet build
     tmp/main
 
-It looks best in color at 80 by 24 or larger. On a smaller screen the nest scrolls.
+It looks best in color at 80 by 24 or larger. On a smaller screen the nest scrolls with you, and the heading and the list of nests may be cut short. Lessons and wins can be read in full down to 40 by 12.
 
 ## How to play
 You are `@`. The label `1/4` means that an ant holds 1 drop and has room for 4.

@@ -35,21 +35,31 @@ pub fn show(edit app: App) {
 }
 
 fn nest_page(edit app: App) {
-  heading(app)
-  ui.canvas((edit frame) => picture.draw(edit frame, app.attempt().now.nest))
-  ui.column(height: :fixed(2), padding: (1, 0), () => message(app))
-  key_line([
-    ("←↑↓→", "move"),
-    ("s", "sip"),
-    ("f", "feed"),
-    ("u", "undo"),
-    ("r", "restart"),
-    ("t", "tip"),
-    ("n", "nests"),
-    ("?", "rules"),
-    ("q", "quit"),
-  ])
+  ui.with_size((columns, rows) => {
+    heading(app)
+    ui.canvas((edit frame) => picture.draw(edit frame, app.attempt().now.nest))
+    ui.column(height: :fixed(message_rows(columns, rows)), padding: (1, 0), () => message(app))
+    key_line([
+      ("←↑↓→", "move"),
+      ("s", "sip"),
+      ("f", "feed"),
+      ("u", "undo"),
+      ("r", "restart"),
+      ("t", "tip"),
+      ("n", "nests"),
+      ("?", "rules"),
+      ("q", "quit"),
+    ])
+  })
+
   handle_play_keys(edit app)
+}
+
+// A narrow screen wraps a message onto more rows, but on a short one the nest needs them more. This
+// doesn't depend on the message, so that the nest stays still when that changes.
+fn message_rows(columns: Size, rows: Size) -> Size {
+  needed = if columns >= 80 { 2 } else if columns >= 54 { 3 } else { 4 }
+  (rows / 3).clamp(2, needed)
 }
 
 fn handle_play_keys(edit app: App) {
