@@ -45,7 +45,10 @@ spec fn begins_a_win(move: Move, moves_left: Size, nest: Nest) -> Bool {
 // The move has been made, or the rules refuse it and the notice says so.
 spec fn App.has_tried(self, move: Move, earlier: App) -> Bool {
   if earlier.attempt().now.nest.after(move) returns next {
-    @current == earlier.current and identical(@attempt().now.nest, next) and @notice is none
+    @current == earlier.current
+      and identical(@attempt().now.nest, next)
+      and @attempt().has_counted_move(earlier.attempt())
+      and @notice is none
   } else {
     identical(@attempts, earlier.attempts)
       and @notice is some(:refused(refused, _))
@@ -121,6 +124,8 @@ pub fn App.begin_transfer(edit self, transfer: Transfer) {
 
 // Names the next move on a shortest way to win from here.
 pub fn App.ask_for_tip(edit self) {
+  claim @current == old @current and identical(@attempts, old @attempts)
+
   if @is_won() { return }
   @notice = match solver.shortest_solution(@attempt().now.nest) {
     some(moves) => :tip(moves[0], moves.size)
@@ -128,19 +133,31 @@ pub fn App.ask_for_tip(edit self) {
   }
 }
 
-pub fn App.dismiss_notice(edit self) { @notice = none }
+pub fn App.dismiss_notice(edit self) {
+  claim @current == old @current and identical(@attempts, old @attempts)
+
+  @notice = none
+}
 
 pub fn App.undo(edit self) {
+  claim @current == old @current and @attempt().has_undone((old self).attempt())
+
   @notice = if @attempts[@current].undo() { none } else { :nothing_to_undo }
 }
 
 pub fn App.restart(edit self) {
+  claim @current == old @current and @attempt().has_restarted((old self).attempt())
+
   @attempts[@current].restart()
   @notice = none
 }
 
 // After the last nest comes the first.
-pub fn App.open_next(edit self) { @open((@current + 1) % @attempts.size) }
+pub fn App.open_next(edit self) {
+  claim @notice is none and identical(@attempts, old @attempts)
+
+  @open((@current + 1) % @attempts.size)
+}
 
 pub fn App.open(edit self, index: Size) {
   require index < @attempts.size

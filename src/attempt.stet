@@ -28,6 +28,28 @@ spec fn Attempt.has_remembered(self, earlier: Attempt) -> Bool {
   identical(@puzzle, earlier.puzzle) and identical(@past, earlier.past + [Frozen.of(earlier.now)])
 }
 
+// One move has been counted and remembered. Only a win sets the best score, and a slower win never
+// spoils it.
+pub spec fn Attempt.has_counted_move(self, earlier: Attempt) -> Bool {
+  is_best =
+    @now.nest.is_stocked() and not (earlier.fewest_moves is some(best) and best <= @now.moves)
+  @now.moves == earlier.now.moves + 1
+    and @has_remembered(earlier)
+    and @fewest_moves == if is_best { @now.moves } else { earlier.fewest_moves }
+}
+
+pub spec fn Attempt.has_restarted(self, earlier: Attempt) -> Bool {
+  identical(@now.nest, @puzzle.start)
+    and @now.moves == 0
+    and @fewest_moves == earlier.fewest_moves
+    and if earlier.now.moves > 0 { @has_remembered(earlier) } else { identical(self, earlier) }
+}
+
+pub spec fn Attempt.has_undone(self, later: Attempt) -> Bool {
+  @fewest_moves == later.fewest_moves
+    and if later.past.size > 0 { later.has_remembered(self) } else { identical(self, later) }
+}
+
 spec fn drops_in(nest: Nest) -> Int { nest.ants.sum(ant => ant.drops) }
 
 pub fn Attempt.new(take puzzle: Puzzle) -> Attempt {
@@ -40,16 +62,7 @@ pub fn Attempt.play(edit self, move: Move) {
   claim if fails { identical(self, old self) }
   claim succeeds == ((old @now.nest).after(move) succeeds)
   claim if succeeds {
-    identical(@now.nest, (old @now.nest).after(move))
-      and @now.moves == old @now.moves + 1
-      and @has_remembered(old self)
-  }
-
-  // Only a win sets the best score, and a slower win never spoils it.
-  claim if succeeds {
-    is_best =
-      @now.nest.is_stocked() and not (old @fewest_moves is some(best) and best <= @now.moves)
-    @fewest_moves == if is_best { @now.moves } else { old @fewest_moves }
+    identical(@now.nest, (old @now.nest).after(move)) and @has_counted_move(old self)
   }
 
   @go_to(Position { nest: @now.nest.after(move), moves: @now.moves + 1 })
@@ -60,9 +73,7 @@ pub fn Attempt.play(edit self, move: Move) {
 
 // A restart can be undone, like a move.
 pub fn Attempt.restart(edit self) {
-  claim identical(@now.nest, @puzzle.start) and @now.moves == 0
-  claim if old @now.moves > 0 { @has_remembered(old self) } else { identical(self, old self) }
-  claim @fewest_moves == old @fewest_moves
+  claim @has_restarted(old self)
 
   if @now.moves > 0 { @go_to(Position { nest: @puzzle.start, moves: 0 }) }
 }
@@ -70,8 +81,7 @@ pub fn Attempt.restart(edit self) {
 // Returns false if there's nothing to take back.
 pub fn Attempt.undo(edit self) -> Bool {
   claim result == (old @past.size > 0)
-  claim if result { (old self).has_remembered(self) } else { identical(self, old self) }
-  claim @fewest_moves == old @fewest_moves
+  claim @has_undone(old self)
 
   previous = @past.pop() else return false
   @now = previous.value
