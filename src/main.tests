@@ -76,3 +76,9 @@ test "it says so if there's no terminal" {
   Terminal.attached = false
   expect main() == 1 and Log.lines.any(line => line.contains("can't use the terminal"))
 }
+
+test "an option that it doesn't know is refused, before it takes over the terminal" {
+  Env.arguments = ["--easy"]
+  expect main() == 2 and Stdout.out.is_empty()
+  expect Log.lines.any(line => line.contains("unknown option --easy"))
+}

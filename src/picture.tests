@@ -42,6 +42,17 @@ test "no part of a space or an ant is lost in its background, however few the co
   }
 }
 
+test "you, a sister who can be pushed and one who is stuck have bellies of different colors" {
+  palette = each(ColorSupport.ansi16, ColorSupport.ansi256, ColorSupport.true_color)
+  runs = shown_with(palette, layout.parse(".@3 . .s1 . .B3 . .s2 . .B4"))
+  [yours, small_half, big_half, small_full, big_full] = runs
+      .filter(run => run.text.contains("/"))
+      .map(run => run.style.color)
+    else panic("there aren't five labels")
+  expect small_half == big_half and small_full == big_full
+  expect yours != small_half and yours != small_full and small_half != small_full
+}
+
 test "each space has its own shape and mark" {
   expect drawn(layout.parse("-@0 - = | _"), (35, 3)).lines() == [
     "░v░░░░░░░░░░░░▀▀▀▀▀▀▀┊     ┊┌     ┐",
