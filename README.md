@@ -44,8 +44,9 @@ These hold in any nest, and not just the supplied ones.
 - A move that's refused leaves the position, the count of moves and the undo history as they were.
 - Undo takes back any other move, or a restart, and restores the position and the count of moves, all the way to the start.
 - A move sets your best score only by winning, and a slower win, an undo or a restart leaves it alone. A nest that's won takes no more moves, and nothing done in one nest changes another.
-- If nectar could pass on two sides, a sip or feed asks which, even if a space is too small for one of them. If it could pass on just one, that's the one that's tried.
+- If nectar could pass on two sides, a sip or feed asks which, even if a space is too small for one of them. If it could pass on just one, that's the one that's tried. If it can't pass on any, nothing changes, and the reason given is true of every sister beside you.
 - No later action makes a tip stale: while it shows, its move begins a win in the number of moves that it promises. That starts from the check below. Opening a nest drops any tip or question.
+- Asking for a tip, canceling a question or opening a nest changes no position, undo history or score.
 
 The proofs stop short of the keys and the screen. They take the sizes of bellies and spaces from the game's own tables, and don't cover a nest so wide or deep that a 64-bit number overflows.
 
@@ -55,8 +56,9 @@ Each nest's solution is replayed when the game starts, and the solution behind a
 ## What's only tested
 - That each par and tip is a shortest win, and that a tip is right to call a nest lost. A separate model of the rules maps every position of each supplied nest, and of small random ones. The search is compared with that map from up to 80 positions in each.
 - The sizes of bellies and spaces. The same model has its own, and is compared with the game move by move on random nests.
-- Which reason a refusal gives, and that a nest is read as it's written.
-- The keys, the wording, the picture and when the ending appears. One test wins every nest from the keyboard, and another does so by obeying the words of each tip. Colors aren't tested.
+- Which reason a refusal gives, beyond what's proved above, and that a nest is read as it's written.
+- The keys, the wording, the picture and when the ending appears. One test wins every nest from the keyboard, and another does so by obeying the words of each tip. Keys are tried at any speed through the whole program.
+- That no mark or ant is the color of its background, with 16 colors or more, and that a stuck sister's belly has a color of its own. How well the colors contrast isn't tested.
 
 ## The code
 | In src/ | What it has |

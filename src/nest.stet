@@ -121,7 +121,7 @@ pub fn Nest.after(self, move: Move) -> Nest {
     }
   }
 
-  // No trick takes nectar up a shaft.
+  // No ant carries nectar up into a shaft. It can still be passed up one, from mouth to mouth.
   claim if succeeds { result.has_nothing_climbed(@ants) }
 
   // Nobody is left in mid-slide.
