@@ -4,12 +4,18 @@ import ./puzzle { Puzzle }
 
 pub data Position { nest: Nest, moves: Size }
 
+// Something that undo can take back.
+pub type Action = play(Move) | restart
+
+// `history` has the action that was taken from each position in `past`.
 pub type Attempt {
   pub readonly puzzle: Frozen<Puzzle>,
   pub readonly now: Position,
-  pub readonly fewest_moves: Size? = none,
+  pub readonly best_win: List<Move>? = none,
+  pub readonly history: List<Action> = [],
   past: List<Frozen<Position>> = [],
 }
+  claim @history.size == @past.size
   // However the player moves, undoes and restarts, the nest holds the drops that it began with.
   claim drops_in(@now.nest) == drops_in(@puzzle.start)
   claim every position in @past { drops_in(position.nest) == drops_in(@puzzle.start) }
@@ -25,38 +31,42 @@ spec fn is_start_if_unmoved(position: Position, start: Nest) -> Bool {
 
 // This attempt's past is the earlier one's, followed by the position that it had reached.
 spec fn Attempt.has_remembered(self, earlier: Attempt) -> Bool {
-  identical(@puzzle, earlier.puzzle) and identical(@past, earlier.past + [Frozen.of(earlier.now)])
+  identical(@puzzle, earlier.puzzle)
+    and identical(@past, earlier.past + [Frozen.of(earlier.now)])
+    and @history[..@history.size - 1] == earlier.history
 }
 
 // One move has been counted and remembered. Only a win sets the best score, and a slower win never
 // spoils it.
 pub spec fn Attempt.has_counted_move(self, earlier: Attempt) -> Bool {
   is_best =
-    @now.nest.is_stocked() and not (earlier.fewest_moves is some(best) and best <= @now.moves)
+    @now.nest.is_stocked() and not (earlier.fewest_moves() is some(best) and best <= @now.moves)
   @now.moves == earlier.now.moves + 1
     and @has_remembered(earlier)
-    and @fewest_moves == if is_best { @now.moves } else { earlier.fewest_moves }
+    and if is_best { @fewest_moves() == @now.moves } else { @best_win == earlier.best_win }
 }
 
 pub spec fn Attempt.has_restarted(self, earlier: Attempt) -> Bool {
   identical(@now.nest, @puzzle.start)
     and @now.moves == 0
-    and @fewest_moves == earlier.fewest_moves
+    and @best_win == earlier.best_win
     and if earlier.now.moves > 0 { @has_remembered(earlier) } else { identical(self, earlier) }
 }
 
 pub spec fn Attempt.has_undone(self, later: Attempt) -> Bool {
-  @fewest_moves == later.fewest_moves
+  @best_win == later.best_win
     and if later.past.size > 0 { later.has_remembered(self) } else { identical(self, later) }
 }
 
 spec fn drops_in(nest: Nest) -> Int { nest.ants.sum(ant => ant.drops) }
 
 pub fn Attempt.new(take puzzle: Puzzle) -> Attempt {
-  claim result.now.moves == 0 and result.past.is_empty() and result.fewest_moves is none
+  claim result.now.moves == 0 and result.past.is_empty() and result.best_win is none
 
   Attempt { now: Position { nest: puzzle.start, moves: 0 }, puzzle: Frozen.of(puzzle) }
 }
+
+pub fn Attempt.fewest_moves(self) -> Size? { @best_win?.size }
 
 pub fn Attempt.play(edit self, move: Move) {
   claim if fails { identical(self, old self) }
@@ -65,9 +75,9 @@ pub fn Attempt.play(edit self, move: Move) {
     identical(@now.nest, (old @now.nest).after(move)) and @has_counted_move(old self)
   }
 
-  @go_to(Position { nest: @now.nest.after(move), moves: @now.moves + 1 })
-  if @now.nest.is_won() {
-    @fewest_moves = min(@now.moves, @fewest_moves else @now.moves)
+  @go_to(Position { nest: @now.nest.after(move), moves: @now.moves + 1 }, :play(move))
+  if @now.nest.is_won() and not (@fewest_moves() is some(best) and best <= @now.moves) {
+    @best_win = @moves_since_restart()
   }
 }
 
@@ -75,7 +85,7 @@ pub fn Attempt.play(edit self, move: Move) {
 pub fn Attempt.restart(edit self) {
   claim @has_restarted(old self)
 
-  if @now.moves > 0 { @go_to(Position { nest: @puzzle.start, moves: 0 }) }
+  if @now.moves > 0 { @go_to(Position { nest: @puzzle.start, moves: 0 }, :restart) }
 }
 
 // Returns false if there's nothing to take back.
@@ -84,15 +94,29 @@ pub fn Attempt.undo(edit self) -> Bool {
   claim @has_undone(old self)
 
   previous = @past.pop() else return false
+  _ = @history.pop()
   @now = previous.value
   true
 }
 
-fn Attempt.go_to(edit self, take next: Position) {
+fn Attempt.go_to(edit self, take next: Position, action: Action) {
   proved require drops_in(next.nest) == drops_in(@puzzle.start) and next.nest.is_at_rest()
   proved require is_start_if_unmoved(next, @puzzle.start)
 
   @past.push(Frozen.of(replace(edit @now, next)))
+  @history.push(action)
+}
+
+fn Attempt.moves_since_restart(self) -> List<Move> {
+  var moves = List<Move>()
+  for action in @history {
+    match action {
+      :play(move) => moves.push(move)
+      :restart => moves.clear()
+    }
+  }
+
+  moves
 }
 
 // Only the prover uses this. Undo takes back any move, and restores the past too, so the next undo

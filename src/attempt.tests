@@ -3,8 +3,6 @@ import ./model { all_moves }
 import ./nest { Refusal }
 import ./nests
 
-type Action = play(Move) | restart
-
 fn new_attempt() -> Attempt { Attempt(Puzzle("Title", "Lesson", ".@0 .s1 _\n. . .", "R")) }
 
 test "undo goes back through every move and restart, to the start" (actions: List<Action>) {
@@ -42,7 +40,7 @@ test "any move can be taken back from anywhere along each solution, and then the
     }
 
     for shown in reverse seen { expect attempt.undo() and attempt.shown() == shown }
-    expect not attempt.undo() and attempt.fewest_moves == puzzle.par()
+    expect not attempt.undo() and attempt.fewest_moves() == puzzle.par()
   }
 }
 
@@ -87,10 +85,22 @@ test "a move that's refused isn't counted" {
 test "the best win outlasts a restart and a slower win" {
   var attempt = new_attempt()
   slow: List<Move> = [:step(:down), :step(:up), :step(:right)]
-  expect attempt.fewest_moves is none
+  expect attempt.fewest_moves() is none
   for (moves, best) in [(slow, 3), ([:step(:right)], 1), (slow, 1)] {
     for move in moves { attempt.play(move) }
     attempt.restart()
-    expect attempt.fewest_moves == best and attempt.now == new_attempt().now
+    expect attempt.fewest_moves() == best and attempt.now == new_attempt().now
   }
+}
+
+test "the history has what undo could take back, and the best win has only its own moves" {
+  var attempt = new_attempt()
+  attempt.restart()
+  attempt.play(:step(:down))
+  attempt.restart()
+  expect attempt.play(:step(:up)) fails Refusal.solid_earth
+  attempt.play(:step(:right))
+  expect attempt.history == [:play(:step(:down)), :restart, :play(:step(:right))]
+  expect attempt.undo() and attempt.history == [:play(:step(:down)), :restart]
+  expect attempt.best_win is some([:step(:right)])
 }

@@ -94,7 +94,7 @@ fn heading(app: App) {
 
 fn message(app: App) {
   if app.is_won() {
-    are_all_won = app.attempts.all(attempt => attempt.fewest_moves is not none)
+    are_all_won = app.attempts.all(attempt => attempt.best_win is not none)
     ui.text(wording.for_win(app.attempt(), are_all_won), style: Style { color: :green, bold: true })
   } else if app.notice is some(notice) {
     color: tui.Color = if notice is :refused(_, _) { :red } else { :cyan }
@@ -123,7 +123,7 @@ fn menu_page(edit app: App, selected: Size) {
 
 fn menu_cell(attempt: Attempt, row: Size, column: Size) -> Text {
   par = attempt.puzzle.par()
-  match (column, attempt.fewest_moves) {
+  match (column, attempt.fewest_moves()) {
     (0, _) => "{row + 1}"
     (1, _) => attempt.puzzle.title
     (2, _) => "{par}"
