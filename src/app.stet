@@ -2,6 +2,7 @@
 import ./attempt { Attempt }
 import ./burrow { Direction }
 import ./nest { Move, Nest, Refusal }
+import ./progress { NestProgress, Progress }
 import ./puzzle { Puzzle, is_solution }
 import ./solver
 
@@ -60,6 +61,29 @@ pub fn App.new(puzzles: [Puzzle]) -> App {
   require puzzles.size > 0
 
   App { attempts: puzzles.map(puzzle => Attempt(puzzle)) }
+}
+
+// Plays the saved moves again, just as the keys would. Returns none unless that leaves the same
+// progress, so a move that can't be made or a score that wasn't earned is never believed.
+pub fn App.restore(puzzles: [Puzzle], saved: Progress) -> App? {
+  if saved.nests.size != puzzles.size or saved.current >= puzzles.size { return none }
+  var app = App(puzzles)
+  for index, nest in saved.nests {
+    app.open(index)
+    app.replay(nest)
+  }
+
+  app.open(saved.current)
+  if app.progress() == saved { app } else { none }
+}
+
+pub fn App.progress(self) -> Progress {
+  Progress {
+    current: @current,
+    nests: @attempts.map(attempt => {
+      NestProgress { history: attempt.history, best_win: attempt.best_win }
+    }),
+  }
 }
 
 pub fn App.attempt(self) -> read Attempt { @attempts[@current] }
@@ -168,6 +192,21 @@ pub fn App.open(edit self, index: Size) {
   @current = index
   @page = :nest
   @notice = none
+}
+
+// The best win is played and taken back first, since the history may no longer have it.
+fn App.replay(edit self, saved: NestProgress) {
+  if saved.best_win is some(moves) {
+    for move in moves { @play(move) }
+    for _ in moves { @undo() }
+  }
+
+  for action in saved.history {
+    match action {
+      :play(move) => @play(move)
+      :restart => @restart()
+    }
+  }
 }
 
 // A nest that's won stays as it is, so that a key held too long can't spoil it.

@@ -1,5 +1,6 @@
 // The supplied nests, in the order that they're played. Making one replays its solution, so a nest
-// that can't be won is never offered.
+// that can't be won is never offered. Saved progress is replayed in these nests, so a change to
+// them or their order makes it count as damaged.
 import ./puzzle { Puzzle }
 
 pub fn all() -> List<Puzzle> {
