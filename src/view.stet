@@ -9,6 +9,8 @@ import ./wording
 
 const key_style = Style { color: :yellow, bold: true }
 
+const warning_style = Style { color: :red, bold: true }
+
 const menu_columns = [
   ui.TableColumn { title: "Nest", width: :fixed(4), align: :right },
   ui.TableColumn { title: "Name", width: :fixed(24) },
@@ -24,9 +26,9 @@ table keys_for(direction: Direction) -> [Key; 2] {
 }
 
 // This runs again after every key, so the state may only change inside a handler.
-pub fn show(edit app: App) {
+pub fn show(edit app: App, warnings: [Text] = []) {
   match app.page {
-    :nest => nest_page(edit app)
+    :nest => nest_page(edit app, warnings)
     :menu(selected) => menu_page(edit app, selected)
     :rules => rules_page(edit app)
   }
@@ -34,9 +36,15 @@ pub fn show(edit app: App) {
   if ui.is_pressed(:char('q')) { ui.quit() }
 }
 
-fn nest_page(edit app: App) {
+// Warnings take their rows from the picture, which has two to spare at 80 by 24.
+fn nest_page(edit app: App, warnings: [Text]) {
   ui.with_size((columns, rows) => {
     heading(app)
+    ui.column(
+      padding: (1, 0),
+      () => for warning in warnings { ui.text(warning, style: warning_style) },
+    )
+
     ui.canvas((edit frame) => picture.draw(edit frame, app.attempt().now.nest))
     ui.column(height: :fixed(message_rows(columns, rows)), padding: (1, 0), () => message(app))
     key_line([

@@ -7,8 +7,10 @@ import ./puzzle { Puzzle }
 const escape = "\x1b"
 const first_solution = "jllkljjj"
 
-fn render(edit session: ui.Session, edit app: App) -> Text {
-  session.render((edit provider) => with ui.View = edit provider { show(edit app) }).text()
+fn render(edit session: ui.Session, edit app: App, warnings: [Text] = []) -> Text {
+  session
+    .render((edit provider) => with ui.View = edit provider { show(edit app, warnings) })
+    .text()
 }
 
 // Returns the state and the screen after these keys are typed in a nest, which counts from 1.
@@ -194,9 +196,9 @@ test "the whole game can be won from the keyboard, with nothing cut off at 80 by
 }
 
 // Returns what a screen of this size says, with one space between words.
-fn words_on(size: (Int, Int), edit app: App) -> Text {
+fn words_on(size: (Int, Int), edit app: App, warnings: [Text] = []) -> Text {
   var session = ui.Session.new(size)
-  render(edit session, edit app).words().list().join(" ")
+  render(edit session, edit app, warnings).words().list().join(" ")
 }
 
 test "a narrow screen shows the end of a lesson, and how to go on after a win" {
@@ -225,13 +227,32 @@ test "every lesson and win can be read in full, on a screen as small as 40 by 12
   expect_whole(wording.for_win(app.attempt(), is_last), edit app)
 }
 
-test "all of each nest is on an 80 by 24 screen" {
+// Each of these is as long as a row can be at 80 columns.
+const longest_warnings: List<Text> = ["{"first ".repeat(12)}warned", "{"other ".repeat(12)}warned"]
+
+test "warnings hide no lesson, tip, question or win, and aren't hidden by one" {
+  (keys, message) = each(
+    ("", "or the receiver is full."),
+    ("t", "You can win in 9 moves from here."),
+    ("hsllf", "Feed which sister? Press an arrow, or Esc to cancel."),
+    ("hsllshjjfj", "in a perfect 9 moves! Press Enter for the next nest."),
+  )
+
+  var app = after_typing(keys, nest: 2).0
+  (size, warnings) = each(((80, 24), longest_warnings[..]), ((40, 12), longest_warnings[..1]))
+  words = words_on(size, edit app, warnings)
+  expect words.contains(message) and words.contains("@") and words.contains("q quit")
+  for warning in warnings { expect words.contains(warning) }
+}
+
+test "all of each nest is on an 80 by 24 screen, even with two warnings" {
   index = each(0..nests.all().size)
   start = nests.all()[index].start
   (columns, rows) = start.burrow.size()
   var whole = tui.Frame.new((columns * 7, rows * 3))
   picture.draw(edit whole, start)
-  lines = screen_after("", nest: index + 1).lines()
+  var app = after_typing("", nest: index + 1).0, session = ui.Session.new((80, 24))
+  lines = render(edit session, edit app, longest_warnings[..each(0..=2)]).lines()
   var at = 0
   for line in whole.text().lines() {
     at += 1 + (lines[at..].find_where(shown => shown.contains(line)) else panic("cut off: {line}"))
