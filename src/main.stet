@@ -8,7 +8,9 @@ import terminal
 import extra/term_ui as ui
 import ./app { App }
 import ./nests
+import ./save_file { SaveFile }
 import ./view
+import ./wording
 
 // The Living Pantry, a pushing puzzle in a honeypot ant nest. Press ? in the game for its rules.
 data Options is cli.Cli {}
@@ -19,25 +21,34 @@ const time_to_stop = 5s
 // No key uses Alt, so Esc and a key right behind it are two keys.
 const ui_options = ui.Options { uses_alt: false }
 
-// Takes over the terminal, runs the view until it ends, and then puts the terminal back.
-fn run_on_screen(edit app: App) -> ui.Ending {
-  (ending, received) = terminal.full_screen(time_to_stop, screen => with ScreenIo = screen.io() {
-    ui.run(edit app, ui_options, (edit draft, edit provider) => with ui.View = edit provider {
-      view.show(edit draft)
-    })
-  })
+// Carries on from the saved progress. Returns how the game ended, and why if it couldn't be saved.
+fn play() -> (ui.Ending, save_file.Problem?) {
+  var file = SaveFile()
+  var app = file.load() else App(nests.all())
+  ending = ui.run(
+    edit app,
+    ui_options,
+    (edit draft, edit provider) => with ui.View = edit provider { view.show(edit draft) },
+  )
+
+  as_cleanup(() => file.save(app.progress())) catch problem { return (ending, problem) }
+  (ending, none)
+}
+
+// Takes over the terminal, plays until the game ends, and then puts the terminal back.
+fn run_on_screen() -> ui.Ending {
+  ((ending, problem), received) =
+    terminal.full_screen(time_to_stop, screen => with ScreenIo = screen.io() { play() })
+  if problem is some(reason) { io.print_error("pantry: {wording.for_problem(reason)}") }
 
   // If a signal stopped the program, it exits by that signal once main has returned.
   if received is some(signal) { Signals.exit_with_signal(signal) }
   ending
 }
 
-fn main() -> u8 {
+pub fn main() -> u8 {
   _ = cli.read<Options>("pantry") catch e { return cli.report(e) }
-  var app = App(nests.all())
-  ending = run_on_screen(edit app) catch e {
-    return io.report(1, "pantry: can't use the terminal: {e}")
-  }
+  ending = run_on_screen() catch e { return io.report(1, "pantry: can't use the terminal: {e}") }
 
   match ending {
     :quit => 0

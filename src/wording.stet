@@ -3,6 +3,7 @@ import ./app { Notice }
 import ./attempt { Attempt }
 import ./burrow { Direction }
 import ./nest { Move, Refusal }
+import ./save_file { Problem }
 
 pub const rules = """
   The dry season is coming, and your sisters are the colony's only jars.
@@ -82,4 +83,17 @@ pub fn for_win(attempt: Attempt, are_all_won: Bool) -> Text {
   } else {
     "{score}\nPress Enter for the next nest."
   }
+}
+
+// This has to fit on one row of an 80-column screen.
+pub fn for_problem(problem: Problem) -> Text {
+  reason = match problem {
+    :no_folder => "there's no home folder to save it in"
+    :other_progress => "it would replace other saved progress"
+    :disk(:not_folder) => "a file is in the way of its folder"
+    :disk(:not_file) => "a pipe or a device is in its place"
+    :disk(error) => "{error}"
+  }
+
+  "Progress isn't being saved: {reason}."
 }

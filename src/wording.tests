@@ -1,3 +1,5 @@
+import system { FsError }
+
 test for_move {
   :step(:up)    => "go up"
   :step(:down)  => "go down"
@@ -7,4 +9,10 @@ test for_move {
   :sip(:left)   => "sip from the sister on the left"
   :feed(:down)  => "feed the sister below you"
   :feed(:right) => "feed the sister on the right"
+}
+
+test "the warning about saving fits on one row, whatever the disk says" {
+  problem =
+    each([Problem.no_folder, :other_progress] + FsError.all.map(error => Problem.disk(error)))
+  expect for_problem(problem).char_count() <= 78
 }

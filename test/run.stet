@@ -20,6 +20,8 @@ fn main() {
     output: :terminal,
     rows: 24,
     columns: 80,
+    // This keeps the test away from a player's own progress.
+    settings: [exec.EnvVar { name: "XDG_STATE_HOME", value: "state" }],
     input_permit: exec.any_input(),
   }
 
