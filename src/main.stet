@@ -4,9 +4,11 @@
 import cli
 import io
 import screen_io { ScreenIo }
+import tasks
 import terminal
 import extra/term_ui as ui
 import ./app { App }
+import ./autosave { Autosave }
 import ./nests
 import ./save_file { SaveFile }
 import ./view
@@ -19,20 +21,30 @@ data Options is cli.Cli {}
 const time_to_stop = 5s
 
 // No key uses Alt, so Esc and a key right behind it are two keys.
-const ui_options = ui.Options { uses_alt: false }
+const ui_options = ui.Options { uses_alt: false, redraw_on: autosave.warnings_changed }
+
+fn warnings() -> List<Text> {
+  if Autosave.problem() is some(problem) { [wording.for_problem(problem)] } else { [] }
+}
+
+fn run_view(take app: App) -> ui.Ending {
+  ui.run(edit app, ui_options, (edit draft, edit provider) => with ui.View = edit provider {
+    view.show(edit draft, warnings())
+    autosave.keep(draft)
+  })
+}
 
 // Carries on from the saved progress. Returns how the game ended, and why if it couldn't be saved.
 fn play() -> (ui.Ending, save_file.Problem?) {
   var file = SaveFile()
-  var app = file.load() else App(nests.all())
-  ending = ui.run(
-    edit app,
-    ui_options,
-    (edit draft, edit provider) => with ui.View = edit provider { view.show(edit draft) },
-  )
-
-  as_cleanup(() => file.save(app.progress())) catch problem { return (ending, problem) }
-  (ending, none)
+  app = file.load() else App(nests.all())
+  with Autosave = autosave.Handover(app.progress()) {
+    // If saving doesn't work, the first screen says so.
+    autosave.save_if_due(edit file)
+    (_, ending) = tasks.race(() => autosave.run(edit file), () => run_view(app))
+    autosave.save_if_due(edit file)
+    (ending, Autosave.problem())
+  }
 }
 
 // Takes over the terminal, plays until the game ends, and then puts the terminal back.

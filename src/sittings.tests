@@ -2,7 +2,10 @@
 // the next.
 import extra/term_ui as ui
 import extra/tui
-import server/scenarios { HostProcess, main_host, read_file, start_command, wait, write_file }
+import server/scenarios {
+  HostProcess, main_host, power_loss, read_file, read_file_bytes, remove_file, set_disk_fault,
+  start_command, wait, write_file,
+}
 import ./app { App }
 import ./main
 import ./nests
@@ -17,13 +20,18 @@ fn on_machine(settings: [Str] = ["XDG_STATE_HOME=/state"], scene: fn()) {
   scenarios.run(main.main, autostart: false, settings: settings, scene)
 }
 
-// Types the keys, and returns what the screen says a moment later, with one space between words.
-fn press(game: HostProcess, keys: Str = "") -> Text {
+// Returns what the screen says, with one space between words.
+fn screen(game: HostProcess) -> Text {
+  var pane = tui.Pane.new(80, 24, 0)
+  _ = pane.push(game.terminal_output().bytes)
+  pane.frame(0).text().words().list().join(" ")
+}
+
+// Types the keys, and returns the screen a moment later.
+fn press(game: HostProcess, keys: Str) -> Text {
   game.type_text(keys)
   wait(200ms)
-  var screen = tui.Pane.new(80, 24, 0)
-  _ = screen.push(game.terminal_output().bytes)
-  screen.frame(0).text().words().list().join(" ")
+  screen(game)
 }
 
 fn start(keys: Str = "") -> HostProcess {
@@ -56,9 +64,9 @@ test "the open nest, its position, its undo history and the wins outlast q" with
     session.send_keys("nj\rhsl")
     unbroken =
       session.render((edit provider) => with ui.View = edit provider { view.show(edit app) })
-    expect press(game) == unbroken.text().words().list().join(" ")
-    expect press(game, "n").contains("8 8, perfect") and press(game).contains("9 begun")
-    expect press(game, "nuuu").contains("Moves 0") and not press(game).contains("nothing to undo")
+    expect screen(game) == unbroken.text().words().list().join(" ")
+    expect press(game, "n").contains("8 8, perfect") and screen(game).contains("9 begun")
+    expect press(game, "nuuu").contains("Moves 0") and not screen(game).contains("nothing to undo")
     expect press(game, "u").contains("There's nothing to undo.")
   })
 }
@@ -70,7 +78,7 @@ test "a restart can be undone after Ctrl-C" with scenarios {
     expect first.wait_for_exit(1s) == 130
 
     game = start()
-    expect press(game).contains("Moves 0") and press(game, "u").contains("Moves 3")
+    expect screen(game).contains("Moves 0") and press(game, "u").contains("Moves 3")
     expect press(game, "kljjj").contains("in a perfect 8 moves")
   })
 }
@@ -84,17 +92,17 @@ test "SIGTERM or closing the terminal loses only the question" with scenarios {
     expect first.wait_for_exit(1s) is not none
 
     game = start()
-    expect press(game).contains("Moves 4") and press(game).contains("press s to sip")
-    expect press(game, "h").contains("Moves 5") and press(game).contains("2/3")
+    expect screen(game).contains("Moves 4") and screen(game).contains("press s to sip")
+    expect press(game, "h").contains("Moves 5") and screen(game).contains("2/3")
   })
 }
 
 test "a tip, the list or the rules page isn't brought back" with scenarios {
   on_machine(() => {
     first = start("jl")
-    before = press(first)
+    before = screen(first)
     quit(first, each("t", "njj", "?"))
-    expect press(start()) == before
+    expect screen(start()) == before
   })
 }
 
@@ -138,17 +146,130 @@ test "progress is under XDG_STATE_HOME, or else in the home folder" with scenari
 
   on_machine([state_home, "HOME=/player"], () => {
     quit(start("jll"))
-    expect files_on_disk() == [file] and press(start()).contains("Moves 3")
+    expect files_on_disk() == [file] and screen(start()).contains("Moves 3")
   })
 }
 
-test "a last save that fails is reported, and the exit code stays" with scenarios {
+test "with no folder to save in, the game says so as it goes on and as it ends" with scenarios {
   on_machine(each(["XDG_STATE_HOME=/plain"], ["HOME="]), () => {
     write_file("/plain", "mine")
     game = start()
+    expect screen(game).contains(not_saved)
     expect press(game, first_win).contains("in a perfect 8 moves! Press Enter for the next nest.")
+    expect screen(game).contains(not_saved)
     quit(game)
     expect parting_words(game).contains(not_saved)
     expect files_on_disk() == ["/plain"] and read_file("/plain") == "mine"
+  })
+}
+
+fn kill(game: HostProcess) {
+  game.signal(:kill)
+  expect game.wait_for_exit(1s) is not none
+}
+
+fn kill_when_it_shows(game: HostProcess, text: Str) {
+  for _ in 0..1000 {
+    if screen(game).contains(text) { return kill(game) }
+    wait(5ms)
+  }
+
+  panic("it never showed {text}")
+}
+
+test "a win that has been shown outlasts a kill, even on a slow disk" with scenarios {
+  on_machine(() => {
+    first = start()
+    set_disk_fault(each(:ok, :slow(100ms)), optional: true)
+    first.type_text(first_win)
+    kill_when_it_shows(first, "perfect")
+    set_disk_fault(:ok)
+
+    second = start()
+    expect screen(second).contains("a perfect 8 moves") and not screen(second).contains(not_saved)
+    second.type_text("rlh{first_win}")
+    if each(true, false) { quit(second) } else { kill_when_it_shows(second, "It can be done") }
+
+    third = start()
+    expect screen(third).contains("in 10 moves") and press(third, "n").contains("8, perfect")
+  })
+}
+
+test "a kill or a power cut loses at most a second, though the keys never pause" with scenarios {
+  on_machine(() => {
+    game = start()
+    for move in 0..each(10..=14) * 2 {
+      game.type_text(if move % 2 == 0 { "l" } else { "h" })
+      wait(50ms)
+    }
+
+    // The last second is spent on keys that the rules refuse.
+    before = screen(game)
+    for _ in 0..20 {
+      game.type_text("k")
+      wait(50ms)
+    }
+
+    if each(true, false) { kill(game) } else { power_loss() }
+    expect screen(start()) == before
+  })
+}
+
+test "a save that fails leaves the last one whole, and is tried until it works" with scenarios {
+  on_machine(() => {
+    game = start("jl")
+    wait(1s)
+    before = read_file_bytes(saved_file)
+    set_disk_fault(each(:full, :error))
+    expect press(game, "l").contains("Moves 3") and screen(game).contains("{not_saved}: the ")
+    expect press(game, "t").contains(not_saved) and read_file_bytes(saved_file) == before
+
+    set_disk_fault(:ok)
+    wait(1s)
+    expect not screen(game).contains(not_saved)
+    kill(game)
+    expect screen(start()).contains("Moves 3")
+  })
+}
+
+test "saving begins once there's a folder to save in" with scenarios {
+  on_machine(() => {
+    write_file("/state", "in the way")
+    game = start("jll")
+    expect screen(game).contains("{not_saved}: a file is in the way of its folder.")
+    remove_file("/state")
+    quit(game)
+    expect not parting_words(game).contains(not_saved) and screen(start()).contains("Moves 3")
+  })
+}
+
+test "progress that was out of reach at the start isn't replaced" with scenarios {
+  on_machine(() => {
+    quit(start(first_win))
+    main_host().edit_disk(disk => disk.denied.push(saved_file))
+    game = start("l")
+    expect screen(game).contains("Moves 1") and screen(game).contains("access is denied")
+
+    main_host().edit_disk(disk => disk.denied.clear())
+    wait(1s)
+    expect screen(game).contains("{not_saved}: it would replace other saved progress.")
+    quit(game)
+    expect screen(start()).contains("in a perfect 8 moves")
+  })
+}
+
+test "whatever fails during a sitting, what was saved before it is still there" with scenarios {
+  on_machine(() => {
+    quit(start("{first_win}\rh"))
+    simulate(() => {
+      game = start("s")
+      game.type_text("lq")
+      _ = game.wait_for_exit(1m)
+    })
+
+    game = start()
+    expect screen(game).contains("Nest 2") and not screen(game).contains(not_saved)
+    expect any moves in 1..=3 { screen(game).contains("Moves {moves},") }
+    expect press(game, "n").contains("8, perfect")
   })
 }

@@ -1,0 +1,72 @@
+// Saves progress as play goes on, in a task of its own, so that keys don't wait for the disk.
+import tasks
+import ./app { App }
+import ./progress { Progress }
+import ./save_file { Problem, SaveFile }
+
+// The pause between saves. With two saves, it has to fit in the second that a kill may lose.
+const rest = 250ms
+
+const handover_changed = tasks.Notify.new()
+pub const warnings_changed = tasks.Notify.new()
+
+pub shared port Autosave = Handover { offer, latest, report, is_due, is_win_waiting, problem }
+
+// What the view and the saving task tell each other.
+pub type Handover {
+  offered: Frozen<Progress>,
+  shows_win: Bool = false,
+  last_tried: Frozen<Progress>? = none,
+  last_problem: Problem? = none,
+}
+
+pub fn Handover.new(take progress: Progress) -> Handover {
+  Handover { offered: Frozen.of(progress) }
+}
+
+fn Handover.offer(edit self, take progress: Progress, shows_win: Bool) {
+  if progress == @offered.value { return }
+  @offered = Frozen.of(progress)
+  @shows_win = shows_win
+  handover_changed.wake_all()
+}
+
+fn Handover.latest(self) -> Frozen<Progress> { @offered }
+
+fn Handover.report(edit self, take tried: Frozen<Progress>, problem: Problem?) {
+  if problem != @last_problem { warnings_changed.wake_all() }
+  @last_tried = tried
+  @last_problem = problem
+  handover_changed.wake_all()
+}
+
+fn Handover.is_due(self) -> Bool { @last_tried != @offered or @last_problem is not none }
+
+fn Handover.is_win_waiting(self) -> Bool { @shows_win and @last_tried != @offered }
+
+fn Handover.problem(self) -> Problem? { @last_problem }
+
+// The view calls this after each key. A win is only drawn once it's saved, or that has failed.
+pub fn keep(app: App) {
+  Autosave.offer(app.progress(), app.is_won())
+  _ = handover_changed.wait_until(() => not Autosave.is_win_waiting())
+}
+
+// Saves what the view offers, and tries again after a failure, until it's canceled.
+pub fn run(edit file: SaveFile) {
+  while not tasks.is_canceled() and handover_changed.wait_until(() => Autosave.is_due()) {
+    save_if_due(edit file)
+    _ = handover_changed.wait_until(rest, () => Autosave.is_win_waiting())
+  }
+}
+
+// Neither quitting nor a signal cuts this short.
+pub fn save_if_due(edit file: SaveFile) {
+  if not Autosave.is_due() { return }
+  progress = Autosave.latest()
+  as_cleanup(() => file.save(progress.value)) catch problem {
+    return Autosave.report(progress, problem)
+  }
+
+  Autosave.report(progress, none)
+}
