@@ -3,14 +3,22 @@ import bytes
 import io
 import settings
 import system
+import unix { FileControl }
 import ./app { App }
 import ./nests
 import ./progress { Progress }
 
 // Why progress isn't being saved.
-pub type Problem = no_folder | other_progress | disk(system.FsError)
+pub type Problem = no_folder | another_game | other_progress | disk(system.FsError)
+
+// A starting game only keeps others out of the folder's lock for an instant.
+const lock_wait = 100ms
 
 pub type SaveFile {
+  // Every running game shares a lock on the folder. One that finds it taken never saves.
+  lock: io.Lock? = none,
+  locked_folder: io.Stat? = none,
+  is_second_game: Bool = false,
   // What the file may hold as far as this game knows. It replaces nothing else.
   known: List<List<u8>> = [],
 }
@@ -19,7 +27,9 @@ pub fn SaveFile.new() -> SaveFile { SaveFile {} }
 
 // Returns none if there's nothing to carry on from. If something is wrong, `save` will say what.
 pub fn SaveFile.load(edit self) -> App? {
-  contents = io.read(file_in(find_folder())) catch _ { return none }
+  folder = find_folder() catch _ { return none }
+  @lock_folder(folder) catch _ {}
+  contents = io.read(file_in(folder)) catch _ { return none }
   app = try restore(contents)
   @known = [contents]
   app
@@ -28,11 +38,32 @@ pub fn SaveFile.load(edit self) -> App? {
 pub fn SaveFile.save(edit self, progress: Progress) fails Problem {
   folder = find_folder()
   {
-    io.make_folders(folder)
+    @lock_folder(folder)
+    if @is_second_game { fail Problem.another_game }
     @write(file_in(folder), bytes.encode(progress))
   } catch io.Error(error) {
     fail Problem.disk(error.reason)
   }
+}
+
+// Makes the folder and locks it, and does that again if it has been removed or replaced.
+fn SaveFile.lock_folder(edit self, folder: Path) {
+  if @is_second_game { return }
+  if @locked_folder is some(locked) and io.stat(folder) is some(now) and now.is_same_file(locked) {
+    return
+  }
+
+  io.make_folders(folder)
+  lock = io.lock("{folder}/", 0s) catch io.Error { reason: :busy, .. } {
+    @is_second_game = true
+    @lock = io.lock("{folder}/", lock_wait, shared: true)
+    return
+  }
+
+  // Unlocking and locking again would let in another game that took itself for the first.
+  if FileControl.flock(lock.file, :shared) is :failed(reason) { fail io.error(folder, reason) }
+  @locked_folder = io.stat(folder)
+  @lock = lock
 }
 
 fn SaveFile.write(edit self, file: Path, contents: [u8]) {

@@ -1,5 +1,6 @@
 // These tests run the real main on a simulated machine, which keeps its disk from one sitting to
 // the next.
+import io
 import extra/term_ui as ui
 import extra/tui
 import server/scenarios {
@@ -271,5 +272,72 @@ test "whatever fails during a sitting, what was saved before it is still there" 
     expect screen(game).contains("Nest 2") and not screen(game).contains(not_saved)
     expect any moves in 1..=3 { screen(game).contains("Moves {moves},") }
     expect press(game, "n").contains("8, perfect")
+  })
+}
+
+const another_game = "{not_saved}: another game is open."
+
+test "a second game opens the saved progress, and never saves" with scenarios {
+  on_machine(() => {
+    first = start("jll")
+    wait(2s)
+    second = start()
+    expect screen(second).contains("Moves 3") and screen(second).contains(another_game)
+    expect not screen(first).contains(not_saved)
+
+    quit(first, "kljjj")
+    expect press(second, "r").contains("Moves 0") and screen(second).contains(another_game)
+    quit(second)
+    expect parting_words(second).contains(another_game)
+
+    game = start()
+    expect screen(game).contains("a perfect 8 moves") and not screen(game).contains(not_saved)
+  })
+}
+
+test "a game that's started beside one that doesn't save is a second game too" with scenarios {
+  on_machine(() => {
+    first = start()
+    _second = start()
+    kill(first)
+    expect screen(start()).contains(another_game)
+  })
+}
+
+test "of games that start at once, just one saves" with scenarios {
+  on_machine(() => {
+    games = simulate(only: [], () => {
+      started = List.filled_by(3, _ => start_command("", has_terminal: true))
+      wait(1m)
+      started
+    })
+
+    saving = games.filter(game => not screen(game).contains(another_game))
+    expect saving.size == 1
+    for game in games {
+      game.type_text(if game == saving[0] { first_win } else { "l" })
+    }
+
+    for game in games { quit(game) }
+    expect screen(start()).contains("a perfect 8 moves")
+  })
+}
+
+fn remove_folder() {
+  main_host().run_function(() => io.remove_tree("/state/living-pantry"))
+}
+
+test "removing the folder starts afresh, unless a running game saves there again" with scenarios {
+  on_machine(() => {
+    quit(start(first_win))
+    remove_folder()
+    game = start("jl")
+    expect screen(game).contains("Moves 2")
+
+    wait(1s)
+    remove_folder()
+    expect not press(game, "l").contains(not_saved)
+    second = start()
+    expect screen(second).contains("Moves 3") and screen(second).contains(another_game)
   })
 }

@@ -89,6 +89,7 @@ pub fn for_win(attempt: Attempt, are_all_won: Bool) -> Text {
 pub fn for_problem(problem: Problem) -> Text {
   reason = match problem {
     :no_folder => "there's no home folder to save it in"
+    :another_game => "another game is open"
     :other_progress => "it would replace other saved progress"
     :disk(:not_folder) => "a file is in the way of its folder"
     :disk(:not_file) => "a pipe or a device is in its place"

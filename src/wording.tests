@@ -12,7 +12,9 @@ test for_move {
 }
 
 test "the warning about saving fits on one row, whatever the disk says" {
-  problem =
-    each([Problem.no_folder, :other_progress] + FsError.all.map(error => Problem.disk(error)))
+  problem = each(
+    [Problem.no_folder, :another_game, :other_progress]
+      + FsError.all.map(error => Problem.disk(error))
+  )
   expect for_problem(problem).char_count() <= 78
 }
