@@ -10,7 +10,17 @@ const rest = 250ms
 const handover_changed = tasks.Notify.new()
 pub const warnings_changed = tasks.Notify.new()
 
-pub shared port Autosave = Handover { offer, latest, report, is_due, is_win_waiting, problem }
+pub shared port Autosave = Handover {
+  offer,
+  latest,
+  report,
+  is_due,
+  is_win_waiting,
+  problem,
+  note_damage,
+  dismiss_damage,
+  shows_damage,
+}
 
 // What the view and the saving task tell each other.
 pub type Handover {
@@ -18,6 +28,7 @@ pub type Handover {
   shows_win: Bool = false,
   last_tried: Frozen<Progress>? = none,
   last_problem: Problem? = none,
+  has_news_of_damage: Bool = false,
 }
 
 pub fn Handover.new(take progress: Progress) -> Handover {
@@ -46,6 +57,15 @@ fn Handover.is_win_waiting(self) -> Bool { @shows_win and @last_tried != @offere
 
 fn Handover.problem(self) -> Problem? { @last_problem }
 
+fn Handover.note_damage(edit self) {
+  @has_news_of_damage = true
+  warnings_changed.wake_all()
+}
+
+fn Handover.dismiss_damage(edit self) { @has_news_of_damage = false }
+
+fn Handover.shows_damage(self) -> Bool { @has_news_of_damage }
+
 // The view calls this after each key. A win is only drawn once it's saved, or that has failed.
 pub fn keep(app: App) {
   Autosave.offer(app.progress(), app.is_won())
@@ -64,7 +84,7 @@ pub fn run(edit file: SaveFile) {
 pub fn save_if_due(edit file: SaveFile) {
   if not Autosave.is_due() { return }
   progress = Autosave.latest()
-  as_cleanup(() => file.save(progress.value)) catch problem {
+  as_cleanup(() => file.save(progress.value, () => Autosave.note_damage())) catch problem {
     return Autosave.report(progress, problem)
   }
 

@@ -24,11 +24,20 @@ const time_to_stop = 5s
 const ui_options = ui.Options { uses_alt: false, redraw_on: autosave.warnings_changed }
 
 fn warnings() -> List<Text> {
-  if Autosave.problem() is some(problem) { [wording.for_problem(problem)] } else { [] }
+  var lines = List<Text>()
+  if Autosave.shows_damage() { lines.push(wording.damage) }
+  if Autosave.problem() is some(problem) { lines.push(wording.for_problem(problem)) }
+  lines
 }
 
 fn run_view(take app: App) -> ui.Ending {
   ui.run(edit app, ui_options, (edit draft, edit provider) => with ui.View = edit provider {
+    // Any key ends the message about damage, and then does what it always does.
+    ui.intercept_keys(_ => {
+      Autosave.dismiss_damage()
+      false
+    })
+
     view.show(edit draft, warnings())
     autosave.keep(draft)
   })

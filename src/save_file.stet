@@ -14,6 +14,8 @@ pub type Problem = no_folder | another_game | other_progress | disk(system.FsErr
 // A starting game only keeps others out of the folder's lock for an instant.
 const lock_wait = 100ms
 
+type Found = nothing | file(List<u8>) | not_a_file
+
 pub type SaveFile {
   // Every running game shares a lock on the folder. One that finds it taken never saves.
   lock: io.Lock? = none,
@@ -29,17 +31,22 @@ pub fn SaveFile.new() -> SaveFile { SaveFile {} }
 pub fn SaveFile.load(edit self) -> App? {
   folder = find_folder() catch _ { return none }
   @lock_folder(folder) catch _ {}
-  contents = io.read(file_in(folder)) catch _ { return none }
+  :file(contents) = look_at(file_in(folder)) catch _ { :nothing } else return none
   app = try restore(contents)
   @known = [contents]
   app
 }
 
-pub fn SaveFile.save(edit self, progress: Progress) fails Problem {
+pub fn SaveFile.save(edit self, progress: Progress, on_set_aside: fn()) fails Problem {
   folder = find_folder()
   {
     @lock_folder(folder)
     if @is_second_game { fail Problem.another_game }
+    if @is_damaged(file_in(folder)) {
+      set_aside(folder)
+      on_set_aside()
+    }
+
     @write(file_in(folder), bytes.encode(progress))
   } catch io.Error(error) {
     fail Problem.disk(error.reason)
@@ -66,6 +73,15 @@ fn SaveFile.lock_folder(edit self, folder: Path) {
   @lock = lock
 }
 
+// This fails if the disk refuses to read the file, which may well be whole.
+fn SaveFile.is_damaged(self, file: Path) -> Bool {
+  match look_at(file) {
+    :nothing => false
+    :file(contents) => not @known.has(contents) and restore(contents) is none
+    :not_a_file => true
+  }
+}
+
 fn SaveFile.write(edit self, file: Path, contents: [u8]) {
   io.update(file, found => {
     if found is some(earlier) and not @known.has(earlier) { fail Problem.other_progress }
@@ -78,17 +94,30 @@ fn SaveFile.write(edit self, file: Path, contents: [u8]) {
   @known = [contents]
 }
 
+// A pipe would keep the game waiting, and a link could lead out of the folder.
+fn look_at(file: Path) -> Found {
+  stat = io.stat_no_follow(file) else return :nothing
+  if stat.kind is :file { :file(io.read(file)) } else { :not_a_file }
+}
+
+fn set_aside(folder: Path) {
+  var number = 1
+  while io.stat_no_follow("{folder}/damaged-{number}") is not none { number += 1 }
+  io.rename_new(file_in(folder), "{folder}/damaged-{number}")
+}
+
 fn restore(contents: [u8]) -> App? {
   App.restore(nests.all(), try bytes.try_decode<Progress>(contents))
 }
 
 fn find_folder() -> Path fails Problem {
-  folder = (settings.path("XDG_STATE_HOME/living-pantry")
-      else settings.path("HOME/.local/state/living-pantry")) catch _ {
-    none
+  {
+    settings.path("XDG_STATE_HOME/living-pantry")
+      else settings.path("HOME/.local/state/living-pantry")
+      else fail Problem.no_folder
+  } catch settings.Invalid(_) {
+    fail Problem.no_folder
   }
-
-  folder else fail Problem.no_folder
 }
 
 fn file_in(folder: Path) -> Path { "{folder}/progress" }

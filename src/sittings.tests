@@ -1,5 +1,6 @@
 // These tests run the real main on a simulated machine, which keeps its disk from one sitting to
 // the next.
+import bytes
 import io
 import extra/term_ui as ui
 import extra/tui
@@ -10,6 +11,7 @@ import server/scenarios {
 import ./app { App }
 import ./main
 import ./nests
+import ./progress { NestProgress }
 import ./view
 
 const folder = "/state/living-pantry"
@@ -339,5 +341,88 @@ test "removing the folder starts afresh, unless a running game saves there again
     expect not press(game, "l").contains(not_saved)
     second = start()
     expect screen(second).contains("Moves 3") and screen(second).contains(another_game)
+  })
+}
+
+const set_aside = "Your saved progress couldn't be read, so it has been set aside."
+
+test "damaged progress is set aside, and never over an earlier one" with scenarios {
+  on_machine(() => {
+    quit(start(first_win))
+    write_file(saved_file, "hello")
+    game = start()
+    expect screen(game).contains("Nest 1 of 13") and screen(game).contains("Moves 0")
+    expect screen(game).contains(set_aside) and screen(game).contains("Walk into a half-full")
+    expect not press(game, "n").contains("perfect") and not press(game, "n").contains(set_aside)
+    quit(game, "j")
+
+    write_file(saved_file, "bye")
+    quit(start())
+    expect read_file("{folder}/damaged-1") == "hello" and read_file("{folder}/damaged-2") == "bye"
+    expect not screen(start()).contains(set_aside)
+  })
+}
+
+test "the message about damage stays until the first key, whatever that does" with scenarios {
+  on_machine(() => {
+    write_file(saved_file, "hello")
+    game = start()
+    wait(1m)
+    expect screen(game).contains(set_aside)
+    (key, moves) = each(("j", 1), ("k", 0), ("x", 0), ("\r", 0), ("\x1b", 0))
+    expect not press(game, key).contains(set_aside) and screen(game).contains("Moves {moves}")
+  })
+}
+
+test "progress that's cut short, or has a score that wasn't earned, is damaged" with scenarios {
+  on_machine(() => {
+    quit(start(first_win))
+    whole = read_file_bytes(saved_file) else panic("nothing was saved")
+    var forged = App(nests.all()).progress()
+    forged.nests[0] = NestProgress { history: [], best_win: [:step(:down)] }
+    damaged: List<u8> = each([], copy whole[..whole.size - 1], whole + [0], bytes.encode(forged))
+    write_file(saved_file, damaged)
+
+    game = start()
+    expect screen(game).contains(set_aside) and screen(game).contains("Moves 0")
+    expect read_file_bytes("{folder}/damaged-1") == damaged
+  })
+}
+
+test "a folder in the file's place is set aside" with scenarios {
+  on_machine(() => {
+    write_file("{saved_file}/inside", "hello")
+    expect screen(start()).contains(set_aside) and read_file("{folder}/damaged-1/inside") == "hello"
+  })
+}
+
+test "a second game leaves damage to the first, which finds it at its next save" with scenarios {
+  on_machine(() => {
+    first = start("jl")
+    wait(1s)
+    write_file(saved_file, "hello")
+    second = start()
+    expect screen(second).contains("Moves 0") and not screen(second).contains(set_aside)
+    quit(second, "l")
+    expect files_on_disk() == [saved_file] and read_file(saved_file) == "hello"
+
+    expect press(first, "l").contains(set_aside)
+    quit(first)
+    expect read_file("{folder}/damaged-1") == "hello" and screen(start()).contains("Moves 3")
+  })
+}
+
+test "whatever fails while damaged progress is set aside, it's kept" with scenarios {
+  on_machine(() => {
+    write_file(saved_file, "hello")
+    simulate(() => {
+      game = start()
+      game.type_text("q")
+      _ = game.wait_for_exit(1m)
+    })
+
+    quit(start())
+    expect files_on_disk() == ["{folder}/damaged-1", saved_file]
+    expect read_file("{folder}/damaged-1") == "hello"
   })
 }

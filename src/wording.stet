@@ -27,6 +27,8 @@ pub const rules = """
   move, and u takes back as many as you like.
   """
 
+pub const damage = "Your saved progress couldn't be read, so it has been set aside."
+
 pub fn for_notice(notice: Notice) -> Text {
   match notice {
     :refused(move, refusal) => for_refusal(move, refusal)
