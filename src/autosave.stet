@@ -12,7 +12,7 @@ pub const warnings_changed = tasks.Notify.new()
 
 pub shared port Autosave = Handover {
   offer,
-  latest,
+  begin_save,
   report,
   is_due,
   is_win_waiting,
@@ -42,7 +42,11 @@ fn Handover.offer(edit self, take progress: Progress, shows_win: Bool) {
   handover_changed.wake_all()
 }
 
-fn Handover.latest(self) -> Frozen<Progress> { @offered }
+// Until the report, the file could hold either the last progress or this one.
+fn Handover.begin_save(edit self) -> Frozen<Progress> {
+  @last_tried = none
+  @offered
+}
 
 fn Handover.report(edit self, take tried: Frozen<Progress>, problem: Problem?) {
   if problem != @last_problem { warnings_changed.wake_all() }
@@ -83,7 +87,7 @@ pub fn run(edit file: SaveFile) {
 // Neither quitting nor a signal cuts this short.
 pub fn save_if_due(edit file: SaveFile) {
   if not Autosave.is_due() { return }
-  progress = Autosave.latest()
+  progress = Autosave.begin_save()
   as_cleanup(() => file.save(progress.value, () => Autosave.note_damage())) catch problem {
     return Autosave.report(progress, problem)
   }
