@@ -3,17 +3,13 @@ import exec
 import net
 import settings
 import tasks
+import unix
 import extra/tui
 
-// Plays the program's output on `screen`, which is a terminal emulator, until that shows `text`.
-fn wait_for(terminal: net.Conn, edit screen: tui.Pane, text: Str) {
-  while not screen.frame(0).text().contains(text) {
-    output = tasks.limit_waits(10s, () => terminal.next()) catch _ { none }
-    _ = screen.push(output else panic("it didn't show {text}, but {screen.frame(0).text()}"))
-  }
-}
+// `screen` is a terminal emulator.
+type Game { child: exec.Child, screen: tui.Pane }
 
-fn main() {
+fn Game.new() -> Game {
   program = settings.program("PROGRAM") else panic("PROGRAM isn't set")
   options = exec.Start {
     input: :terminal,
@@ -26,18 +22,76 @@ fn main() {
   }
 
   :started(child) = exec.start(program, options) else panic("it didn't start")
-  terminal = Exec.stream(child, :input) else panic("it has no terminal")
-  var screen = tui.Pane.new(80, 24, 0)
-  wait_for(terminal, edit screen, "The First Jar")
-  terminal.add("\x1b[Bllkljjj".bytes)
-  wait_for(terminal, edit screen, "a perfect 8 moves")
+  Game { child, screen: tui.Pane.new(80, 24, 0) }
+}
 
-  // The last nest has the longest solution to search for.
-  terminal.add("n{"j".repeat(12)}\rt".bytes)
-  wait_for(terminal, edit screen, "You can win in 55 moves")
-  terminal.add("q".bytes)
+fn Game.terminal(self) -> net.ConnId {
+  Exec.stream(@child, :input) else panic("it has no terminal")
+}
+
+// Plays the program's output on the screen until that shows `text`.
+fn Game.wait_for(edit self, text: Str) {
+  while not @screen.frame(0).text().contains(text) {
+    output = tasks.limit_waits(10s, () => @terminal().next()) catch _ { none }
+    _ = @screen.push(output else panic("it didn't show {text}, but {@screen.frame(0).text()}"))
+  }
+}
+
+fn Game.press(edit self, keys: Str, expected: Str) {
+  @terminal().add(keys.bytes)
+  @wait_for(expected)
+}
+
+fn Game.quit(take self) {
+  @terminal().add("q".bytes)
 
   // Read to the end, since it can't end while the terminal's buffer is full.
-  while tasks.limit_waits(10s, () => terminal.next()) is not none {}
-  if not exec.wait_for_end(child) is :exited(0) { panic("it didn't end cleanly") }
+  while tasks.limit_waits(10s, () => @terminal().next()) is not none {}
+  if not exec.wait_for_end(@child) is :exited(0) { panic("it didn't end cleanly") }
+}
+
+fn Game.stop(take self, signal: unix.SignalKind) {
+  if Exec.signal(@child, signal, false) is not :done { panic("it couldn't be signaled") }
+  while (tasks.limit_waits(10s, () => @terminal().next()) catch _ { none }) is not none {}
+  _ = exec.wait_for_end(@child)
+}
+
+fn win_and_be_killed() {
+  var game = Game()
+  game.wait_for("The First Jar")
+  game.press("\x1b[Bllkljjj", "a perfect 8 moves")
+  game.stop(:kill)
+}
+
+fn play_long_and_hang_up() {
+  var game = Game()
+  game.wait_for("a perfect 8 moves")
+
+  // The last nest has the longest solution to search for.
+  game.press("n{"j".repeat(12)}\rt", "You can win in 55 moves")
+  for batch in 1..=100 { game.press("hl".repeat(100), "Moves {batch * 200},") }
+  game.stop(:hup)
+}
+
+fn carry_on_quickly() {
+  started = Clock.monotonic()
+  var game = Game()
+  game.wait_for("Moves 20000,")
+  opened = Clock.monotonic()
+  if opened - started > 1s { panic("it took {opened - started} to start") }
+
+  for undone in 1..=100 { game.press("u", "Moves {20000 - undone},") }
+  per_key = (Clock.monotonic() - opened) / 100
+  if per_key > 50ms { panic("a key took {per_key}") }
+
+  var second = Game()
+  second.wait_for("another game is open")
+  second.quit()
+  game.quit()
+}
+
+fn main() {
+  win_and_be_killed()
+  play_long_and_hang_up()
+  carry_on_quickly()
 }
