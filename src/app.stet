@@ -30,6 +30,8 @@ pub type App {
   claim if @notice is some(:tip(move, moves_left)) {
     begins_a_win(move, moves_left, @attempts[@current].now.nest)
   }
+  // No history has a move that was made after a win, even one that came from a file.
+  claim every attempt in @attempts { attempt.has_stopped_at_wins() }
   // Nothing that's done in one nest touches another.
   claim every method {
     @attempts.size == old @attempts.size and every i in 0..@attempts.size {
@@ -57,6 +59,20 @@ spec fn App.has_tried(self, move: Move, earlier: App) -> Bool {
   }
 }
 
+spec fn App.is_saved_as(self, saved: Progress) -> Bool {
+  saved.current == @current
+    and saved.nests.size == @attempts.size
+    and every i in 0..@attempts.size {
+      saved.nests[i].history == @attempts[i].history
+        and saved.nests[i].best_win == @attempts[i].best_win
+    }
+}
+
+spec fn App.has_puzzles(self, puzzles: [Puzzle]) -> Bool {
+  @attempts.size == puzzles.size
+    and every i in 0..puzzles.size { identical(@attempts[i].puzzle.value, puzzles[i]) }
+}
+
 pub fn App.new(puzzles: [Puzzle]) -> App {
   require puzzles.size > 0
 
@@ -66,6 +82,10 @@ pub fn App.new(puzzles: [Puzzle]) -> App {
 // Plays the saved moves again, just as the keys would. Returns none unless that leaves the same
 // progress, so a move that can't be made or a score that wasn't earned is never believed.
 pub fn App.restore(puzzles: [Puzzle], saved: Progress) -> App? {
+  claim if result is some(app) {
+    app.is_saved_as(saved) and app.has_puzzles(puzzles) and app.notice is none and app.page == :nest
+  }
+
   if saved.nests.size != puzzles.size or saved.current >= puzzles.size { return none }
   var app = App(puzzles)
   for index, nest in saved.nests {
@@ -78,6 +98,8 @@ pub fn App.restore(puzzles: [Puzzle], saved: Progress) -> App? {
 }
 
 pub fn App.progress(self) -> Progress {
+  claim @is_saved_as(result)
+
   Progress {
     current: @current,
     nests: @attempts.map(attempt => {
@@ -267,5 +289,20 @@ fn Transfer.toward(self, direction: Direction) -> Move {
   match self {
     :sip => :sip(direction)
     :feed => :feed(direction)
+  }
+}
+
+// A game that's restored has the same nest open as the one that was saved, and each nest is as it
+// was.
+pub proof fn restoring_loses_nothing(earlier: App, puzzles: [Puzzle]) {
+  require earlier.has_puzzles(puzzles)
+  claim if App.restore(puzzles, earlier.progress()) is some(app) {
+    app.current == earlier.current and identical(app.attempts, earlier.attempts)
+  }
+
+  if App.restore(puzzles, earlier.progress()) is some(app) {
+    prove every i in 0..puzzles.size { identical(app.attempts[i], earlier.attempts[i]) } by {
+      attempt.history_settles_all(app.attempts[i], earlier.attempts[i])
+    }
   }
 }

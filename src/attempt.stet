@@ -16,6 +16,15 @@ pub type Attempt {
   past: List<Frozen<Position>> = [],
 }
   claim @history.size == @past.size
+  // Every position, with its count of moves, is where the history leads from the start.
+  claim is_start(position_at(0, @past, @now), @puzzle.start)
+  claim every at in 0..@history.size {
+    follows(position_at(at + 1, @past, @now), @past[at].value, @history[at], @puzzle.start)
+  }
+  // A best win is one that the rules allow, move by move.
+  claim if @best_win is some(moves) {
+    any won: Nest { leads_to(won, @puzzle.start, moves) and won.is_stocked() }
+  }
   // However the player moves, undoes and restarts, the nest holds the drops that it began with.
   claim drops_in(@now.nest) == drops_in(@puzzle.start)
   claim every position in @past { drops_in(position.nest) == drops_in(@puzzle.start) }
@@ -24,6 +33,32 @@ pub type Attempt {
   // A position that counts no moves is the start, so a restart has nothing to do there.
   claim is_start_if_unmoved(@now, @puzzle.start)
   claim every position in @past { is_start_if_unmoved(position, @puzzle.start) }
+
+spec fn position_at(at: Int, past: [Frozen<Position>], now: Position) -> Position {
+  if 0 <= at < past.size { past[at].value } else { now }
+}
+
+spec fn is_start(position: Position, start: Nest) -> Bool {
+  position.moves == 0 and identical(position.nest, start)
+}
+
+spec fn follows(next: Position, earlier: Position, action: Action, start: Nest) -> Bool {
+  match action {
+    :play(move) => earlier.nest.after(move) returns nest
+      and identical(next.nest, nest)
+      and next.moves == earlier.moves + 1
+    :restart => earlier.moves > 0 and is_start(next, start)
+  }
+}
+
+spec fn leads_to(end: Nest, start: Nest, moves: [Move]) -> Bool {
+  last = moves.last() else return identical(end, start)
+  any earlier: Nest {
+    leads_to(earlier, start, moves[..moves.size - 1])
+      and earlier.after(last) returns nest
+      and identical(end, nest)
+  }
+}
 
 spec fn is_start_if_unmoved(position: Position, start: Nest) -> Bool {
   position.moves > 0 or identical(position.nest, start)
@@ -56,6 +91,10 @@ pub spec fn Attempt.has_restarted(self, earlier: Attempt) -> Bool {
 pub spec fn Attempt.has_undone(self, later: Attempt) -> Bool {
   @best_win == later.best_win
     and if later.past.size > 0 { later.has_remembered(self) } else { identical(self, later) }
+}
+
+pub spec fn Attempt.has_stopped_at_wins(self) -> Bool {
+  every at, action in @history { action is :restart or not @past[at].nest.is_stocked() }
 }
 
 spec fn drops_in(nest: Nest) -> Int { nest.ants.sum(ant => ant.drops) }
@@ -102,14 +141,20 @@ pub fn Attempt.undo(edit self) -> Bool {
 fn Attempt.go_to(edit self, take next: Position, action: Action) {
   proved require drops_in(next.nest) == drops_in(@puzzle.start) and next.nest.is_at_rest()
   proved require is_start_if_unmoved(next, @puzzle.start)
+  proved require follows(next, @now, action, @puzzle.start)
 
   @past.push(Frozen.of(replace(edit @now, next)))
   @history.push(action)
 }
 
 fn Attempt.moves_since_restart(self) -> List<Move> {
+  claim result.size == @now.moves and leads_to(@now.nest, @puzzle.start, result)
+
   var moves = List<Move>()
-  for action in @history {
+  for at, action in @history {
+    invariant moves.size == position_at(at, @past, @now).moves
+    invariant leads_to(position_at(at, @past, @now).nest, @puzzle.start, moves)
+
     match action {
       :play(move) => moves.push(move)
       :restart => moves.clear()
@@ -130,4 +175,22 @@ pub fn undo_takes_back(attempt: Attempt, move: Move) -> ProofOnly<Bool> {
   proof_only(
     was_undone and identical(later.now, attempt.now) and identical(later.past, attempt.past)
   )
+}
+
+// What's saved leaves nothing out: it settles the position, the count of moves and all that undo
+// can go back to.
+pub proof fn history_settles_all(a: Attempt, b: Attempt) {
+  require identical(a.puzzle, b.puzzle), a.history == b.history, a.best_win == b.best_win
+  claim identical(a, b)
+
+  same_positions_until(a.history.size, a, b)
+}
+
+proof fn same_positions_until(end: Int, a: Attempt, b: Attempt) {
+  require identical(a.puzzle, b.puzzle), a.history == b.history, 0 <= end <= a.history.size
+  claim every at in 0..=end {
+    identical(position_at(at, a.past, a.now), position_at(at, b.past, b.now))
+  }
+
+  if end > 0 { same_positions_until(end - 1, a, b) }
 }

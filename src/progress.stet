@@ -10,3 +10,7 @@ pub data NestProgress { history: List<Action>, best_win: List<Move>? }
 pub data Progress { current: Size, nests: List<NestProgress> }
 
 pub Progress is Bytes { is_saved = true }
+
+claim every progress: Progress {
+  bytes.try_decode<Progress>(bytes.encode(progress)) == progress
+}
