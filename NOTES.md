@@ -35,6 +35,7 @@
 - Keys still feel instant after 20,000 moves, and the game then starts within a second.
 - Progress lives in `living-pantry`, under XDG_STATE_HOME or else `~/.local/state`. The game touches no other folder's files, and the tests never touch a player's progress.
 - If what's saved is cut short, is something else, or couldn't have been reached by play, the game starts afresh. It says "Your saved progress couldn't be read, so it has been set aside." until the first key. The file stays in the folder, unchanged, under a name that nothing else has. One that the disk refuses to read may be whole, so it stays where it is, and that counts as a failed save.
+- Damage that's found during play is set aside in the same way, and play goes on from where it is. A second game leaves damage alone, and starts afresh without that message.
 - If saving fails, or there's no folder, play goes on. A nest's screen says "Progress isn't being saved", with the reason, until a later try works. If that's still so on quitting, it's also printed on standard error, and the exit code is the same.
 - A game that's started while any other is running opens the saved progress, but never changes the folder, even once the other has quit. It says "Progress isn't being saved: another game is open."
 - At 80 by 24, those messages hide none of a nest, a lesson, a tip, a question or a win.

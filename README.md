@@ -24,6 +24,16 @@ You are `@`. The label `1/4` means that an ant holds 1 drop and has room for 4.
 | Enter | Go on to the next nest, after a win |
 | n, ?, q | List the nests, show the rules, quit |
 
+## Your progress
+The game saves as you play, and starts in the nest that you last had open. Every nest keeps its position, count of moves, undo history and best win.
+
+Progress is in the folder `$XDG_STATE_HOME/living-pantry`, or `~/.local/state/living-pantry` if that variable isn't set. **To start afresh, quit and remove that folder.**
+
+- Quitting loses nothing, whether by q, Ctrl-C, SIGTERM or closing the terminal. If the game is killed outright, it keeps every win that it has shown, and loses at most the last second of other play. A very slow disk can stretch that second, and delay a win's screen.
+- If the file `progress` is damaged, it's renamed to `damaged-1`, `damaged-2` and so on, and the game starts afresh.
+- If saving fails, the game says why, and keeps trying as you play.
+- A game that's started while another is running can be played, but never saves.
+
 ## What's proved
 These hold in any nest, and not just the supplied ones.
 
@@ -48,16 +58,23 @@ These hold in any nest, and not just the supplied ones.
 - No later action makes a tip stale: while it shows, its move begins a win in the number of moves that it promises. That starts from the check below. Opening a nest drops any tip or question.
 - Asking for a tip, canceling a question or opening a nest changes no position, undo history or score.
 
-The proofs stop short of the keys and the screen. They take the sizes of bellies and spaces from the game's own tables, and don't cover a nest so wide or deep that a 64-bit number overflows.
+**Saved progress**
+- Whatever progress is loaded, each nest's position, count of moves and undo history come from its start by moves that the rules allow and by restarts, with no move after a win. Each best win is that many allowed moves from the start to a win.
+- Progress reads back from its bytes as it was written. If the game accepts it, the same nest is open, with no tip or question, and every nest is exactly as it was. That the game always accepts its own progress is only tested.
+
+The proofs stop short of the keys, the screen and the disk. They take the sizes of bellies and spaces from the game's own tables, and don't cover a nest so wide or deep that a 64-bit number overflows.
 
 ## What's checked at run time
 Each nest's solution is replayed when the game starts, and the solution behind a tip is replayed before it's shown. It's proved that this check passes exactly the moves that are allowed in turn and end in a win.
+
+Saved progress holds only moves and restarts. They're played again at each start, and count as damaged unless that leaves the same progress.
 
 ## What's only tested
 - That each par and tip is a shortest win, and that a tip is right to call a nest lost. A separate model of the rules maps every position of each supplied nest, and of small random ones. The search is compared with that map from up to 80 positions in each.
 - The sizes of bellies and spaces. The same model has its own, and is compared with the game move by move on random nests.
 - Which reason a refusal gives, beyond what's proved above, and that a nest is read as it's written.
 - The keys, the wording, the picture and when the ending appears. One test wins every nest from the keyboard, and another does so by obeying the words of each tip. Keys are tried at any speed through the whole program.
+- When and where progress is saved, setting damage aside, second games and the warnings. The whole program runs on a simulated machine, with kills, power cuts, a failing disk and games that start at once. A script times the built game after 20,000 moves.
 - That no mark or ant is the color of its background, with 16 colors or more, and that a stuck sister's belly has a color of its own. How well the colors contrast isn't tested.
 
 ## The code
@@ -68,4 +85,5 @@ Each nest's solution is replayed when the game starts, and the solution behind a
 | layout, puzzle, nests | The notation for a nest, the check of its solution, and the supplied nests |
 | solver | The search behind tips |
 | attempt, app | Undo, scores and what the player is doing |
+| progress, save_file, autosave | What's saved, the file that holds it, and when it's written |
 | view, picture, wording, main | The keys, the screen and the terminal |
