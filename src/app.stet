@@ -15,6 +15,7 @@ pub type Notice =
   | nothing_to_undo
   | tip(Move, moves_left: Size)
   | no_way_to_win
+  | too_many_ways
 
 pub type Page = nest | menu(selected: Size) | rules
 
@@ -172,8 +173,14 @@ pub fn App.begin_transfer(edit self, transfer: Transfer) {
 pub fn App.ask_for_tip(edit self) {
   claim @current == old @current and identical(@attempts, old @attempts)
 
-  if @is_won() { return }
-  @notice = match solver.shortest_solution(@attempt().now.nest) {
+  // A key that's held down doesn't repeat a search that has just given up.
+  if @is_won() or @notice is some(:too_many_ways) { return }
+  solution = solver.shortest_solution(@attempt().now.nest) catch _ {
+    @notice = :too_many_ways
+    return
+  }
+
+  @notice = match solution {
     some(moves) => :tip(moves[0], moves.size)
     none => :no_way_to_win
   }

@@ -1,8 +1,14 @@
 // Finds the shortest way to win, by trying every position in order of its distance.
+import cores
 import ./ant { Caste }
 import ./burrow { Direction }
 import ./nest { Move, Nest }
 import ./puzzle { is_solution }
+
+const most_positions = 500_000
+
+// The search stopped before it knew whether the nest can be won.
+pub data GaveUp {}
 
 // Sisters of one caste are alike, so a position is known by its ants in sorted order.
 type PositionKey = List<(Int, Int, Caste, Int)>
@@ -12,24 +18,29 @@ type Link { move: Move, previous: Size? }
 
 // Returns none if the nest can't be won from here.
 pub fn shortest_solution(start: Nest) -> List<Move>? {
-  claim if result is some(moves) { is_solution(start, moves) }
+  claim if succeeds and result is some(moves) { is_solution(start, moves) }
 
-  moves = try search(start)
+  // On a thread of its own, a long search holds up neither saving nor a signal.
+  found = cores.compute(() => search(start, most_positions)) else fail GaveUp {}
+  moves = try found
   if not is_solution(start, moves) { panic("the search found moves that don't win") }
   moves
 }
 
-fn search(start: Nest) -> List<Move>? {
+// Gives up only once it has seen `limit` positions, none of them won, and there are more.
+fn search(start: Nest, limit: Size) -> List<Move>? {
+  if start.is_won() { return List<Move>() }
   moves = Direction.all.flat_map(way => [Move.step(way), Move.sip(way), Move.feed(way)])
   var seen = Set<PositionKey>(), links = List<Link>(), queue = Deque<(Nest, Size?)>()
   seen.add(key_of(start))
   queue.push_back((start, none))
   while queue.pop_front() is some((position, link)) {
-    if position.is_won() { return moves_to(links, link) }
     for move in moves {
       next = position.after(move) catch _ { continue }
       key = key_of(next)
       if seen.has(key) { continue }
+      if next.is_won() { return moves_to(links, link) + [move] }
+      if seen.size >= limit { fail GaveUp {} }
       seen.add(key)
       queue.push_back((next, links.size))
       links.push(Link { move, previous: link })

@@ -14,6 +14,13 @@ test "it says so if there's no way to win" {
   expect shortest_solution(layout.parse(each(".@0 .s1 - _", ".@1 .s2 _"))) is none
 }
 
+test "at its limit it gives up, and doesn't call the nest lost" {
+  // Nectar can't be sipped in a crack, so each position is one step on from the last.
+  (picture, positions, moves) = each(("-@0 - - .s1 _", 3, some(3)), (".@1 . . . .", 5, none))
+  expect search(layout.parse(picture), positions)?.size == moves
+  expect search(layout.parse(picture), positions - 1) fails GaveUp {}
+}
+
 // Every position that the model can reach, and how far each is from a win. It shares nothing with
 // the search, which works forward and stops at its first win. This works back from all the wins.
 type Atlas { positions: List<Model>, moves_to_win: List<Size?> }
@@ -80,4 +87,19 @@ test "from the middle of each supplied nest, the search finds a shortest win, or
 test "the same holds in small random nests" (seed: u64) {
   var rng = random.new(seed)
   Atlas(random_model(edit rng, columns: 3, rows: 3, most_sisters: 2)).check_search(most_tries: 20)
+}
+
+test "whatever its limit, the search gives the model's answer, or has too many positions" (
+  seed: u64,
+) {
+  var rng = random.new(seed)
+  model = random_model(edit rng, columns: 3, rows: 3, most_sisters: 2)
+  atlas = Atlas(model)
+  limit = 1 + rng.below(atlas.positions.size)
+  solution = search(layout.parse(model.picture()), limit) catch _ {
+    expect atlas.positions.size > limit
+    return
+  }
+
+  expect solution?.size == atlas.moves_to_win[0]
 }

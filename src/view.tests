@@ -124,6 +124,18 @@ test "t names the next move, or says that the nest is lost" {
   expect screen_after("{first_solution}t") == screen_after(first_solution)
 }
 
+test "a tip that gives up says so, and doesn't call the nest lost" {
+  set_time_limit(120s)
+  hall = """
+    .@0 .   .   .   .   .   .   .   .   .   .
+    .   .s1 .B2 .s1 .B2 .s1 .B2 .s1 .B2 .   .
+    .   .   .   .   .   .   .   .   .   .   .
+    _   _   _   _   _   _   _   _   _   _   _
+    """
+  puzzle = Puzzle("Title", "Lesson", hall, "{"R D D U U ".repeat(7)}R D D")
+  expect after_typing_in(puzzle, "t").1.contains("There are too many ways to go for a tip.")
+}
+
 test "n lists the nests with your best wins, and Enter opens one" {
   expect screen_after("{first_solution}n").contains("8, perfect")
   expect screen_after(each("njj\r", "n\x1b[B\x1b[B\r", "nkjjjk\r")) == screen_after("", nest: 3)

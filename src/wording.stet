@@ -38,6 +38,7 @@ pub fn for_notice(notice: Notice) -> Text {
     :tip(move, moves_left) =>
       "Tip: {for_move(move)}. You can win in {moves_left.with_noun("move", "moves")} from here."
     :no_way_to_win => "This nest can't be won from here. Press u to undo, or r to restart."
+    :too_many_ways => "There are too many ways to go for a tip."
   }
 }
 
