@@ -13,6 +13,9 @@ test "a word that isn't a cell is refused" {
 
 test "a nest needs one player, and room for every ant" {
   expect parse(". .s1") fails InvalidNest.no_forager_first
-  expect parse(".@0 .s1 .@0") fails InvalidNest.second_forager
-  expect parse(each("-@1", ".@0 =B3")) fails InvalidNest.ant_doesnt_fit
+  expect parse(".@0 .s1 .@0") fails InvalidNest.second_forager(Spot { column: 2, row: 0 })
+  expect parse(each(". -@1", ".@0 =B3")) fails InvalidNest.ant_doesnt_fit(Spot {
+    column: 1,
+    row: 0,
+  })
 }

@@ -21,8 +21,9 @@ pub type Refusal =
 
 pub type InvalidNest =
   | no_forager_first
-  | second_forager
-  | ant_doesnt_fit
+  | second_forager(Spot)
+  | ant_in_earth
+  | ant_doesnt_fit(Spot)
   | ants_overlap
   | ant_is_sliding
 
@@ -39,16 +40,32 @@ pub type Nest { pub readonly burrow: Frozen<Burrow>, pub readonly ants: List<Ant
 pub fn Nest.new(take burrow: Burrow, take ants: List<Ant>) -> Nest {
   claim if succeeds { result.is_at_rest() }
 
+  nest = Nest.arrange(burrow, ants)
+  if nest.has_slider() { fail InvalidNest.ant_is_sliding }
+  nest
+}
+
+// Like `new`, but for a nest that's still being dug, where an ant may be about to slide.
+pub fn Nest.arrange(take burrow: Burrow, take ants: List<Ant>) -> Nest {
+  claim if succeeds {
+    identical(result.burrow.value, burrow) and result.ants == ants
+  }
+
   if ants.first()?.caste != :forager { fail InvalidNest.no_forager_first }
-  if ants[1..].any(ant => ant.caste == :forager) { fail InvalidNest.second_forager }
-  if not ants.all(ant => burrow.has_room(ant.spot, ant.drops)) { fail InvalidNest.ant_doesnt_fit }
   for i, ant in ants {
+    if i != you and ant.caste == :forager { fail InvalidNest.second_forager(ant.spot) }
+    if burrow.space_at(ant.spot) is none { fail InvalidNest.ant_in_earth }
+    if not burrow.has_room(ant.spot, ant.drops) { fail InvalidNest.ant_doesnt_fit(ant.spot) }
     if ants[..i].any(other => other.spot == ant.spot) { fail InvalidNest.ants_overlap }
   }
 
-  nest = Nest { burrow: Frozen.of(burrow), ants }
-  if nest.find_slider() is not none { fail InvalidNest.ant_is_sliding }
-  nest
+  Nest { burrow: Frozen.of(burrow), ants }
+}
+
+pub fn Nest.has_slider(self) -> Bool {
+  claim result == not @is_at_rest()
+
+  @find_slider() is not none
 }
 
 // Returns the position in `ants` of the ant who is there.
