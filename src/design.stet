@@ -2,7 +2,9 @@
 // but may not be fit to play.
 import ./ant { Ant, Caste, Drops }
 import ./burrow { Burrow, Space, Spot }
-import ./nest { InvalidNest, Nest, you }
+import ./nest { InvalidNest, Move, Nest, you }
+import ./puzzle { Puzzle }
+import ./solver
 
 pub const columns = 11
 pub const rows = 6
@@ -31,6 +33,9 @@ pub type Flaw =
   | overfull(Caste)
   | no_sister_there
   | no_ant_there
+
+// Why a design can't be played. The first that applies is given.
+pub type Unfit = would_slide | already_won | cant_be_won | too_big
 
 pub type Design { pub readonly name: Text, pub readonly nest: Nest }
   claim 1 <= @name.size <= 20 and every byte in @name.bytes { 32 <= byte <= 126 }
@@ -88,4 +93,21 @@ pub fn Design.after(self, change: Edit, spot: Spot) -> Design fails Flaw {
   }
 
   Design(@name, burrow, ants)
+}
+
+// Makes a puzzle whose par is a shortest win.
+pub fn Design.check(self) -> Puzzle fails Unfit {
+  claim if succeeds { result.title == @name and identical(result.start, @nest) }
+  claim (fails Unfit.would_slide) == not @nest.is_at_rest()
+  claim (fails Unfit.already_won) == (@nest.is_at_rest() and @nest.is_stocked())
+
+  if @nest.has_slider() { fail Unfit.would_slide }
+  if @nest.is_won() { fail Unfit.already_won }
+  solution = solver.shortest_solution(@nest) catch _ { fail Unfit.too_big }
+  @solved_by(solution else fail Unfit.cant_be_won) else panic("the search's win was refused")
+}
+
+// Returns none unless the moves win.
+pub fn Design.solved_by(self, take solution: List<Move>) -> Puzzle? {
+  Puzzle.of(@name, lesson: "", @nest, solution) catch _ { none }
 }

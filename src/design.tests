@@ -52,6 +52,21 @@ test "each refusal has its own reason" {
   expect refusal == flaw
 }
 
+test "a check sets the par to a shortest win" {
+  (picture, par) = each((".@0 .s1 . _", 2), (".@0 .s1 _ _", 1), (".@0 .B2 |\n# # _", 1))
+  puzzle = designed(picture).check()
+  expect puzzle.title == "Name" and layout.format(puzzle.start) == picture and puzzle.par() == par
+}
+
+test "a check says why a nest can't be played, and a slide comes first" {
+  expect designed(each(".@0", ".@0 _s1")).check() fails Unfit.already_won
+  expect designed(each(".@0 =B2", ".@0 .B3 = _", "_@1")).check() fails Unfit.cant_be_won
+
+  // The first of these could be won after its slide, and the second couldn't.
+  in_shaft = designed(each(".@0 |s0\n# _", ".@0 |s0\n# ."))
+  expect in_shaft.after(:set_drops(1), Spot { column: 1, row: 0 }).check() fails Unfit.would_slide
+}
+
 // A plain model of the edits. It has a word for each cell of a nest that's one row high, and
 // returns none if the key is refused.
 fn words_after(before: [Text], key: Str, at: Size) -> List<Text>? {

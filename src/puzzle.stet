@@ -1,7 +1,7 @@
 // A nest to play, together with a solution that has been checked against the rules.
 import ./burrow { Direction }
 import ./layout
-import ./nest { Move, Nest }
+import ./nest { InvalidNest, Move, Nest }
 
 pub type Puzzle {
   pub readonly title: Text,
@@ -9,7 +9,7 @@ pub type Puzzle {
   pub readonly start: Nest,
   pub readonly solution: List<Move>,
 }
-  claim is_solution(@start, @solution)
+  claim @solution.size > 0 and is_solution(@start, @solution)
   claim @start.is_at_rest()
 
 pub type InvalidPuzzle = unreadable_move | not_a_solution
@@ -19,13 +19,19 @@ pub type InvalidPuzzle = unreadable_move | not_a_solution
 pub fn Puzzle.new(title: Str, lesson: Str, picture: Str, moves: Str) -> Puzzle {
   start = layout.parse(picture)
   solution = parse_moves(moves) else fail InvalidPuzzle.unreadable_move
-  if not is_solution(start, solution) { fail InvalidPuzzle.not_a_solution }
+  Puzzle.of(title, lesson, start, solution)
+}
+
+pub fn Puzzle.of(title: Str, lesson: Str, take start: Nest, take solution: List<Move>) -> Puzzle {
+  if start.has_slider() { fail InvalidNest.ant_is_sliding }
+  if solution.is_empty() or not is_solution(start, solution) { fail InvalidPuzzle.not_a_solution }
   Puzzle { title, lesson, start, solution }
 }
 
 pub fn Puzzle.par(self) -> Size { @solution.size }
 
-// Returns whether every move is allowed in its turn, and the nest is won at the end.
+// Returns whether every move is allowed in its turn, and the nest is won by the last. It can't be
+// won any sooner, since a nest that's won takes no more moves.
 pub fn is_solution(start: Nest, moves: [Move]) -> Bool {
   claim result == wins(start, moves)
 
@@ -33,6 +39,7 @@ pub fn is_solution(start: Nest, moves: [Move]) -> Bool {
   for at, move in moves {
     invariant wins(start, moves) == wins(current, moves[at..])
 
+    if current.is_won() { return false }
     current = current.after(move) catch _ { return false }
   }
 
@@ -41,7 +48,7 @@ pub fn is_solution(start: Nest, moves: [Move]) -> Bool {
 
 spec fn wins(start: Nest, moves: [Move]) -> Bool {
   if moves.size == 0 { return start.is_stocked() }
-  start.after(moves[0]) returns next and wins(next, moves[1..])
+  not start.is_stocked() and start.after(moves[0]) returns next and wins(next, moves[1..])
 }
 
 table direction_for(letter: u8) -> Direction? {
