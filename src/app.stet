@@ -1,6 +1,7 @@
 // What the player is doing, and what she can do next. This module knows nothing about the screen.
 import ./attempt { Attempt }
 import ./burrow { Direction }
+import ./entry { Entry }
 import ./nest { Move, Nest, Refusal }
 import ./progress { NestProgress, Progress }
 import ./puzzle { Puzzle, is_solution }
@@ -19,26 +20,35 @@ pub type Notice =
 
 pub type Page = nest | menu(selected: Size) | rules
 
-// Each nest keeps its own attempt, so that looking at another loses nothing.
+pub const most_own_nests = 50
+
+// Each nest keeps its own attempt, so that looking at another loses nothing. The first `supplied`
+// entries came with the game, and the rest are the player's own.
 pub type App {
-  pub readonly attempts: List<Attempt>,
+  pub readonly entries: List<Entry>,
+  pub readonly supplied: Size,
   pub readonly current: Size = 0,
   pub readonly notice: Notice? = none,
   pub page: Page = :nest,
 }
-  claim @current < @attempts.size
+  claim 0 < @supplied <= @entries.size <= @supplied + 50
+  // A draft is never the open nest, and no supplied nest is ever a draft.
+  claim @current < @entries.size and @entries[@current] is :playable(_)
+  claim every i in 0..@supplied { @entries[i] is :playable(_) }
   // A tip is never stale. It begins a win, in the moves that it promises, from the nest as it is.
   claim if @notice is some(:tip(move, moves_left)) {
-    begins_a_win(move, moves_left, @attempts[@current].now.nest)
+    @entries[@current] is :playable(attempt) and begins_a_win(move, moves_left, attempt.now.nest)
   }
   // No history has a move that was made after a win, even one that came from a file.
-  claim every attempt in @attempts { attempt.has_stopped_at_wins() }
+  claim every entry in @entries { entry.has_stopped_at_wins() }
   // Nothing that's done in one nest touches another.
-  claim every method {
-    @attempts.size == old @attempts.size and every i in 0..@attempts.size {
-      if i != old @current { identical(@attempts[i], (old @attempts)[i]) }
-    }
+  claim every method except [add] {
+    @supplied == old @supplied and are_same_except(old @current, @entries, old @entries)
   }
+
+spec fn are_same_except(index: Size, now: [Entry], before: [Entry]) -> Bool {
+  now.size == before.size and every i in 0..now.size { i == index or identical(now[i], before[i]) }
+}
 
 spec fn begins_a_win(move: Move, moves_left: Size, nest: Nest) -> Bool {
   any moves: List<Move> {
@@ -54,7 +64,7 @@ spec fn App.has_tried(self, move: Move, earlier: App) -> Bool {
       and @attempt().has_counted_move(earlier.attempt())
       and @notice is none
   } else {
-    identical(@attempts, earlier.attempts)
+    identical(@entries, earlier.entries)
       and @notice is some(:refused(refused, _))
       and refused == move
   }
@@ -62,22 +72,21 @@ spec fn App.has_tried(self, move: Move, earlier: App) -> Bool {
 
 spec fn App.is_saved_as(self, saved: Progress) -> Bool {
   saved.current == @current
-    and saved.nests.size == @attempts.size
-    and every i in 0..@attempts.size {
-      saved.nests[i].history == @attempts[i].history
-        and saved.nests[i].best_win == @attempts[i].best_win
-    }
+    and saved.nests.size == @entries.size
+    and saved.own.size == @entries.size - @supplied
+    and every i in 0..@entries.size { @entries[i].was_played_as(saved.nests[i]) }
 }
 
 spec fn App.has_puzzles(self, puzzles: [Puzzle]) -> Bool {
-  @attempts.size == puzzles.size
-    and every i in 0..puzzles.size { identical(@attempts[i].puzzle.value, puzzles[i]) }
+  @supplied == puzzles.size and every i in 0..puzzles.size {
+    @entries[i] is :playable(attempt) and identical(attempt.puzzle.value, puzzles[i])
+  }
 }
 
 pub fn App.new(puzzles: [Puzzle]) -> App {
   require puzzles.size > 0
 
-  App { attempts: puzzles.map(puzzle => Attempt(puzzle)) }
+  App { entries: puzzles.map(puzzle => Entry.playable(Attempt(puzzle))), supplied: puzzles.size }
 }
 
 // Plays the saved moves again, just as the keys would. Returns none unless that leaves the same
@@ -87,9 +96,12 @@ pub fn App.restore(puzzles: [Puzzle], saved: Progress) -> App? {
     app.is_saved_as(saved) and app.has_puzzles(puzzles) and app.notice is none and app.page == :nest
   }
 
-  if saved.nests.size != puzzles.size or saved.current >= puzzles.size { return none }
+  if puzzles.is_empty() or saved.own.size > most_own_nests { return none }
   var app = App(puzzles)
+  for own in saved.own { app.add(try Entry.restore(own)) }
+  if saved.nests.size != app.entries.size or not app.can_open(saved.current) { return none }
   for index, nest in saved.nests {
+    if not app.can_open(index) { continue }
     app.open(index)
     app.replay(nest)
   }
@@ -103,13 +115,32 @@ pub fn App.progress(self) -> Progress {
 
   Progress {
     current: @current,
-    nests: @attempts.map(attempt => {
-      NestProgress { history: attempt.history, best_win: attempt.best_win }
-    }),
+    nests: @entries.map(entry => entry.progress()),
+    own: @entries[@supplied..].map(entry => entry.as_own_nest()),
   }
 }
 
-pub fn App.attempt(self) -> read Attempt { @attempts[@current] }
+pub fn App.attempt(self) -> read Attempt { @entries[@current].attempt() }
+
+pub fn App.can_open(self, index: Size) -> Bool {
+  index < @entries.size and @entries[index] is :playable(_)
+}
+
+pub fn App.has_room(self) -> Bool { @entries.size - @supplied < most_own_nests }
+
+// The ending needs only the supplied nests, and shows only there.
+pub fn App.shows_ending(self) -> Bool {
+  @current < @supplied and @entries[..@supplied].all(entry => entry.attempt().best_win is not none)
+}
+
+// Puts a nest of the player's own at the end of the list.
+pub fn App.add(edit self, take entry: Entry) {
+  require @has_room()
+  proved require entry.has_stopped_at_wins()
+  claim identical(self, App { ..old self, entries: old @entries + [entry] })
+
+  @entries.push(entry)
+}
 
 pub fn App.is_won(self) -> Bool { @attempt().now.nest.is_won() }
 
@@ -143,7 +174,7 @@ pub fn App.begin_transfer(edit self, transfer: Transfer) {
   claim every side: Direction {
     if not nest.is_stocked() and nest.would_flow(transfer.toward(side)) {
       if any other: Direction { other != side and nest.would_flow(transfer.toward(other)) } {
-        @notice == :which_sister(transfer) and identical(@attempts, old @attempts)
+        @notice == :which_sister(transfer) and identical(@entries, old @entries)
       } else {
         @has_tried(transfer.toward(side), old self)
       }
@@ -154,7 +185,7 @@ pub fn App.begin_transfer(edit self, transfer: Transfer) {
   // reason that she's given is true of them all.
   claim if not nest.is_stocked()
       and every side: Direction { not nest.would_flow(transfer.toward(side)) } {
-    identical(@attempts, old @attempts)
+    identical(@entries, old @entries)
       and @notice is some(:refused(_, reason))
       and every side: Direction { nest.is_true_of(reason, transfer.toward(side)) }
   }
@@ -171,7 +202,7 @@ pub fn App.begin_transfer(edit self, transfer: Transfer) {
 
 // Names the next move on a shortest way to win from here.
 pub fn App.ask_for_tip(edit self) {
-  claim @current == old @current and identical(@attempts, old @attempts)
+  claim @current == old @current and identical(@entries, old @entries)
 
   // A key that's held down doesn't repeat a search that has just given up.
   if @is_won() or @notice is some(:too_many_ways) { return }
@@ -187,7 +218,7 @@ pub fn App.ask_for_tip(edit self) {
 }
 
 pub fn App.dismiss_notice(edit self) {
-  claim @current == old @current and identical(@attempts, old @attempts)
+  claim @current == old @current and identical(@entries, old @entries)
 
   @notice = none
 }
@@ -195,28 +226,29 @@ pub fn App.dismiss_notice(edit self) {
 pub fn App.undo(edit self) {
   claim @current == old @current and @attempt().has_undone((old self).attempt())
 
-  @notice = if @attempts[@current].undo() { none } else { :nothing_to_undo }
+  @notice = if @entries[@current].attempt().undo() { none } else { :nothing_to_undo }
 }
 
 pub fn App.restart(edit self) {
   claim @current == old @current and @attempt().has_restarted((old self).attempt())
 
-  @attempts[@current].restart()
+  @entries[@current].attempt().restart()
   @notice = none
 }
 
-// After the last nest comes the first.
+// Skips drafts. After the last nest comes the first.
 pub fn App.open_next(edit self) {
-  claim @notice is none and identical(@attempts, old @attempts)
+  claim @notice is none and identical(@entries, old @entries)
 
-  @open((@current + 1) % @attempts.size)
+  drafts = @entries[@current + 1..].find_where(entry => entry is :playable(_)) else return @open(0)
+  @open(@current + 1 + drafts)
 }
 
 pub fn App.open(edit self, index: Size) {
-  require index < @attempts.size
+  require @can_open(index)
 
   // No tip or question is carried into another nest, and no nest loses its position or score.
-  claim @current == index and @notice is none and identical(@attempts, old @attempts)
+  claim @current == index and @notice is none and identical(@entries, old @entries)
 
   @current = index
   @page = :nest
@@ -248,7 +280,7 @@ fn App.play(edit self, move: Move) {
 
   if @is_won() { return }
   @notice = none
-  @attempts[@current].play(move) catch refusal { @notice = :refused(move, refusal) }
+  @entries[@current].attempt().play(move) catch refusal { @notice = :refused(move, refusal) }
 }
 
 // A receiver who is full comes first, or an empty follower would hide that you can't sip from any
@@ -304,12 +336,12 @@ fn Transfer.toward(self, direction: Direction) -> Move {
 pub proof fn restoring_loses_nothing(earlier: App, puzzles: [Puzzle]) {
   require earlier.has_puzzles(puzzles)
   claim if App.restore(puzzles, earlier.progress()) is some(app) {
-    app.current == earlier.current and identical(app.attempts, earlier.attempts)
+    app.current == earlier.current and identical(app.entries, earlier.entries)
   }
 
   if App.restore(puzzles, earlier.progress()) is some(app) {
-    prove every i in 0..puzzles.size { identical(app.attempts[i], earlier.attempts[i]) } by {
-      attempt.history_settles_all(app.attempts[i], earlier.attempts[i])
+    prove every i in 0..puzzles.size { identical(app.entries[i], earlier.entries[i]) } by {
+      attempt.history_settles_all(app.entries[i].attempt(), earlier.entries[i].attempt())
     }
   }
 }

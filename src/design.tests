@@ -1,10 +1,6 @@
 import random
 import ./layout
-
-fn designed(picture: Str, name: Str = "Name") -> Design {
-  nest = layout.parse(picture)
-  Design(name, nest.burrow.value, nest.ants)
-}
+import ./samples { designed }
 
 test "a new nest is all earth, but for you" {
   expect Design.blank().name == "My nest" and layout.format(Design.blank().nest) == ".@0"

@@ -19,7 +19,8 @@ test "no change to a byte makes a best win that's better than par" (at: u16, byt
   var contents = saved_win()
   contents[at % contents.size] = byte
   app = restore(contents) else return
-  for attempt in app.attempts {
+  for entry in app.entries {
+    :playable(attempt) = entry else continue
     if attempt.fewest_moves() is some(moves) { expect moves >= attempt.puzzle.par() }
   }
 }

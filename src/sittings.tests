@@ -1,6 +1,7 @@
 // These tests run the real main on a simulated machine, which keeps its disk from one sitting to
 // the next.
 import bytes
+import codec
 import io
 import extra/term_ui as ui
 import extra/tui
@@ -424,5 +425,27 @@ test "whatever fails while damaged progress is set aside, it's kept" with scenar
     quit(start())
     expect files_on_disk() == ["{folder}/damaged-1", saved_file]
     expect read_file("{folder}/damaged-1") == "hello"
+  })
+}
+
+// What the game saved before it had own nests, after the first win, Enter, and then `hslq`.
+const earlier_save =
+  "82bf62d77801ad02f51faecb68c14bddc0ac84c14bddc00655c14bddc00655c14bddc06348c14bddc00655c14b"
+    + "ddc0ac84c14bddc0ac84c14bddc0ac8468c1a81ac14bddc0ac84c1a81ac14bddc00655c1a81ac14bddc00655c1"
+    + "a81ac14bddc06348c1a81ac14bddc00655c1a81ac14bddc0ac84c1a81ac14bddc0ac84c1a81ac14bddc0ac84e0"
+    + "63c1a81ac14bddc03afec1a81ac13c39c03afec1a81ac14bddc00655e060e060e060e060e060e060e060e060e0"
+    + "60e060e060"
+
+fn write_earlier_save() {
+  write_file(saved_file, codec.from_hex(earlier_save) else panic("it isn't hex"))
+}
+
+test "progress from before own nests still opens" with scenarios {
+  on_machine(() => {
+    write_earlier_save()
+    game = start()
+    expect screen(game).contains("Nest 2 of 13") and screen(game).contains("Moves 3")
+    expect not screen(game).contains(not_saved) and not screen(game).contains(set_aside)
+    expect press(game, "n").contains("1 The First Jar 8 8, perfect")
   })
 }

@@ -2,8 +2,8 @@
 import extra/term_ui as ui
 import extra/tui { Key, Run, Style }
 import ./app { App }
-import ./attempt { Attempt }
 import ./burrow { Direction }
+import ./entry { Entry }
 import ./picture
 import ./wording
 
@@ -93,7 +93,7 @@ fn heading(app: App) {
   stored = attempt.now.nest.stored_drops()
   unstored = attempt.now.nest.total_drops() - stored
   ui.row(gap: 3, padding: (1, 0), () => {
-    title = "Nest {app.current + 1} of {app.attempts.size}: {attempt.puzzle.title}"
+    title = "Nest {app.current + 1} of {app.entries.size}: {attempt.puzzle.title}"
     ui.label(title, style: Style { bold: true }, width: :fill)
     ui.label("Stored {"●".repeat(stored)}{"○".repeat(unstored)}", style: Style { color: :yellow })
     ui.label("Moves {attempt.now.moves}, par {attempt.puzzle.par()}")
@@ -102,8 +102,8 @@ fn heading(app: App) {
 
 fn message(app: App) {
   if app.is_won() {
-    are_all_won = app.attempts.all(attempt => attempt.best_win is not none)
-    ui.text(wording.for_win(app.attempt(), are_all_won), style: Style { color: :green, bold: true })
+    win = wording.for_win(app.attempt(), app.shows_ending())
+    ui.text(win, style: Style { color: :green, bold: true })
   } else if app.notice is some(notice) {
     color: tui.Color = if notice is :refused(_, _) { :red } else { :cyan }
     ui.text(wording.for_notice(notice), style: Style { color, bold: true })
@@ -113,30 +113,33 @@ fn message(app: App) {
 }
 
 fn menu_page(edit app: App, selected: Size) {
-  count = app.attempts.size
+  count = app.entries.size
   ui.panel("The Living Pantry", height: :fill, padding: (2, 1), () => {
     var chosen = ui.table_list("nests", menu_columns, count, selected, (row, column) => {
-      ui.label(menu_cell(app.attempts[row], row, column), align: menu_columns[column].align)
+      ui.label(menu_cell(app.entries[row], row, column), align: menu_columns[column].align)
     })
 
     if ui.is_pressed(:char('j')) { chosen = min(chosen + 1, count - 1) }
     if ui.is_pressed(:char('k')) { chosen = max(chosen - 1, 0) }
     if chosen != selected { app.page = :menu(chosen) }
-    if ui.is_pressed(:enter) { app.open(chosen) }
+    if app.can_open(chosen) and ui.is_pressed(:enter) { app.open(chosen) }
   })
 
   key_line([("↑↓", "choose"), ("Enter", "play"), ("Esc", "back"), ("q", "quit")])
   if ui.is_pressed(:escape) or ui.is_pressed(:char('n')) { app.page = :nest }
 }
 
-fn menu_cell(attempt: Attempt, row: Size, column: Size) -> Text {
-  par = attempt.puzzle.par()
-  match (column, attempt.fewest_moves()) {
+fn menu_cell(entry: Entry, row: Size, column: Size) -> Text {
+  match (column, entry) {
     (0, _) => "{row + 1}"
-    (1, _) => attempt.puzzle.title
-    (2, _) => "{par}"
-    (_, some(moves)) => if moves == par { "{moves}, perfect" } else { "{moves}" }
-    (_, none) => if attempt.now.moves > 0 { "begun" } else { "" }
+    (1, _) => entry.name()
+    (2, :playable(attempt)) => "{attempt.puzzle.par()}"
+    (2, :draft(_)) => "draft"
+    (_, :playable(attempt)) => match attempt.fewest_moves() {
+      some(moves) => if moves == attempt.puzzle.par() { "{moves}, perfect" } else { "{moves}" }
+      none => if attempt.now.moves > 0 { "begun" } else { "" }
+    }
+    (_, :draft(_)) => ""
   }
 }
 

@@ -3,6 +3,7 @@ import ./layout
 import ./nest { Move }
 import ./nests
 import ./puzzle { Puzzle }
+import ./samples { app_with, checked, designed, drop }
 
 const escape = "\x1b"
 const first_solution = "jllkljjj"
@@ -334,4 +335,38 @@ test "any keys on any screen leave the nectar as it was" (choices: List<u8>, siz
     _ = render(edit session, edit app)
     expect app.attempt().now.nest.total_drops() == app.attempt().puzzle.start.total_drops()
   }
+}
+
+// Types the keys, and returns what the screen then says, with one space between words.
+fn App.press(edit self, keys: Str) -> Text {
+  var session = ui.Session.new((80, 24))
+  session.send_keys(keys, uses_alt: false)
+  render(edit session, edit self).words().list().join(" ")
+}
+
+fn with_a_draft_between() -> App {
+  app_with([checked(drop, "A"), :draft(designed(drop, "B")), checked(drop, "C")])
+}
+
+test "own nests are listed after the supplied ones, and play like them" {
+  var app = with_a_draft_between()
+  expect app.press("n").contains("13 The Last Rain 55 │ │ 14 A 1 │ │ 15 B draft │ │ 16 C 1 │")
+  expect app.press("{"j".repeat(13)}\r").contains("Nest 14 of 16: A Stored ○○ Moves 0, par 1")
+  expect app.press("t").contains("Tip: go right. You can win in 1 move from here.")
+  expect app.press("l").contains("in a perfect 1 move! Press Enter")
+  expect app.press("n").contains("14 A 1 1, perfect")
+}
+
+test "Enter after a win skips drafts, even at the end of the list" {
+  var app = with_a_draft_between()
+  app.add(:draft(designed(drop)))
+  app.open(13)
+  expect app.press("l\r").contains("Nest 16 of 17: C") and app.press("l\r").contains("Nest 1 of 17")
+}
+
+test "the ending needs only the supplied nests, and shows only there" {
+  var app = App(nests.all()[..1])
+  app.add(checked(drop))
+  expect app.press(first_solution).contains("All the nests are stocked.")
+  expect app.press("\rl").contains("in a perfect 1 move! Press Enter for the next nest.")
 }

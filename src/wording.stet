@@ -76,7 +76,7 @@ table for_refusal(move: Move, refusal: Refusal) -> Str {
 pub fn for_win(attempt: Attempt, are_all_won: Bool) -> Text {
   moves = attempt.now.moves
   score = if moves == attempt.puzzle.par() {
-    "Every drop is safe, in a perfect {moves} moves!"
+    "Every drop is safe, in a perfect {moves.with_noun("move", "moves")}!"
   } else {
     "Every drop is safe, in {moves} moves. It can be done in {attempt.puzzle.par()}."
   }

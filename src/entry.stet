@@ -1,0 +1,63 @@
+// One nest in the list. An attempt holds the nest that it was made on, so a nest that's dug
+// differently can only be a draft, or a new attempt.
+import ./attempt { Attempt }
+import ./design { Design }
+import ./nest { Nest }
+import ./progress { NestProgress, OwnNest }
+
+pub type Entry = playable(Attempt) | draft(Design)
+
+pub spec fn Entry.has_stopped_at_wins(self) -> Bool {
+  if self is :playable(attempt) { attempt.has_stopped_at_wins() } else { true }
+}
+
+pub spec fn Entry.was_played_as(self, saved: NestProgress) -> Bool {
+  match self {
+    :playable(attempt) => saved.history == attempt.history and saved.best_win == attempt.best_win
+    :draft(_) => saved.history.is_empty() and saved.best_win is none
+  }
+}
+
+// Nothing has been played in the result. Returns none if the editor or its check wouldn't allow it.
+pub fn Entry.restore(saved: OwnNest) -> Entry? {
+  dug = Design(saved.name, saved.burrow.value, saved.ants) catch _ { return none }
+  solution = saved.solution else return :draft(dug)
+  :playable(Attempt(try dug.solved_by(solution)))
+}
+
+pub fn Entry.as_own_nest(self) -> OwnNest {
+  OwnNest {
+    name: @name(),
+    burrow: @start().burrow,
+    ants: @start().ants,
+    solution: if self is :playable(attempt) { attempt.puzzle.solution } else { none },
+  }
+}
+
+pub fn Entry.progress(self) -> NestProgress {
+  match self {
+    :playable(attempt) => NestProgress { history: attempt.history, best_win: attempt.best_win }
+    :draft(_) => NestProgress { history: [], best_win: none }
+  }
+}
+
+pub fn Entry.attempt(self) -> edit Attempt {
+  require self is :playable(_)
+
+  if edit self is :playable(attempt) { attempt } else { panic("a draft has no attempt") }
+}
+
+pub fn Entry.name(self) -> Str {
+  match self {
+    :playable(attempt) => attempt.puzzle.title
+    :draft(dug) => dug.name
+  }
+}
+
+// The nest as it's dug, before any move.
+pub fn Entry.start(self) -> read Nest {
+  match self {
+    :playable(attempt) => attempt.puzzle.start
+    :draft(dug) => dug.nest
+  }
+}

@@ -1,0 +1,25 @@
+// Own nests for the tests of several modules.
+import ./app { App }
+import ./attempt { Attempt }
+import ./design { Design }
+import ./entry { Entry }
+import ./layout
+import ./nests
+
+// One step to the right wins this.
+pub const drop = ".@0 .B2 |\n# # _"
+
+pub fn designed(picture: Str, name: Str = "Name") -> Design {
+  nest = layout.parse(picture)
+  Design(name, nest.burrow.value, nest.ants)
+}
+
+pub fn checked(picture: Str, name: Str = "Name") -> Entry {
+  :playable(Attempt(designed(picture, name).check()))
+}
+
+pub fn app_with(own: [Entry]) -> App {
+  var app = App(nests.all())
+  for entry in own { app.add(entry) }
+  app
+}
