@@ -1,6 +1,10 @@
 // What the player is doing, and what she can do next. This module knows nothing about the screen.
+part own_nests
+
 import ./attempt { Attempt }
 import ./burrow { Direction }
+import ./design { Design }
+import ./editor { Command, Editor }
 import ./entry { Entry }
 import ./nest { Move, Nest, Refusal }
 import ./progress { NestProgress, Progress }
@@ -18,7 +22,10 @@ pub type Notice =
   | no_way_to_win
   | too_many_ways
 
-pub type Page = nest | menu(selected: Size) | rules
+// What the list has to say about the last key.
+pub type MenuNotice = no_room
+
+pub type Page = nest | menu(selected: Size, MenuNotice?) | editor(Editor) | rules
 
 pub const most_own_nests = 50
 
@@ -29,20 +36,23 @@ pub type App {
   pub readonly supplied: Size,
   pub readonly current: Size = 0,
   pub readonly notice: Notice? = none,
-  pub page: Page = :nest,
+  pub readonly page: Page = :nest,
 }
   claim 0 < @supplied <= @entries.size <= @supplied + 50
   // A draft is never the open nest, and no supplied nest is ever a draft.
   claim @current < @entries.size and @entries[@current] is :playable(_)
   claim every i in 0..@supplied { @entries[i] is :playable(_) }
+  claim if @page is :editor(editor) {
+    @supplied <= editor.index < @entries.size and (editor.was_open or editor.index != @current)
+  }
   // A tip is never stale. It begins a win, in the moves that it promises, from the nest as it is.
   claim if @notice is some(:tip(move, moves_left)) {
     @entries[@current] is :playable(attempt) and begins_a_win(move, moves_left, attempt.now.nest)
   }
   // No history has a move that was made after a win, even one that came from a file.
   claim every entry in @entries { entry.has_stopped_at_wins() }
-  // Nothing that's done in one nest touches another.
-  claim every method except [add] {
+  // Nothing that's done in one nest touches another. The exceptions each claim that for themselves.
+  claim every method except [add, dig, open_editor, edit_copy, obey] {
     @supplied == old @supplied and are_same_except(old @current, @entries, old @entries)
   }
 
@@ -234,6 +244,13 @@ pub fn App.restart(edit self) {
 
   @entries[@current].attempt().restart()
   @notice = none
+}
+
+pub fn App.turn_to(edit self, page: Page) {
+  proved require page is not :editor(_)
+  claim identical(self, App { ..old self, page })
+
+  @page = page
 }
 
 // Skips drafts. After the last nest comes the first.

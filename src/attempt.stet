@@ -105,6 +105,8 @@ pub fn Attempt.new(take puzzle: Puzzle) -> Attempt {
   Attempt { now: Position { nest: puzzle.start, moves: 0 }, puzzle: Frozen.of(puzzle) }
 }
 
+pub fn Attempt.rename(edit self, title: Str) { @puzzle = Frozen.of(@puzzle.renamed(title)) }
+
 pub fn Attempt.fewest_moves(self) -> Size? { @best_win?.size }
 
 pub fn Attempt.play(edit self, move: Move) {

@@ -72,6 +72,12 @@ pub fn is_name(name: Str) -> Bool {
 
 pub fn is_on_grid(spot: Spot) -> Bool { 0 <= spot.column < columns and 0 <= spot.row < rows }
 
+pub fn Design.rename(edit self, name: Str) {
+  require is_name(name)
+
+  @name = name
+}
+
 // Returns the design as it would be after the edit, so a refusal can't change anything.
 pub fn Design.after(self, change: Edit, spot: Spot) -> Design fails Flaw {
   var burrow = copy @nest.burrow.value, ants = copy @nest.ants

@@ -61,3 +61,19 @@ pub fn Entry.start(self) -> read Nest {
     :draft(dug) => dug.nest
   }
 }
+
+// Every supplied nest keeps to the editor's limits too, so that it can be copied.
+pub fn Entry.design(self) -> Design {
+  Design(@name(), @start().burrow.value, @start().ants) catch _ {
+    panic("a listed nest breaks the editor's limits")
+  }
+}
+
+pub fn Entry.rename(edit self, name: Str) {
+  require design.is_name(name)
+
+  match edit self {
+    :playable(attempt) => attempt.rename(name)
+    :draft(dug) => dug.rename(name)
+  }
+}

@@ -28,6 +28,8 @@ pub fn Puzzle.of(title: Str, lesson: Str, take start: Nest, take solution: List<
   Puzzle { title, lesson, start, solution }
 }
 
+pub fn Puzzle.renamed(take self, title: Str) -> Puzzle { Puzzle { ..self, title } }
+
 pub fn Puzzle.par(self) -> Size { @solution.size }
 
 // Returns whether every move is allowed in its turn, and the nest is won by the last. It can't be

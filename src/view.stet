@@ -29,7 +29,8 @@ table keys_for(direction: Direction) -> [Key; 2] {
 pub fn show(edit app: App, warnings: [Text] = []) {
   match app.page {
     :nest => nest_page(edit app, warnings)
-    :menu(selected) => menu_page(edit app, selected)
+    :menu(selected, _) => menu_page(edit app, selected)
+    :editor(_) => {}
     :rules => rules_page(edit app)
   }
 
@@ -84,8 +85,8 @@ fn handle_play_keys(edit app: App) {
   if ui.is_pressed(:char('r')) { app.restart() }
   if ui.is_pressed(:char('t')) { app.ask_for_tip() }
   if app.is_won() and ui.is_pressed(:enter) { app.open_next() }
-  if ui.is_pressed(:char('n')) { app.page = :menu(app.current) }
-  if ui.is_pressed(:char('?')) { app.page = :rules }
+  if ui.is_pressed(:char('n')) { app.turn_to(:menu(app.current, none)) }
+  if ui.is_pressed(:char('?')) { app.turn_to(:rules) }
 }
 
 fn heading(app: App) {
@@ -121,12 +122,12 @@ fn menu_page(edit app: App, selected: Size) {
 
     if ui.is_pressed(:char('j')) { chosen = min(chosen + 1, count - 1) }
     if ui.is_pressed(:char('k')) { chosen = max(chosen - 1, 0) }
-    if chosen != selected { app.page = :menu(chosen) }
+    if chosen != selected { app.turn_to(:menu(chosen, none)) }
     if app.can_open(chosen) and ui.is_pressed(:enter) { app.open(chosen) }
   })
 
   key_line([("↑↓", "choose"), ("Enter", "play"), ("Esc", "back"), ("q", "quit")])
-  if ui.is_pressed(:escape) or ui.is_pressed(:char('n')) { app.page = :nest }
+  if ui.is_pressed(:escape) or ui.is_pressed(:char('n')) { app.turn_to(:nest) }
 }
 
 fn menu_cell(entry: Entry, row: Size, column: Size) -> Text {
@@ -149,7 +150,7 @@ fn rules_page(edit app: App) {
   })
 
   key_line([("Esc", "back"), ("q", "quit")])
-  if ui.is_pressed(:escape) or ui.is_pressed(:char('?')) { app.page = :nest }
+  if ui.is_pressed(:escape) or ui.is_pressed(:char('?')) { app.turn_to(:nest) }
 }
 
 // Shows each key beside what it does.

@@ -1,0 +1,99 @@
+// A visit to the editor. It changes its nest in the list itself, so each edit is saved as it's
+// made.
+import ./attempt { Attempt }
+import ./burrow { Direction, Spot }
+import ./design { Edit, Flaw, Unfit }
+import ./entry { Entry }
+
+pub type Command =
+  | point(Direction)
+  | change(Edit)
+  | undo
+  | ask_for_name
+  | type_name(Text)  // All that has been typed so far.
+  | accept_name
+  | cancel_name
+  | check
+
+// What the editor has to say about the last key.
+pub type Remark = refused(Flaw) | unfit(Unfit) | nothing_to_undo
+
+// `index` is the nest's position in the list, and `was_open` says whether it was the one in play.
+// `past` has the nest as it was before each edit, with its progress.
+pub type Editor {
+  pub readonly index: Size,
+  pub readonly was_open: Bool,
+  pub readonly cursor: Spot = design.top_left,
+  pub readonly remark: Remark? = none,
+  pub readonly new_name: Text? = none,
+  past: List<Frozen<Entry>> = [],
+}
+  claim every entry in @past { entry.has_stopped_at_wins() }
+
+pub fn Editor.new(index: Size, was_open: Bool) -> Editor { Editor { index, was_open } }
+
+pub fn Editor.obey(edit self, command: Command, edit entry: Entry) {
+  proved require entry.has_stopped_at_wins()
+  claim entry.has_stopped_at_wins() and @index == old @index and @was_open == old @was_open
+
+  // A key that's held down doesn't repeat a check that has just failed.
+  if command is :check and @remark is some(:unfit(_)) { return }
+  @remark = none
+  match command {
+    :point(direction) => {
+      next = @cursor.toward(direction)
+      if design.is_on_grid(next) { @cursor = next }
+    }
+    :change(change) => @change(change, edit entry)
+    :undo => @undo(edit entry)
+    :ask_for_name => @new_name = ""
+    :type_name(text) => if text.is_empty() or design.is_name(text) { @new_name = text }
+    :accept_name => @accept_name(edit entry)
+    :cancel_name => @new_name = none
+    :check => @check(edit entry)
+  }
+}
+
+fn Editor.change(edit self, change: Edit, edit entry: Entry) {
+  proved require entry.has_stopped_at_wins()
+
+  dug = entry.design().after(change, @cursor) catch flaw {
+    @remark = :refused(flaw)
+    return
+  }
+
+  if dug.nest != entry.start() { @past.push(Frozen.of(replace(edit entry, :draft(dug)))) }
+}
+
+fn Editor.undo(edit self, edit entry: Entry) {
+  match @past.pop() {
+    some(earlier) => entry = earlier.value
+    none => @remark = :nothing_to_undo
+  }
+}
+
+fn Editor.accept_name(edit self, edit entry: Entry) {
+  proved require entry.has_stopped_at_wins()
+
+  name = @new_name else return
+  if not design.is_name(name) {
+    @remark = :refused(:bad_name)
+    return
+  }
+
+  @new_name = none
+  if name == entry.name() { return }
+  @past.push(Frozen.of(entry))
+  entry.rename(name)
+}
+
+// A nest that isn't a draft has been checked already, and keeps its progress.
+fn Editor.check(edit self, edit entry: Entry) {
+  :draft(dug) = entry else return
+  puzzle = dug.check() catch reason {
+    @remark = :unfit(reason)
+    return
+  }
+
+  entry = :playable(Attempt(puzzle))
+}

@@ -1,0 +1,106 @@
+import ./app { App }
+import ./layout
+import ./nests
+import ./samples { app_with, checked, designed, drop }
+
+// Nest 14 is open and won, and nest 15 has been begun.
+fn played() -> App {
+  var app = app_with([checked(drop, "A"), checked(".@0 .s1 . _", "B")])
+  for index in [14, 13] {
+    app.open(index)
+    app.point(:right)
+  }
+
+  app
+}
+
+fn App.obey_all(edit self, commands: [Command]) {
+  for command in commands { @obey(command) }
+}
+
+fn App.editor(self) -> Editor {
+  :editor(editor) = @page else panic("the editor isn't open")
+  editor
+}
+
+test "a change makes a draft and opens nest 1, and undoing it brings everything back" {
+  var app = played()
+  app.open_editor(13)
+  app.obey(:change(:dig(:store)))
+  expect app.entries[13] == :draft(designed("_@0 .B2 |\n# # _", "A")) and app.current == 0
+
+  app.obey(:undo)
+  expect app.entries == played().entries and app.current == 13
+  app.obey(:undo)
+  expect app.editor().remark == :nothing_to_undo and app.entries == played().entries
+}
+
+test "an edit that's refused or changes nothing leaves no draft, and nothing to undo" {
+  var app = played()
+  app.open_editor(13)
+  app.obey(:change(each(Edit.fill_in, Edit.dig(:chamber), Edit.move_you, Edit.set_drops(0))))
+  expect app.progress() == played().progress() and app.editor().past.is_empty()
+}
+
+test "a new name keeps the progress, and can be undone" {
+  var app = played()
+  app.open_editor(13)
+  app.obey_all([:ask_for_name, :type_name("Cistern"), :accept_name])
+  expect app.entries[13].name() == "Cistern" and app.editor().new_name is none
+  expect app.progress().nests == played().progress().nests and app.current == 13
+
+  app.obey(:undo)
+  expect app.entries == played().entries
+}
+
+test "checking a draft opens it afresh, and checking any other opens it as it was" {
+  var app = played()
+  app.open_editor(14)
+  app.obey(:check)
+  expect app.page == :nest and app.current == 14 and app.entries == played().entries
+
+  app.open_editor(14)
+  app.obey_all([:point(:right), :point(:right), :change(:dig(:store)), :check])
+  expect app.page == :nest and app.current == 14 and app.entries[14] == checked(".@0 .s1 _ _", "B")
+}
+
+test "the cursor stays on the grid" {
+  var app = played()
+  app.dig(0)
+  app.obey_all([:point(:up), :point(:left)])
+  expect app.editor().cursor == Spot { column: 0, row: 0 }
+  for _ in 0..20 { app.obey_all([:point(:down), :point(:right)]) }
+  expect app.editor().cursor == Spot { column: 10, row: 5 }
+}
+
+test "a supplied nest is edited as a new draft, which checks to the same par" {
+  index = each(0..13)
+  puzzle = nests.all()[index]
+  var app = app_with([])
+  app.open_editor(index)
+  expect app.entries[13] == :draft(designed(layout.format(puzzle.start), puzzle.title))
+
+  app.obey(:check)
+  expect app.current == 13 and app.attempt().puzzle.par() == puzzle.par()
+}
+
+test "there's room for 50 own nests, and no more" {
+  var app = app_with([])
+  for _ in 0..50 { app.dig(0) }
+  if each(true, false) { app.dig(3) } else { app.open_editor(3) }
+  expect app.entries.size == 63 and app.page == :menu(3, :no_room)
+}
+
+test "whatever is edited, it can be restored, and undo goes back to the opening" (
+  commands: List<Command>,
+) {
+  var app = played()
+  app.open_editor(13)
+  for command in commands.filter(command => command != :check) {
+    app.obey(command)
+    expect App.restore(nests.all(), app.progress())?.entries == app.entries
+  }
+
+  for _ in commands { app.obey(:undo) }
+  expect app.entries == played().entries and app.current == 13
+}

@@ -1,0 +1,59 @@
+// Making and changing the player's own nests.
+part of app
+
+pub fn App.dig(edit self, selected: Size) {
+  claim @has_only_added(old self)
+
+  @edit_copy(Design.blank(), selected)
+}
+
+// Edits an own nest, or a new copy of a supplied one.
+pub fn App.open_editor(edit self, index: Size) {
+  require index < @entries.size
+  claim @has_only_added(old self)
+
+  if index < @supplied {
+    @edit_copy(@entries[index].design(), index)
+  } else {
+    @page = :editor(Editor(index, was_open: index == @current))
+  }
+}
+
+// If there's no room, the list says so, with `selected` still chosen.
+fn App.edit_copy(edit self, take dug: Design, selected: Size) {
+  claim @has_only_added(old self)
+
+  if @has_room() {
+    @add(:draft(dug))
+    @page = :editor(Editor(@entries.size - 1, was_open: false))
+  } else {
+    @page = :menu(selected, :no_room)
+  }
+}
+
+// Does nothing unless the editor is open.
+pub fn App.obey(edit self, command: Command) {
+  claim @supplied == old @supplied and match old @page {
+    :editor(editor) => are_same_except(editor.index, @entries, old @entries)
+    else => identical(self, old self)
+  }
+
+  :editor(editor) = edit @page else return
+  index = editor.index
+  editor.obey(command, edit @entries[index])
+  is_playable = @entries[index] is :playable(_)
+  if editor.was_open {
+    @current = if is_playable { index } else { 0 }
+    @notice = none
+  }
+
+  if command is :check and is_playable { @open(index) }
+}
+
+// The same nest is open, and every nest that was in the list is as it was.
+spec fn App.has_only_added(self, earlier: App) -> Bool {
+  @supplied == earlier.supplied
+    and @current == earlier.current
+    and @entries.size >= earlier.entries.size
+    and every i in 0..earlier.entries.size { identical(@entries[i], earlier.entries[i]) }
+}
