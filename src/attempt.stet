@@ -105,7 +105,7 @@ pub fn Attempt.new(take puzzle: Puzzle) -> Attempt {
   Attempt { now: Position { nest: puzzle.start, moves: 0 }, puzzle: Frozen.of(puzzle) }
 }
 
-pub fn Attempt.rename(edit self, title: Str) { @puzzle = Frozen.of(@puzzle.renamed(title)) }
+pub fn Attempt.rename(edit self, title: Str) { @puzzle.edit_value(puzzle => puzzle.rename(title)) }
 
 pub fn Attempt.fewest_moves(self) -> Size? { @best_win?.size }
 

@@ -3,6 +3,7 @@
 import extra/tui { Color, Frame, Style }
 import ./ant { Ant, Drops }
 import ./burrow { Burrow, Direction, Space, Spot }
+import ./design
 import ./nest { Nest, you }
 
 // Each spot is a tile of characters. A character is two pixels tall, by way of half blocks.
@@ -21,6 +22,8 @@ const nectar: Color = :rgb(255, 206, 92)
 const packed_nectar: Color = :rgb(244, 132, 24)
 const sister_body: Color = :rgb(240, 214, 184)
 const your_body: Color = :rgb(110, 230, 255)
+
+const cursor_style = Style { color: :rgb(255, 255, 255), background: dark, bold: true }
 
 // How many pixels of earth line a space, at each side and at the top and bottom.
 table wall_thickness(space: Space) -> (Int, Int) {
@@ -50,23 +53,40 @@ table sprite(drops: Drops) -> [Str; 3] {
 
 // Fills the frame. The nest is in the middle, or scrolls with the player if it doesn't fit.
 pub fn draw(edit frame: Frame, nest: Nest) {
-  (columns, rows) = nest.burrow.size()
-  player = nest.ants[you].spot
-  left = origin(frame.columns, columns, tile_columns, player.column)
-  top = origin(frame.rows, rows, tile_rows, player.row)
+  _ = draw_tiles(edit frame, nest, nest.burrow.size(), nest.ants[you].spot)
+}
+
+// Draws the editor's whole grid, which scrolls with the cursor. The cursor only takes the corners
+// of its tile, so it hides no ant's label.
+pub fn draw_with_cursor(edit frame: Frame, nest: Nest, cursor: Spot) {
+  (left, top) = draw_tiles(edit frame, nest, (design.columns, design.rows), cursor)
+  x = left + cursor.column * tile_columns
+  y = top + cursor.row * tile_rows
+  frame.put(x, y, "╔", cursor_style)
+  frame.put(x + tile_columns - 1, y, "╗", cursor_style)
+  frame.put(x, y + tile_rows - 1, "╚", cursor_style)
+  frame.put(x + tile_columns - 1, y + tile_rows - 1, "╝", cursor_style)
+}
+
+// Keeps `focus` in sight, and returns where the first tile starts.
+fn draw_tiles(edit frame: Frame, nest: Nest, tiles: (Int, Int), focus: Spot) -> (Int, Int) {
+  left = origin(frame.columns, tiles.0, tile_columns, focus.column)
+  top = origin(frame.rows, tiles.1, tile_rows, focus.row)
   for row in 0..frame.rows {
     for column in 0..frame.columns {
       (symbol, style) = character_at(nest, column - left, row - top)
       frame.put(column, row, "{symbol}", style)
     }
   }
+
+  (left, top)
 }
 
 // Returns where the first tile starts along one side of the frame.
-fn origin(frame_size: Int, tiles: Int, tile_size: Int, player_tile: Int) -> Int {
+fn origin(frame_size: Int, tiles: Int, tile_size: Int, focus_tile: Int) -> Int {
   spare = frame_size - tiles * tile_size
   if spare >= 0 { return spare.ceil_div(2) }
-  ((frame_size - tile_size) / 2 - player_tile * tile_size).clamp(spare, 0)
+  ((frame_size - tile_size) / 2 - focus_tile * tile_size).clamp(spare, 0)
 }
 
 fn character_at(nest: Nest, column: Int, row: Int) -> (Char, Style) {

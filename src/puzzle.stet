@@ -28,7 +28,7 @@ pub fn Puzzle.of(title: Str, lesson: Str, take start: Nest, take solution: List<
   Puzzle { title, lesson, start, solution }
 }
 
-pub fn Puzzle.renamed(take self, title: Str) -> Puzzle { Puzzle { ..self, title } }
+pub fn Puzzle.rename(edit self, title: Str) { @title = title }
 
 pub fn Puzzle.par(self) -> Size { @solution.size }
 

@@ -1,8 +1,12 @@
 // What the screen shows, and what each key does.
+part editor_page
+
 import extra/term_ui as ui
 import extra/tui { Key, Run, Style }
-import ./app { App }
+import ./app { App, MenuNotice }
 import ./burrow { Direction }
+import ./design { Edit }
+import ./editor { Editor }
 import ./entry { Entry }
 import ./picture
 import ./wording
@@ -29,8 +33,8 @@ table keys_for(direction: Direction) -> [Key; 2] {
 pub fn show(edit app: App, warnings: [Text] = []) {
   match app.page {
     :nest => nest_page(edit app, warnings)
-    :menu(selected, _) => menu_page(edit app, selected)
-    :editor(_) => {}
+    :menu(selected, notice) => menu_page(edit app, selected, notice)
+    :editor(editor) => editor_page(edit app, editor, warnings)
     :rules => rules_page(edit app)
   }
 
@@ -41,11 +45,7 @@ pub fn show(edit app: App, warnings: [Text] = []) {
 fn nest_page(edit app: App, warnings: [Text]) {
   ui.with_size((columns, rows) => {
     heading(app)
-    ui.column(
-      padding: (1, 0),
-      () => for warning in warnings { ui.text(warning, style: warning_style) },
-    )
-
+    warning_lines(warnings)
     ui.canvas((edit frame) => picture.draw(edit frame, app.attempt().now.nest))
     ui.column(height: :fixed(message_rows(columns, rows)), padding: (1, 0), () => message(app))
     key_line([
@@ -62,6 +62,13 @@ fn nest_page(edit app: App, warnings: [Text]) {
   })
 
   handle_play_keys(edit app)
+}
+
+fn warning_lines(warnings: [Text]) {
+  ui.column(
+    padding: (1, 0),
+    () => for warning in warnings { ui.text(warning, style: warning_style) },
+  )
 }
 
 // A narrow screen wraps a message onto more rows, but on a short one the nest needs them more. This
@@ -113,7 +120,7 @@ fn message(app: App) {
   }
 }
 
-fn menu_page(edit app: App, selected: Size) {
+fn menu_page(edit app: App, selected: Size, notice: MenuNotice?) {
   count = app.entries.size
   ui.panel("The Living Pantry", height: :fill, padding: (2, 1), () => {
     var chosen = ui.table_list("nests", menu_columns, count, selected, (row, column) => {
@@ -123,10 +130,24 @@ fn menu_page(edit app: App, selected: Size) {
     if ui.is_pressed(:char('j')) { chosen = min(chosen + 1, count - 1) }
     if ui.is_pressed(:char('k')) { chosen = max(chosen - 1, 0) }
     if chosen != selected { app.turn_to(:menu(chosen, none)) }
-    if app.can_open(chosen) and ui.is_pressed(:enter) { app.open(chosen) }
+    if ui.is_pressed(:enter) {
+      if app.can_open(chosen) { app.open(chosen) } else { app.open_editor(chosen) }
+    }
+
+    if ui.is_pressed(:char('d')) { app.dig(chosen) }
+    if ui.is_pressed(:char('e')) { app.open_editor(chosen) }
+    if notice is some(news) { ui.text(wording.for_menu_notice(news), style: warning_style) }
   })
 
-  key_line([("↑↓", "choose"), ("Enter", "play"), ("Esc", "back"), ("q", "quit")])
+  key_line([
+    ("↑↓", "choose"),
+    ("Enter", if app.can_open(selected) { "play" } else { "edit" }),
+    ("d", "dig"),
+    ("e", "edit"),
+    ("Esc", "back"),
+    ("q", "quit"),
+  ])
+
   if ui.is_pressed(:escape) or ui.is_pressed(:char('n')) { app.turn_to(:nest) }
 }
 

@@ -370,3 +370,102 @@ test "the ending needs only the supplied nests, and shows only there" {
   expect app.press(first_solution).contains("All the nests are stocked.")
   expect app.press("\rl").contains("in a perfect 1 move! Press Enter for the next nest.")
 }
+
+// Returns the last nest as it's dug, and the screen, after these keys are typed in a new nest.
+fn after_digging(keys: Str) -> (Text, Text) {
+  var app = app_with([])
+  screen = app.press("nd{keys}")
+  (layout.format(app.entries[13].start()), screen)
+}
+
+test "each of the editor's keys does what it says" {
+  expect after_digging("l-l=l.l|l_ll.#").0 == ".@0 - = . | _"
+  expect after_digging("\x1b[B.\x1b[C.\x1b[A_\x1b[D|").0 == "|@0 _\n. ."
+  expect after_digging("l.s1l.B4l.s2l.B3l.s20l.sx").0 == ".@0 .s1 .B4 .s2 .B3 .s0 ."
+  expect after_digging("2jl=@kh#").0 == "# #\n# =@2"
+  expect after_digging("l.s1uu").0 == ".@0 ."
+}
+
+test "an edit that's refused says why, until the next key" {
+  (key, reason) = each(
+    ("3", "too small for her"),
+    ("-", "too small for her"),
+    ("#", "can't be in solid earth"),
+    ("@", "Another ant is already there"),
+    ("s", "Another ant is already there"),
+    ("h4", "You can't hold more than 3 drops"),
+    ("hx", "There's no sister there"),
+    ("l1", "There's no ant there"),
+  )
+
+  (nest, screen) = after_digging("l=B2{key}")
+  expect nest == ".@0 =B2" and screen.contains(reason)
+  expect not after_digging("l=B2{key}j").1.contains(reason)
+}
+
+test "Enter says why a nest can't be played, and the editor stays open" {
+  var app = app_with([])
+  for (keys, reason) in [
+    ("nd\r", "This nest is already won."),
+    ("l|s1j_\r", "An ant would slide at once."),
+    ("k2\r", "This nest can't be won."),
+  ] {
+    screen = app.press(keys)
+    expect screen.contains(reason) and screen.contains("Editing nest 14: My nest")
+  }
+}
+
+test "n asks for a name, in which no key is a command" {
+  (keys, name) = each(
+    ("q#x hjkl u\r", "q#x hjkl u"),
+    ("Cask\x7fe\r", "Case"),
+    ("{"x".repeat(25)}\r", "x".repeat(20)),
+    ("Caféa\r", "Cafa"),
+    ("\x1b[200~Pasted\x1b[201~\r", "Pasted"),
+    ("Cask{escape}", "My nest"),
+    ("Cask{escape}nB\r", "B"),
+    ("\rLater\r", "Later"),
+    ("Cask\ru", "My nest"),
+  )
+
+  (nest, screen) = after_digging("n{keys}l.")
+  expect nest == ".@0 ." and screen.contains("Editing nest 14: {name} Column 2")
+  expect after_digging("nCask").1.contains("New name: Cask")
+  expect after_digging("n\r").1.contains("1 to 20 printable ASCII characters. New name:")
+}
+
+test "the cursor can be seen without color, wherever it is" {
+  (column, row) = (each(0, 5, 10), each(0, 5))
+  var app = app_with([]), session = ui.Session.new((80, 24))
+  session.send_keys("nd{"l".repeat(column)}{"j".repeat(row)}")
+  lines = render(edit session, edit app).lines()
+  expect lines[2 + row * 3].char_list()[2 + column * 7] == '╔'
+  expect lines[4 + row * 3].char_list()[8 + column * 7] == '╝'
+  expect words_on((40, 12), edit app).contains(each("╔", "╝", "q quit"))
+}
+
+test "at 80 by 24 the editor shows its whole grid, its keys, its message and two warnings" {
+  var app = app_with([]), session = ui.Session.new((80, 24))
+  session.send_keys("ndn{"W".repeat(20)}\r{"l".repeat(10)}jjjjj.B4-")
+  screen = render(edit session, edit app, longest_warnings)
+  expect screen.lines()[3].starts_with("░░ v  ") and screen.lines()[20].contains("╚▀████╝")
+  expect not screen.contains("…")
+    and screen.contains(
+      each(longest_warnings + ["W".repeat(20), "too small for her.", "@ you", "q quit"])
+    )
+}
+
+test "Esc returns to the list with the nest chosen, and Enter there edits a draft" {
+  var app = app_with([])
+  expect app.press("ndl.{escape}").contains("14 My nest draft")
+  expect app.press("\r").contains("Editing nest 14: My nest Column 1, row 1")
+  expect app.press("u").contains("There's nothing to undo.")
+}
+
+test "with 50 own nests the list scrolls to the last, and says that there's no room for more" {
+  var app = app_with(List.filled(50, checked(drop)))
+  expect app.press("n{each("d", "e")}").contains("You can't have more than 50 nests of your own.")
+  screen = app.press("j".repeat(70))
+  expect screen.contains("63 Name 1") and not screen.contains("more than 50")
+  expect app.press("e").contains("Editing nest 63")
+}

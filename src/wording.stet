@@ -1,8 +1,11 @@
 // What the game says to the player.
-import ./app { Notice }
+import ./ant { Caste }
+import ./app { MenuNotice, Notice }
 import ./attempt { Attempt }
 import ./burrow { Direction }
-import ./nest { Move, Refusal }
+import ./design { Flaw, Unfit }
+import ./editor { Remark }
+import ./nest { InvalidNest, Move, Refusal }
 import ./save_file { Problem }
 
 pub const rules = """
@@ -86,6 +89,55 @@ pub fn for_win(attempt: Attempt, are_all_won: Bool) -> Text {
   } else {
     "{score}\nPress Enter for the next nest."
   }
+}
+
+pub fn for_menu_notice(notice: MenuNotice) -> Text {
+  match notice {
+    :no_room => no_room
+  }
+}
+
+pub const no_room = "You can't have more than {app.most_own_nests} nests of your own."
+
+pub const name_rule = "A name has 1 to {design.longest_name} printable ASCII characters."
+
+// Each of these has to fit on one row of an 80-column screen.
+pub fn for_remark(remark: Remark) -> Text {
+  match remark {
+    :refused(flaw) => for_flaw(flaw)
+    :unfit(reason) => for_unfit(reason)
+    :nothing_to_undo => for_notice(:nothing_to_undo)
+  }
+}
+
+pub fn for_flaw(flaw: Flaw) -> Text {
+  match flaw {
+    :bad_name => name_rule
+    :off_the_grid(_) => "A nest has to fit in {design.columns} columns by {design.rows} rows."
+    :too_many_sisters => "A nest can't have more than {design.most_sisters} sisters."
+    :too_many_drops => "A nest can't have more than {design.most_drops} drops."
+    :invalid(reason) => for_invalid(reason)
+    :overfull(:forager) => "You can't hold more than {Caste.forager.capacity} drops."
+    :overfull(caste) => "She can't hold more than {caste.capacity} drops."
+    :no_sister_there => "There's no sister there."
+    :no_ant_there => "There's no ant there to hold drops."
+  }
+}
+
+table for_invalid(reason: InvalidNest) -> Str {
+  :no_forager_first  => "A nest needs an @, for you."
+  :second_forager(_) => "A nest can't have more than one @."
+  :ant_in_earth      => "An ant can't be in solid earth."
+  :ant_doesnt_fit(_) => "An ant would be in a space that's too small for her."
+  :ants_overlap      => "Another ant is already there."
+  :ant_is_sliding    => for_unfit(:would_slide)
+}
+
+pub table for_unfit(reason: Unfit) -> Str {
+  :would_slide => "An ant would slide at once."
+  :already_won => "This nest is already won."
+  :cant_be_won => "This nest can't be won."
+  :too_big     => "This nest is too big to check."
 }
 
 // This has to fit on one row of an 80-column screen.
