@@ -23,7 +23,7 @@ pub type Notice =
   | too_many_ways
 
 // What the list has to say about the last key.
-pub type MenuNotice = no_room
+pub type MenuNotice = no_room | not_your_own | confirm_deletion
 
 pub type Page = nest | menu(selected: Size, MenuNotice?) | editor(Editor) | rules
 
@@ -52,7 +52,7 @@ pub type App {
   // No history has a move that was made after a win, even one that came from a file.
   claim every entry in @entries { entry.has_stopped_at_wins() }
   // Nothing that's done in one nest touches another. The exceptions each claim that for themselves.
-  claim every method except [add, dig, open_editor, edit_copy, obey] {
+  claim every method except [add, dig, open_editor, edit_copy, obey, delete] {
     @supplied == old @supplied and are_same_except(old @current, @entries, old @entries)
   }
 

@@ -50,6 +50,35 @@ pub fn App.obey(edit self, command: Command) {
   if command is :check and is_playable { @open(index) }
 }
 
+pub fn App.ask_to_delete(edit self, index: Size) {
+  @turn_to(:menu(index, if index < @supplied { :not_your_own } else { :confirm_deletion }))
+}
+
+pub fn App.delete(edit self, index: Size) {
+  require @supplied <= index < @entries.size
+
+  // The nests after it move up, and are otherwise as they were.
+  claim @supplied == old @supplied and @entries.size == old @entries.size - 1
+  claim every i in 0..@entries.size {
+    identical(@entries[i], (old @entries)[if i < index { i } else { i + 1 }])
+  }
+
+  claim if old @current == index {
+    @current == 0
+  } else {
+    identical(@attempt(), (old self).attempt())
+  }
+
+  _ = @entries.remove(index)
+  @page = :menu(min(index, @entries.size - 1), none)
+  if @current == index {
+    @current = 0
+    @notice = none
+  } else if @current > index {
+    @current -= 1
+  }
+}
+
 // The same nest is open, and every nest that was in the list is as it was.
 spec fn App.has_only_added(self, earlier: App) -> Bool {
   @supplied == earlier.supplied

@@ -136,7 +136,10 @@ fn menu_page(edit app: App, selected: Size, notice: MenuNotice?) {
 
     if ui.is_pressed(:char('d')) { app.dig(chosen) }
     if ui.is_pressed(:char('e')) { app.open_editor(chosen) }
-    if notice is some(news) { ui.text(wording.for_menu_notice(news), style: warning_style) }
+    if ui.is_pressed(:char('x')) { app.ask_to_delete(chosen) }
+    if notice is some(news) {
+      ui.text(wording.for_menu_notice(news, app.entries[selected].name()), style: warning_style)
+    }
   })
 
   key_line([
@@ -144,11 +147,26 @@ fn menu_page(edit app: App, selected: Size, notice: MenuNotice?) {
     ("Enter", if app.can_open(selected) { "play" } else { "edit" }),
     ("d", "dig"),
     ("e", "edit"),
+    ("x", "delete"),
     ("Esc", "back"),
     ("q", "quit"),
   ])
 
   if ui.is_pressed(:escape) or ui.is_pressed(:char('n')) { app.turn_to(:nest) }
+  if notice == :confirm_deletion { answer_deletion(edit app, selected) }
+}
+
+// Any key answers the question, and only q or one with Ctrl goes on to do what it always does.
+fn answer_deletion(edit app: App, selected: Size) {
+  ui.intercept_keys(event => {
+    if event is :key(:char('y'), :plain) {
+      app.delete(selected)
+    } else {
+      app.turn_to(:menu(selected, none))
+    }
+
+    event is not :key(:char('q'), :plain) | :key(_, :ctrl)
+  })
 }
 
 fn menu_cell(entry: Entry, row: Size, column: Size) -> Text {

@@ -1,4 +1,5 @@
 // A Session runs the view with no terminal.
+import random
 import ./layout
 import ./nest { Move }
 import ./nests
@@ -468,4 +469,53 @@ test "with 50 own nests the list scrolls to the last, and says that there's no r
   screen = app.press("j".repeat(70))
   expect screen.contains("63 Name 1") and not screen.contains("more than 50")
   expect app.press("e").contains("Editing nest 63")
+}
+
+test "x asks before it deletes an own nest, and any key but y only cancels" {
+  var app = with_a_draft_between()
+  expect app.press("n{"j".repeat(13)}x").contains("Delete A? Press y")
+  key = each("n", "Y", "x", "j", "d", "\r", escape, "\x1b[B", "\x1b[200~y\x1b[201~")
+  expect not app.press("{key}y").contains("Delete A?")
+  expect app.page == :menu(13, none) and app.entries == with_a_draft_between().entries
+  expect app.press("xy").contains("14 B draft │ │ 15 C 1 │") and app.page == :menu(13, none)
+}
+
+test "q still quits while the list asks" {
+  var app = with_a_draft_between(), session = ui.Session.new((80, 24))
+  session.send_keys("n{"j".repeat(13)}xq")
+  _ = render(edit session, edit app)
+  expect session.has_quit() and app.entries.size == 16
+}
+
+test "a supplied nest can't be deleted" {
+  var app = with_a_draft_between()
+  expect app.press("n{"j".repeat(each(0, 12))}xy").contains("Only your own nests can be deleted.")
+  expect app.entries.size == 16
+}
+
+test "the open nest stays open if another is deleted, and nest 1 opens if it's deleted itself" {
+  var app = with_a_draft_between()
+  app.open(15)
+  expect app.press("tnkxy{escape}").contains(each("Nest 15 of 15: C", "Tip: go right."))
+  screen = app.press("nxy{escape}")
+  expect screen.contains("Nest 1 of 14") and not screen.contains("Tip")
+}
+
+const digging_keys = "\x1b \x1b \r \r d e e x xy n n u h j k l l # . _ | @ s B 1 2 r t"
+
+test "after any keys on any screen, every nest can be restored as it is" (
+  seed: u64,
+  size: (u8, u8),
+) {
+  var rng = random.new(seed), app = App([checked(drop).attempt().puzzle.value])
+  puzzles = [app.attempt().puzzle.value]
+  app.add(checked(".@0 .s1 . _"))
+  var session = ui.Session.new((size.0 % 100, size.1 % 30))
+  choices = digging_keys.split(' ').list()
+  session.send_keys("nj")
+  for _ in 0..60 {
+    session.send_keys(choices[rng.below(choices.size)], uses_alt: false)
+    _ = render(edit session, edit app)
+    expect App.restore(puzzles, app.progress())?.entries == app.entries
+  }
 }

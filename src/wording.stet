@@ -91,9 +91,12 @@ pub fn for_win(attempt: Attempt, are_all_won: Bool) -> Text {
   }
 }
 
-pub fn for_menu_notice(notice: MenuNotice) -> Text {
+// `name` is that of the nest that's chosen.
+pub fn for_menu_notice(notice: MenuNotice, name: Str) -> Text {
   match notice {
     :no_room => no_room
+    :not_your_own => "Only your own nests can be deleted."
+    :confirm_deletion => "Delete {name}? Press y if so, or any other key to keep it."
   }
 }
 
