@@ -1,9 +1,10 @@
 // pantry
 //
-// Runs The Living Pantry on the terminal until the player quits.
+// Runs The Living Pantry on the terminal until the player quits, or passes a nest on.
 import cli
 import io
 import screen_io { ScreenIo }
+import system
 import tasks
 import terminal
 import extra/term_ui as ui
@@ -11,11 +12,16 @@ import ./app { App }
 import ./autosave { Autosave }
 import ./nests
 import ./save_file { SaveFile }
+import ./sharing
 import ./view
 import ./wording
 
 // The Living Pantry, a pushing puzzle in a honeypot ant nest. Press ? in the game for its rules.
-data Options is cli.Cli {}
+data Options {
+  export_number: Int?,  // print nest N as text
+}
+
+Options is cli.Cli { export_number as "--export N" }
 
 // How long the program has to finish after a signal such as SIGTERM.
 const time_to_stop = 5s
@@ -67,8 +73,19 @@ fn run_on_screen() -> ui.Ending {
   ending
 }
 
+fn refuse(refusal: sharing.Refusal) -> u8 {
+  io.report(1, "pantry: {system.unquoted_line(wording.for_sharing(refusal))}")
+}
+
+fn run_export(number: Int) -> u8 {
+  Console.print(sharing.export_nest(number) catch refusal { return refuse(refusal) })
+  0
+}
+
 pub fn main() -> u8 {
-  _ = cli.read<Options>("pantry") catch e { return cli.report(e) }
+  options = cli.read<Options>("pantry") catch e { return cli.report(e) }
+  if options.export_number is some(number) { return run_export(number) }
+
   ending = run_on_screen() catch e { return io.report(1, "pantry: can't use the terminal: {e}") }
 
   match ending {

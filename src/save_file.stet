@@ -37,6 +37,16 @@ pub fn SaveFile.load(edit self) -> App? {
   app
 }
 
+// Reads the progress without locking or changing anything. Returns none if it can't be read.
+pub fn peek() -> App? {
+  folder = find_folder() catch _ { return App(nests.all()) }
+  match look_at(file_in(folder)) catch _ { return none } {
+    :nothing => App(nests.all())
+    :file(contents) => restore(contents)
+    :not_a_file => none
+  }
+}
+
 pub fn SaveFile.save(edit self, progress: Progress, on_set_aside: fn()) fails Problem {
   folder = find_folder()
   {

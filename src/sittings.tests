@@ -15,37 +15,37 @@ import ./nests
 import ./progress { NestProgress }
 import ./view
 
-const folder = "/state/living-pantry"
-const saved_file = "{folder}/progress"
-const first_win = "jllkljjj"
-const not_saved = "Progress isn't being saved"
+pub const folder = "/state/living-pantry"
+pub const saved_file = "{folder}/progress"
+pub const first_win = "jllkljjj"
+pub const not_saved = "Progress isn't being saved"
 
-fn on_machine(settings: [Str] = ["XDG_STATE_HOME=/state"], scene: fn()) {
+pub fn on_machine(settings: [Str] = ["XDG_STATE_HOME=/state"], scene: fn()) {
   scenarios.run(main.main, autostart: false, settings: settings, scene)
 }
 
 // Returns what the screen says, with one space between words.
-fn screen(game: HostProcess) -> Text {
+pub fn screen(game: HostProcess) -> Text {
   var pane = tui.Pane.new(80, 24, 0)
   _ = pane.push(game.terminal_output().bytes)
   pane.frame(0).text().words().list().join(" ")
 }
 
 // Types the keys, and returns the screen a moment later.
-fn press(game: HostProcess, keys: Str) -> Text {
+pub fn press(game: HostProcess, keys: Str) -> Text {
   game.type_text(keys)
   wait(200ms)
   screen(game)
 }
 
-fn start(keys: Str = "") -> HostProcess {
+pub fn start(keys: Str = "") -> HostProcess {
   game = start_command("", has_terminal: true)
   wait(200ms)
   _ = press(game, keys)
   game
 }
 
-fn quit(game: HostProcess, keys: Str = "") {
+pub fn quit(game: HostProcess, keys: Str = "") {
   game.type_text("{keys}q")
   expect game.wait_for_exit(1s) == 0
 }
@@ -55,7 +55,7 @@ fn parting_words(game: HostProcess) -> Text {
   game.terminal_output().split_text("\x1b[?1049l").list().last() else panic("it wrote nothing")
 }
 
-fn files_on_disk() -> List<Text> { main_host().edit_disk(disk => disk.files.keys()).sorted() }
+pub fn files_on_disk() -> List<Text> { main_host().edit_disk(disk => disk.files.keys()).sorted() }
 
 test "the open nest, its position, its undo history and the wins outlast q" with scenarios {
   on_machine(() => {
@@ -167,12 +167,12 @@ test "with no folder to save in, the game says so as it goes on and as it ends" 
   })
 }
 
-fn kill(game: HostProcess) {
+pub fn kill(game: HostProcess) {
   game.signal(:kill)
   expect game.wait_for_exit(1s) is not none
 }
 
-fn kill_when_it_shows(game: HostProcess, text: Str) {
+pub fn kill_when_it_shows(game: HostProcess, text: Str) {
   for _ in 0..1000 {
     if screen(game).contains(text) { return kill(game) }
     wait(5ms)
@@ -345,7 +345,7 @@ test "removing the folder starts afresh, unless a running game saves there again
   })
 }
 
-const set_aside = "Your saved progress couldn't be read, so it has been set aside."
+pub const set_aside = "Your saved progress couldn't be read, so it has been set aside."
 
 test "damaged progress is set aside, and never over an earlier one" with scenarios {
   on_machine(() => {
@@ -436,7 +436,7 @@ const earlier_save =
     + "63c1a81ac14bddc03afec1a81ac13c39c03afec1a81ac14bddc00655e060e060e060e060e060e060e060e060e0"
     + "60e060e060"
 
-fn write_earlier_save() {
+pub fn write_earlier_save() {
   write_file(saved_file, codec.from_hex(earlier_save) else panic("it isn't hex"))
 }
 

@@ -7,6 +7,7 @@ import ./design { Flaw, Unfit }
 import ./editor { Remark }
 import ./nest { InvalidNest, Move, Refusal }
 import ./save_file { Problem }
+import ./sharing
 
 pub const rules = """
   The dry season is coming, and your sisters are the colony's only jars.
@@ -155,4 +156,12 @@ pub fn for_problem(problem: Problem) -> Text {
   }
 
   "Progress isn't being saved: {reason}."
+}
+
+pub fn for_sharing(refusal: sharing.Refusal) -> Text {
+  match refusal {
+    :no_such_nest => "No nest has that number."
+    :draft => "That nest is a draft. Check it in the editor first."
+    :unreadable_progress => "Your saved progress couldn't be read."
+  }
 }
