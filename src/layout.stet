@@ -7,7 +7,7 @@ import ./ant { Ant, Caste, Drops }
 import ./burrow { Burrow, Space, Spot }
 import ./nest { Nest }
 
-pub data InvalidCell { word: Text }
+pub data InvalidCell { word: Text, spot: Spot }
 
 const earth = "#"
 
@@ -26,27 +26,34 @@ table caste_symbol(caste: Caste) -> Str {
 }
 
 pub fn parse(text: Str) -> Nest {
+  (burrow, ants) = parse_cells(text)
+  Nest.new(burrow, ants)
+}
+
+// Puts the player first, but doesn't check that the ants make a nest.
+pub fn parse_cells(text: Str) -> (Burrow, List<Ant>) {
   var spaces = Map<Spot, Space>(), ants = List<Ant>()
   for row, line in text.lines() {
     for column, word in line.words().list() {
       if word == earth { continue }
       spot = Spot { column, row }
       space = Space.all.first_where(space => word.starts_with(space_symbol(space)))
-        else fail InvalidCell { word }
+        else fail InvalidCell { word, spot }
       spaces[spot] = space
       if word.size > 1 {
-        ants.push(parse_ant(word[1..], spot) else fail InvalidCell { word })
+        ants.push(parse_ant(word[1..], spot) else fail InvalidCell { word, spot })
       }
     }
   }
 
   ants.sort_by(ant => ant.caste != :forager)
-  Nest.new(Burrow { spaces }, ants)
+  (Burrow { spaces }, ants)
 }
 
 fn parse_ant(word: Str, spot: Spot) -> Ant? {
   caste = try Caste.all.first_where(caste => word.starts_with(caste_symbol(caste)))
-  drops = try Drops.of(try word[1..].to_int())
+  [_, digit] = word.bytes else return none
+  drops = try Drops.of(try digit.to_digit(10))
   if drops > caste.capacity { return none }
   Ant { caste, drops, spot }
 }

@@ -7,8 +7,8 @@ test "a nest is written as it was read, and the player comes first" {
 }
 
 test "a word that isn't a cell is refused" {
-  word = each("x", "é", ".é", ".x1", ".s", ".s3", ".B5", ".B-1", "#s0")
-  expect parse(".@0 {word}") fails InvalidCell { word }
+  word = each("x", "é", ".é", ".x1", ".s", ".s3", ".B5", ".B-1", ".B+1", ".B01", "#s0")
+  expect parse(".@0 {word}") fails InvalidCell { word, spot: Spot { column: 1, row: 0 } }
 }
 
 test "a nest needs one player, and room for every ant" {

@@ -19,9 +19,10 @@ import ./wording
 // The Living Pantry, a pushing puzzle in a honeypot ant nest. Press ? in the game for its rules.
 data Options {
   export_number: Int?,  // print nest N as text
-}
+  imports: Bool,        // add the nest that standard input has as text
+} where export_number is none or not imports, "--export and --import can't be used together"
 
-Options is cli.Cli { export_number as "--export N" }
+Options is cli.Cli { export_number as "--export N", imports as "--import" }
 
 // How long the program has to finish after a signal such as SIGTERM.
 const time_to_stop = 5s
@@ -82,9 +83,23 @@ fn run_export(number: Int) -> u8 {
   0
 }
 
+fn run_import() -> u8 {
+  input = io.read_stdin() catch e { return io.report(1, "pantry: can't read the nest: {e}") }
+  (number, puzzle) = sharing.import_nest(
+    input.utf8_lossy(),
+    () => io.print_error("pantry: {wording.damage}"),
+  ) catch refusal {
+    return refuse(refusal)
+  }
+
+  Console.print("Added nest {number}: {puzzle.title}, par {puzzle.par()}.")
+  0
+}
+
 pub fn main() -> u8 {
   options = cli.read<Options>("pantry") catch e { return cli.report(e) }
   if options.export_number is some(number) { return run_export(number) }
+  if options.imports { return run_import() }
 
   ending = run_on_screen() catch e { return io.report(1, "pantry: can't use the terminal: {e}") }
 

@@ -1,10 +1,33 @@
 // Passes nests on as text: a line for the name, and then the rows as layout.stet describes.
 import ./app { App }
+import ./attempt { Attempt }
+import ./burrow { Spot }
+import ./design { Design, Flaw, Unfit }
 import ./layout
 import ./nests
-import ./save_file
+import ./puzzle { Puzzle }
+import ./save_file { Problem, SaveFile }
 
-pub type Refusal = no_such_nest | draft | unreadable_progress
+pub type Refusal =
+  | no_such_nest
+  | draft
+  | unreadable_progress
+  | not_a_cell(Spot)
+  | flawed(Flaw)
+  | unfit(Unfit)
+  | no_room
+  | not_saved(Problem)
+
+// The line of the input that's at fault, if any one is.
+pub fn Refusal.line_number(self) -> Int? {
+  match self {
+    :flawed(:bad_name) => 1
+    :not_a_cell(spot)
+      | :flawed(:off_the_grid(spot))
+      | :flawed(:invalid(:second_forager(spot) | :ant_doesnt_fit(spot))) => spot.row + 2
+    else => none
+  }
+}
 
 // `number` counts from 1, as in the list.
 pub fn export_nest(number: Int) -> Text fails Refusal {
@@ -15,4 +38,36 @@ pub fn export_nest(number: Int) -> Text fails Refusal {
   if not (1 <= number <= app.entries.size) { fail Refusal.no_such_nest }
   :playable(attempt) = app.entries[number - 1] else fail Refusal.draft
   "{attempt.puzzle.title}\n{layout.format(attempt.puzzle.start)}"
+}
+
+// Returns the new nest's number, and the nest. The folder isn't touched until it has been checked,
+// so a long search doesn't keep a game that starts meanwhile from saving.
+pub fn import_nest(text: Str, on_set_aside: fn()) -> (Size, Puzzle) fails Refusal {
+  puzzle = read_design(text).check() catch Unfit(reason) { fail Refusal.unfit(reason) }
+  var file = SaveFile(), app = file.load() else App(nests.all())
+  if not app.has_room() { fail Refusal.no_room }
+  earlier = app.progress()
+  app.add(:playable(Attempt(puzzle)))
+  file.save(app.progress(), on_set_aside) catch problem {
+    // A disk can fail after the file has been replaced. If it then fails again, nothing more can be
+    // done.
+    if problem is :disk(_) and save_file.peek()?.progress() == app.progress() {
+      file.save(earlier, on_set_aside) catch _ {}
+    }
+
+    fail Refusal.not_saved(problem)
+  }
+
+  (app.entries.size, puzzle)
+}
+
+fn read_design(text: Str) -> Design fails Refusal {
+  (first_line, rows) = text.cut('\n')
+  name = first_line.trim_suffix("\r")
+  if not design.is_name(name) { fail Refusal.flawed(:bad_name) }
+  (burrow, ants) = layout.parse_cells(rows else "") catch invalid {
+    fail Refusal.not_a_cell(invalid.spot)
+  }
+
+  Design(name, burrow, ants) catch flaw { fail Refusal.flawed(flaw) }
 }

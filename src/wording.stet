@@ -101,7 +101,7 @@ pub fn for_menu_notice(notice: MenuNotice, name: Str) -> Text {
   }
 }
 
-pub const no_room = "You can't have more than {app.most_own_nests} nests of your own."
+const no_room = "You can't have more than {app.most_own_nests} nests of your own."
 
 pub const name_rule = "A name has 1 to {design.longest_name} printable ASCII characters."
 
@@ -114,7 +114,7 @@ pub fn for_remark(remark: Remark) -> Text {
   }
 }
 
-pub fn for_flaw(flaw: Flaw) -> Text {
+fn for_flaw(flaw: Flaw) -> Text {
   match flaw {
     :bad_name => name_rule
     :off_the_grid(_) => "A nest has to fit in {design.columns} columns by {design.rows} rows."
@@ -137,7 +137,7 @@ table for_invalid(reason: InvalidNest) -> Str {
   :ant_is_sliding    => for_unfit(:would_slide)
 }
 
-pub table for_unfit(reason: Unfit) -> Str {
+table for_unfit(reason: Unfit) -> Str {
   :would_slide => "An ant would slide at once."
   :already_won => "This nest is already won."
   :cant_be_won => "This nest can't be won."
@@ -146,7 +146,11 @@ pub table for_unfit(reason: Unfit) -> Str {
 
 // This has to fit on one row of an 80-column screen.
 pub fn for_problem(problem: Problem) -> Text {
-  reason = match problem {
+  "Progress isn't being saved: {why_not_saved(problem)}."
+}
+
+fn why_not_saved(problem: Problem) -> Text {
+  match problem {
     :no_folder => "there's no home folder to save it in"
     :another_game => "another game is open"
     :other_progress => "it would replace other saved progress"
@@ -154,14 +158,22 @@ pub fn for_problem(problem: Problem) -> Text {
     :disk(:not_file) => "a pipe or a device is in its place"
     :disk(error) => "{error}"
   }
-
-  "Progress isn't being saved: {reason}."
 }
 
 pub fn for_sharing(refusal: sharing.Refusal) -> Text {
-  match refusal {
+  reason = match refusal {
     :no_such_nest => "No nest has that number."
     :draft => "That nest is a draft. Check it in the editor first."
     :unreadable_progress => "Your saved progress couldn't be read."
+    :not_a_cell(spot) => "Word {spot.column + 1} isn't a cell. {cell_rule}"
+    :flawed(flaw) => for_flaw(flaw)
+    :unfit(unfit) => for_unfit(unfit)
+    :no_room => no_room
+    :not_saved(problem) => "The nest can't be saved: {why_not_saved(problem)}."
   }
+
+  if refusal.line_number() is some(number) { "line {number}: {reason}" } else { reason }
 }
+
+const cell_rule =
+  "Write #, or one of - = . | _ and then any ant, from @0 to @3, s0 to s2 or B0 to B4."
