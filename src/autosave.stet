@@ -37,10 +37,14 @@ pub fn Handover.new(take progress: Progress) -> Handover {
 
 fn Handover.offer(edit self, take progress: Progress, shows_win: Bool) {
   if progress == @offered.value { return }
+
+  // Undoing an edit can bring back a best win, which the list may show next.
+  @shows_win = shows_win or count_wins(progress) > count_wins(@offered.value)
   @offered = Frozen.of(progress)
-  @shows_win = shows_win
   handover_changed.wake_all()
 }
+
+fn count_wins(progress: Progress) -> Int { progress.nests.count(nest => nest.best_win is not none) }
 
 // Until the report, the file could hold either the last progress or this one.
 fn Handover.begin_save(edit self) -> Frozen<Progress> {
@@ -72,7 +76,7 @@ fn Handover.shows_damage(self) -> Bool { @has_news_of_damage }
 
 // The view calls this after each key. A win is only drawn once it's saved, or that has failed.
 pub fn keep(app: App) {
-  Autosave.offer(app.progress(), app.is_won())
+  Autosave.offer(app.progress(), app.page is :nest and app.is_won())
   _ = handover_changed.wait_until(() => not Autosave.is_win_waiting())
 }
 

@@ -16,7 +16,7 @@ fn refused(reason: Str) -> CommandResult {
 }
 
 // Digs nest 14 in a new game, wins it and quits.
-fn dig_aqueduct() {
+pub fn dig_aqueduct() {
   game = start("ndl.s1l.l_nAqueduct\r\r")
   expect screen(game).contains("Nest 14 of 14: Aqueduct Stored ○ Moves 0, par 2")
   expect press(game, "ll").contains("in a perfect 2 moves!")
