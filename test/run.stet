@@ -9,6 +9,9 @@ import extra/tui
 // `screen` is a terminal emulator.
 type Game { child: exec.Child, screen: tui.Pane }
 
+// This keeps the test away from a player's own progress.
+const state_home = exec.EnvVar { name: "XDG_STATE_HOME", value: "state" }
+
 fn Game.new() -> Game {
   program = settings.program("PROGRAM") else panic("PROGRAM isn't set")
   options = exec.Start {
@@ -16,8 +19,7 @@ fn Game.new() -> Game {
     output: :terminal,
     rows: 24,
     columns: 80,
-    // This keeps the test away from a player's own progress.
-    settings: [exec.EnvVar { name: "XDG_STATE_HOME", value: "state" }],
+    settings: [state_home],
     input_permit: exec.any_input(),
   }
 
@@ -90,8 +92,54 @@ fn carry_on_quickly() {
   game.quit()
 }
 
+// Imports a nest, and checks all that the program prints, which has to come within five seconds.
+fn import_nest(text: Str, expected: Str) {
+  program = Env.get("PROGRAM") else panic("PROGRAM isn't set")
+  options = exec.Start {
+    error: :same_as_output,
+    settings: [state_home],
+    input_permit: exec.any_input(),
+  }
+
+  result = exec.run("{program} --import", options, timeout: 5s, input: text.bytes)
+  printed = result.unchecked_output.utf8_lossy()
+  if printed != "{expected}\n" { panic("it printed {printed}") }
+}
+
+// A nest as large as the limits allow, with these two rows at its top and stores at its bottom.
+fn hall(top: Str, sisters: Str) -> Text {
+  "The Great Wide Halls\n{top}\n{sisters}\n{". . . . . . . . . . .\n".repeat(3)}{"_ ".repeat(11)}"
+}
+
+fn give_up_in_time() {
+  import_nest(
+    hall(".@0 . . . . . . . . . .", ". .s1 .B2 .s1 .B2 .s1 .B2 .s1 .B2 . ."),
+    "pantry: This nest is too big to check.",
+  )
+}
+
+fn start_quickly_with_fifty_nests() {
+  nest = hall(".@0 . . . . . . . . . .", ". .s1 .B2 .s1 . . _s0 _s0 _s0 _B4 _B4")
+  for number in 14..=63 {
+    import_nest(nest, "Added nest {number}: The Great Wide Halls, par 9.")
+  }
+
+  started = Clock.monotonic()
+  var game = Game()
+  game.wait_for("Nest 13 of 63")
+  opened = Clock.monotonic()
+  if opened - started > 1s { panic("it took {opened - started} to start") }
+
+  for undone in 101..=200 { game.press("u", "Moves {20000 - undone},") }
+  per_key = (Clock.monotonic() - opened) / 100
+  if per_key > 50ms { panic("a key took {per_key}") }
+  game.quit()
+}
+
 fn main() {
   win_and_be_killed()
   play_long_and_hang_up()
   carry_on_quickly()
+  give_up_in_time()
+  start_quickly_with_fifty_nests()
 }
