@@ -7,7 +7,7 @@ import ./design { Design }
 import ./editor { Command, Editor }
 import ./entry { Entry }
 import ./nest { Move, Nest, Refusal }
-import ./progress { NestProgress, Progress }
+import ./progress { NestProgress, OwnNest, Progress }
 import ./puzzle { Puzzle, is_solution }
 import ./solver
 
@@ -51,6 +51,7 @@ pub type App {
   }
   // No history has a move that was made after a win, even one that came from a file.
   claim every entry in @entries { entry.has_stopped_at_wins() }
+  claim every i in @supplied..@entries.size { @entries[i].is_own() }
   // Nothing that's done in one nest touches another. The exceptions each claim that for themselves.
   claim every method except [add, dig, open_editor, edit_copy, obey, delete] {
     @supplied == old @supplied and are_same_except(old @current, @entries, old @entries)
@@ -83,8 +84,13 @@ spec fn App.has_tried(self, move: Move, earlier: App) -> Bool {
 spec fn App.is_saved_as(self, saved: Progress) -> Bool {
   saved.current == @current
     and saved.nests.size == @entries.size
-    and saved.own.size == @entries.size - @supplied
+    and @has_own_nests(saved.own)
     and every i in 0..@entries.size { @entries[i].was_played_as(saved.nests[i]) }
+}
+
+spec fn App.has_own_nests(self, own: [OwnNest]) -> Bool {
+  own.size == @entries.size - @supplied
+    and every i in @supplied..@entries.size { @entries[i].was_dug_as(own[i - @supplied]) }
 }
 
 spec fn App.has_puzzles(self, puzzles: [Puzzle]) -> Bool {
@@ -108,9 +114,16 @@ pub fn App.restore(puzzles: [Puzzle], saved: Progress) -> App? {
 
   if puzzles.is_empty() or saved.own.size > most_own_nests { return none }
   var app = App(puzzles)
-  for own in saved.own { app.add(try Entry.restore(own)) }
+  for at, own in saved.own {
+    invariant app.has_puzzles(puzzles) and app.has_own_nests(saved.own[..at])
+
+    app.add(try Entry.restore(own))
+  }
+
   if saved.nests.size != app.entries.size or not app.can_open(saved.current) { return none }
   for index, nest in saved.nests {
+    invariant app.has_puzzles(puzzles) and app.has_own_nests(saved.own)
+
     if not app.can_open(index) { continue }
     app.open(index)
     app.replay(nest)
@@ -146,7 +159,7 @@ pub fn App.shows_ending(self) -> Bool {
 // Puts a nest of the player's own at the end of the list.
 pub fn App.add(edit self, take entry: Entry) {
   require @has_room()
-  proved require entry.has_stopped_at_wins()
+  proved require entry.is_own()
   claim identical(self, App { ..old self, entries: old @entries + [entry] })
 
   @entries.push(entry)
@@ -274,6 +287,8 @@ pub fn App.open(edit self, index: Size) {
 
 // The best win is played and taken back first, since the history may no longer have it.
 fn App.replay(edit self, saved: NestProgress) {
+  claim @current == old @current and identical(@attempt().puzzle, (old self).attempt().puzzle)
+
   if saved.best_win is some(moves) {
     for move in moves { @play(move) }
     for _ in moves { @undo() }
@@ -357,8 +372,10 @@ pub proof fn restoring_loses_nothing(earlier: App, puzzles: [Puzzle]) {
   }
 
   if App.restore(puzzles, earlier.progress()) is some(app) {
-    prove every i in 0..puzzles.size { identical(app.entries[i], earlier.entries[i]) } by {
-      attempt.history_settles_all(app.entries[i].attempt(), earlier.entries[i].attempt())
+    prove every i in 0..app.entries.size { identical(app.entries[i], earlier.entries[i]) } by {
+      if app.entries[i] is :playable(now) and earlier.entries[i] is :playable(before) {
+        attempt.history_settles_all(now, before)
+      }
     }
   }
 }

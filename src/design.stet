@@ -103,7 +103,10 @@ pub fn Design.after(self, change: Edit, spot: Spot) -> Design fails Flaw {
 
 // Makes a puzzle whose par is a shortest win.
 pub fn Design.check(self) -> Puzzle fails Unfit {
-  claim if succeeds { result.title == @name and identical(result.start, @nest) }
+  claim if succeeds {
+    result.title == @name and result.lesson == "" and identical(result.start, @nest)
+  }
+
   claim (fails Unfit.would_slide) == not @nest.is_at_rest()
   claim (fails Unfit.already_won) == (@nest.is_at_rest() and @nest.is_stocked())
 

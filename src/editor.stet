@@ -28,13 +28,38 @@ pub type Editor {
   pub readonly new_name: Text? = none,
   past: List<Frozen<Entry>> = [],
 }
-  claim every entry in @past { entry.has_stopped_at_wins() }
+  claim every entry in @past { entry.is_own() }
+
+// The command has turned the nest `before` into `entry`.
+spec fn Editor.has_obeyed(
+  self,
+  command: Command,
+  entry: Entry,
+  earlier: Editor,
+  before: Entry,
+) -> Bool {
+  is_unchanged = identical(entry, before) and identical(@past, earlier.past)
+  is_remembered = identical(@past, earlier.past + [Frozen.of(before)])
+  match command {
+    // No position or best win outlasts a change, except where undo can find it.
+    :change(_) => is_unchanged or (entry is :draft(_) and is_remembered and @remark is none)
+    :accept_name => is_unchanged or (entry.is_renamed(before) and is_remembered)
+    :undo => if earlier.past.size == 0 {
+      is_unchanged
+    } else {
+      identical(earlier.past, @past + [Frozen.of(entry)])
+    }
+    :check => is_unchanged or (before is :draft(dug) and entry.is_unplayed(dug.nest))
+    :point(_) | :ask_for_name | :type_name(_) | :cancel_name => is_unchanged
+  }
+}
 
 pub fn Editor.new(index: Size, was_open: Bool) -> Editor { Editor { index, was_open } }
 
 pub fn Editor.obey(edit self, command: Command, edit entry: Entry) {
-  proved require entry.has_stopped_at_wins()
-  claim entry.has_stopped_at_wins() and @index == old @index and @was_open == old @was_open
+  proved require entry.is_own()
+  claim entry.is_own() and @index == old @index and @was_open == old @was_open
+  claim @has_obeyed(command, entry, earlier: old self, before: old entry)
 
   // A key that's held down doesn't repeat a check that has just failed.
   if command is :check and @remark is some(:unfit(_)) { return }
@@ -55,7 +80,7 @@ pub fn Editor.obey(edit self, command: Command, edit entry: Entry) {
 }
 
 fn Editor.change(edit self, change: Edit, edit entry: Entry) {
-  proved require entry.has_stopped_at_wins()
+  proved require entry.is_own()
 
   dug = entry.design().after(change, @cursor) catch flaw {
     @remark = :refused(flaw)
@@ -73,7 +98,7 @@ fn Editor.undo(edit self, edit entry: Entry) {
 }
 
 fn Editor.accept_name(edit self, edit entry: Entry) {
-  proved require entry.has_stopped_at_wins()
+  proved require entry.is_own()
 
   name = @new_name else return
   if not design.is_name(name) {

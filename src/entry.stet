@@ -11,6 +11,47 @@ pub spec fn Entry.has_stopped_at_wins(self) -> Bool {
   if self is :playable(attempt) { attempt.has_stopped_at_wins() } else { true }
 }
 
+// What holds of any own nest that's in the list, or that undo could put back there.
+pub spec fn Entry.is_own(self) -> Bool {
+  if self is :playable(attempt) {
+    attempt.has_stopped_at_wins() and attempt.puzzle.lesson == ""
+  } else {
+    true
+  }
+}
+
+pub spec fn Entry.was_dug_as(self, saved: OwnNest) -> Bool {
+  match self {
+    :playable(attempt) => is_dug_as(attempt.puzzle.title, attempt.puzzle.start, saved)
+      and saved.solution == attempt.puzzle.solution
+    :draft(dug) => is_dug_as(dug.name, dug.nest, saved) and saved.solution is none
+  }
+}
+
+spec fn is_dug_as(name: Str, nest: Nest, saved: OwnNest) -> Bool {
+  name == saved.name and identical(nest.burrow, saved.burrow) and nest.ants == saved.ants
+}
+
+pub spec fn Entry.is_unplayed(self, start: Nest) -> Bool {
+  self is :playable(attempt)
+    and identical(attempt.puzzle.start, start)
+    and attempt.history.is_empty()
+    and attempt.best_win is none
+}
+
+// Nothing but the name is different.
+pub spec fn Entry.is_renamed(self, earlier: Entry) -> Bool {
+  match (self, earlier) {
+    (:playable(now), :playable(before)) => identical(now.puzzle.start, before.puzzle.start)
+      and now.puzzle.solution == before.puzzle.solution
+      and identical(now.now, before.now)
+      and now.history == before.history
+      and now.best_win == before.best_win
+    (:draft(now), :draft(before)) => identical(now.nest, before.nest)
+    else => false
+  }
+}
+
 pub spec fn Entry.was_played_as(self, saved: NestProgress) -> Bool {
   match self {
     :playable(attempt) => saved.history == attempt.history and saved.best_win == attempt.best_win
@@ -20,12 +61,16 @@ pub spec fn Entry.was_played_as(self, saved: NestProgress) -> Bool {
 
 // Nothing has been played in the result. Returns none if the editor or its check wouldn't allow it.
 pub fn Entry.restore(saved: OwnNest) -> Entry? {
+  claim if result is some(entry) { entry.was_dug_as(saved) and entry.is_own() }
+
   dug = Design(saved.name, saved.burrow.value, saved.ants) catch _ { return none }
   solution = saved.solution else return :draft(dug)
   :playable(Attempt(try dug.solved_by(solution)))
 }
 
 pub fn Entry.as_own_nest(self) -> OwnNest {
+  claim @was_dug_as(result)
+
   OwnNest {
     name: @name(),
     burrow: @start().burrow,
