@@ -3,7 +3,7 @@
 ## Open questions about the spec
 - **Is a new copy of a supplied nest a draft?** Here it is, until Enter checks it, like any other new nest.
 - **Does digging a change back by hand count as undoing it?** Here only u brings back the position, history and best win.
-- **What should `--import` do if the saved progress is damaged?** Here it sets that aside, as the game would, says so on standard error, and adds the nest.
+- **What should `--import` do if the saved progress is damaged?** Here it sets that aside, as the game would, says so on standard error, and adds the nest. If the disk then refuses the save, the damaged file stays set aside.
 
 ## Rules that must always hold
 1. No drop is ever made or lost.

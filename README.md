@@ -1,6 +1,6 @@
 # The Living Pantry
 
-A pushing puzzle for the terminal, in which the crates are your sisters. The dry season is coming to a honeypot ant nest, and every drop of nectar has to end up in a sister who is in a deep store. There are 13 nests, and the first seven teach a rule each.
+A pushing puzzle for the terminal, in which the crates are your sisters. The dry season is coming to a honeypot ant nest, and every drop of nectar has to end up in a sister who is in a deep store. There are 13 nests, and the first seven teach a rule each. You can dig more, and pass them on.
 
     stet build
     tmp/main
@@ -20,14 +20,46 @@ You are `@`. The label `1/4` means that an ant holds 1 drop and has room for 4.
 | Arrows, or h j k l | Walk, push, or trade places with an empty sister |
 | s, f | Sip from or feed the sister beside you. If several could be meant, an arrow chooses |
 | u or Backspace, r | Undo, restart |
-| t | Name the next move of a shortest win, or say that the nest is lost |
-| Enter | Go on to the next nest, after a win |
+| t | Name the next move of a shortest win, or say that the nest is lost, or that there are too many ways to go |
+| Enter | Go on to the next nest that isn't a draft, after a win |
 | n, ?, q | List the nests, show the rules, quit |
 
-## Your progress
-The game saves as you play, and starts in the nest that you last had open. Every nest keeps its position, count of moves, undo history and best win.
+## Your own nests
+The list has up to 50 of your own nests, after the supplied ones. There `d` digs a new one, `e` edits one of yours or a new copy of a supplied one, and `x` and then `y` deletes one of yours.
 
-Progress is in the folder `$XDG_STATE_HOME/living-pantry`, or `~/.local/state/living-pantry` if that variable isn't set. **To start afresh, quit and remove that folder.**
+A nest has up to 11 columns, 6 rows, 8 sisters and 12 drops.
+
+| Key in the editor | What it does |
+|-|-|
+| Arrows, or h j k l | Move the cursor |
+| `#` `-` `=` `.` `\|` `_` | Make earth, a crack, a tunnel, a chamber, a shaft or a store |
+| `@` | Move yourself there |
+| s, B, x | Add an empty small or big sister, or remove her |
+| 0 to 4 | Set an ant's drops |
+| n, u | Rename the nest, undo |
+| Enter | Check the nest, and play it |
+| Esc, q | Return to the list, quit |
+
+The check searches for a shortest win, which sets the par. It gives up after 500,000 positions, which takes about a second and 300 MB. Until it passes, the nest is a draft, which is saved but can't be played.
+
+**Any change but a new name makes a nest a draft again, and drops its position, history and best win.** u brings them back, until you leave the editor.
+
+### Passing them on
+    $ tmp/main --export 14 > aqueduct.txt
+    $ cat aqueduct.txt
+    Aqueduct
+    .@0 .s1 . _
+    $ tmp/main --import < aqueduct.txt
+    Added nest 15: Aqueduct, par 2.
+
+The first line is the name, and each of the others is a row. A cell is its space's key, and then any ant's key and drops. Any spacing will do, and a short row ends in earth.
+
+A draft can't be exported, and an import has to pass the editor's limits and check. Quit the game before you import. A refusal exits with 1, gives its reason on standard error, and changes nothing, unless a failing disk also stops the import from putting things back.
+
+## Your progress
+The game saves as you play, and starts in the nest that you last had open. Every nest keeps its position, count of moves, undo history and best win. Your own nests and drafts are saved with the rest.
+
+Progress is in the folder `$XDG_STATE_HOME/living-pantry`, or `~/.local/state/living-pantry` if that variable isn't set. **To start afresh, quit and remove that folder.** That removes your own nests too.
 
 - Quitting loses nothing, whether by q, Ctrl-C, SIGTERM or closing the terminal. If the game is killed outright, it keeps every win that it has shown, and loses at most the last second of other play. A very slow disk can stretch that second, and delay a win's screen.
 - If the file `progress` is damaged, it's renamed to `damaged-1`, `damaged-2` and so on, and the game starts afresh.
@@ -58,23 +90,33 @@ These hold in any nest, and not just the supplied ones.
 - No later action makes a tip stale: while it shows, its move begins a win in the number of moves that it promises. That starts from the check below. Opening a nest drops any tip or question.
 - Asking for a tip, canceling a question or opening a nest changes no position, undo history or score.
 
+**Own nests**
+- Every nest that can be played has a win in just the number of moves that it shows as par, even if it came from a file. That starts from the check below.
+- A position, undo history or best win comes from play in the nest as it's now dug. An edit to a cell changes nothing, or leaves a draft. A new name changes no cell, par or progress, and undo puts back the nest and its progress as they were before the edit.
+- Digging, copying, editing, adding or deleting a nest leaves every other nest and its progress as they were. Deleting one leaves the same nest open, or nest 1 if it was the open one.
+- There are at most 50, and the open nest is never a draft. A supplied nest is never a draft, or in the editor.
+- A draft has a valid name, fits the grid, and has at most 8 sisters and 12 drops. No ant in it is in earth, in too small a space or on another.
+- A check says that an ant would slide exactly when one would, and otherwise that the nest is already won exactly when it is.
+
 **Saved progress**
 - Whatever progress is loaded, each nest's position, count of moves and undo history come from its start by moves that the rules allow and by restarts, with no move after a win. Each best win is that many allowed moves from the start to a win.
-- Progress reads back from its bytes as it was written. If the game accepts it, the same nest is open, with no tip or question, and every nest is exactly as it was. That the game always accepts its own progress is only tested.
+- Progress reads back from its bytes as it was written. If the game accepts it, the same nest is open, with no tip or question, and every nest and draft is exactly as it was. That the game always accepts its own progress is only tested.
 
 The proofs stop short of the keys, the screen and the disk. They take the sizes of bellies and spaces from the game's own tables, and don't cover a nest so wide or deep that a 64-bit number overflows.
 
 ## What's checked at run time
-Each nest's solution is replayed when the game starts, and the solution behind a tip is replayed before it's shown. It's proved that this check passes exactly the moves that are allowed in turn and end in a win.
+Each nest's solution is replayed when the game starts, and the solution behind a tip or a new par is replayed before it's shown. It's proved that this check passes exactly the moves that are allowed in turn, and win with the last and no sooner.
 
-Saved progress holds only moves and restarts. They're played again at each start, and count as damaged unless that leaves the same progress.
+Saved progress holds only moves and restarts, and each own nest with its solution. They're played again at each start, and count as damaged unless that leaves the same progress. A saved solution isn't searched for again, so one in a forged file could be longer than the shortest.
 
 ## What's only tested
-- That each par and tip is a shortest win, and that a tip is right to call a nest lost. A separate model of the rules maps every position of each supplied nest, and of small random ones. The search is compared with that map from up to 80 positions in each.
+- That each par and tip is a shortest win, and that a tip or a check is right to say that a nest can't be won. A separate model of the rules maps every position of each supplied nest, and of small random ones. The search is compared with that map from up to 80 positions in each. With smaller limits, it's tested to give up only if there are more positions than that.
+- What each edit does to a cell, and that it's only refused when it has to be. A separate model is compared with the editor on random edits.
+- Export and import, from the text to the disk, with a failing disk and imports that run at once.
 - The sizes of bellies and spaces. The same model has its own, and is compared with the game move by move on random nests.
 - Which reason a refusal gives, beyond what's proved above, and that a nest is read as it's written.
 - The keys, the wording, the picture and when the ending appears. One test wins every nest from the keyboard, and another does so by obeying the words of each tip. Keys are tried at any speed through the whole program.
-- When and where progress is saved, setting damage aside, second games and the warnings. The whole program runs on a simulated machine, with kills, power cuts, a failing disk and games that start at once. A script times the built game after 20,000 moves.
+- When and where progress is saved, setting damage aside, second games and the warnings. The whole program runs on a simulated machine, with kills, power cuts, a failing disk and games that start at once. A script times the built game after 20,000 moves and with 50 own nests, and a check that gives up.
 - That no mark or ant is the color of its background, with 16 colors or more, and that a stuck sister's belly has a color of its own. How well the colors contrast isn't tested.
 
 ## The code
@@ -83,7 +125,9 @@ Saved progress holds only moves and restarts. They're played again at each start
 | burrow, ant, nest | The spaces, the ants and the rules |
 | rules, lemmas | The rules again, as the claims state them, and help for their proofs |
 | layout, puzzle, nests | The notation for a nest, the check of its solution, and the supplied nests |
-| solver | The search behind tips |
-| attempt, app | Undo, scores and what the player is doing |
+| solver | The search behind tips and checks |
+| attempt, entry, app, own_nests | Undo, scores, the list of nests and what the player is doing |
+| design, editor | A nest that's being dug, with its limits and check, and the editor's commands |
+| sharing | Export and import |
 | progress, save_file, autosave | What's saved, the file that holds it, and when it's written |
-| view, picture, wording, main | The keys, the screen and the terminal |
+| view, editor_page, picture, wording, main | The keys, the screen and the terminal |
