@@ -1,9 +1,8 @@
 # Notes
 
 ## Open questions about the spec
-- **Is a new copy of a supplied nest a draft?** Here it is, until Enter checks it, like any other new nest.
-- **Does digging a change back by hand count as undoing it?** Here only u brings back the position, history and best win.
-- **What should `--import` do if the saved progress is damaged?** Here it sets that aside, as the game would, says so on standard error, and adds the nest. If the disk then refuses the save, the damaged file stays set aside.
+- **What should a flip do when the mirror image isn't the same puzzle?** A sister on the left follows before one on the right, so a few nests play differently once flipped, and some can't be won. Keeping their par and progress would break rules 6 to 8 and 10. Here the nest is flipped, keeps what still holds, and the editor says so. The other way is to have flipped nests favor the right, but an export has no way to say that.
+- **Should a flip keep a par that's no longer the shortest?** Here it doesn't, since the game would call a win perfect that isn't, and an import of the same nest would get another par. So f searches again, and takes as long as a check.
 
 ## Rules that must always hold
 1. No drop is ever made or lost.
@@ -16,7 +15,9 @@
 8. Whatever is in the folder, the game never shows a position or a best win that play couldn't have reached.
 9. No crash, failed save or second game destroys progress that was already saved.
 10. A position or best win always belongs to the nest as it's now dug.
-11. Editing, deleting or importing one nest never changes another, or its progress.
+11. Editing, flipping, deleting or importing one nest never changes another, or its progress.
+12. Flipping twice leaves every cell and ant dug as it was.
+13. u after a flip brings back the nest and all its progress, exactly.
 
 ## Other rules
 - The nest is seen from the side. An ant who carries nectar slides down a shaft, but a full sister wedges in it, and others can then cross on top of her.
@@ -49,8 +50,12 @@
 - u in the editor takes back new names too, and leaves the cursor where it is. A name keeps its spaces, and a key that would make it invalid is ignored.
 - A check says the first that applies: "An ant would slide at once.", "This nest is already won.", "This nest can't be won." or "This nest is too big to check." Otherwise a shortest win sets the par. Checking a nest that isn't a draft just opens it, as it was left.
 - A search may give up only after 500,000 positions, and ends within five seconds. A tip that gives up says "There are too many ways to go for a tip."
-- Any change but a new name makes a nest a draft, with no position, history or best win. Undoing the change brings those back, and the nest is still the open one if it was. If the open nest is deleted or left a draft, nest 1 opens instead. Enter after a win skips drafts.
+- A new copy of a supplied nest is a draft until it's checked.
+- Any change but a new name or a flip makes a nest a draft, with no position, history or best win. Only u brings those back, and not digging the change back by hand. The nest is then still the open one if it was. If the open nest is deleted or left a draft, nest 1 opens instead. Enter after a win skips drafts.
+- f in the editor trades the leftmost and rightmost columns that are dug, and so on inward. Each ant goes with her space. The name and the cursor stay. It's one edit, unless the nest as dug is its own mirror image, when nothing changes. A draft stays a draft. Any other nest keeps its par, best win, position, count of moves and undo history, mirrored, and is still the open one if it was.
+- If a flipped nest plays differently, its par is its own shortest win, and your moves are played again in it, mirrored. From a move that can't be made, or that would be a better win than you had, they're dropped as far as the next restart. The best win is kept if its moves still win, and otherwise it's the best that's left in the history, if any. The editor says if the par, the best win, the position or the length of the history has changed.
+- A flipped nest that can't be won is a draft, and the editor says so. If the search gives up, the nest keeps its par if the mirrored solution wins, and is otherwise a draft. A signal that cuts the search short never makes a draft.
 - Only y confirms a deletion. Any other key cancels it and does nothing else, except that q and Ctrl keys still work. The list stays open.
 - `--export` never changes the folder, and works while a game is running. It refuses a draft, or a number that no nest has.
-- `--import` applies the editor's limits and check, and leaves the same nest open. A blank line is a row of earth, and earth beyond the 11 by 6 is ignored. It's refused while a game or another import has the folder, or if it can't save.
+- `--import` applies the editor's limits and check, and leaves the same nest open. A blank line is a row of earth, and earth beyond the 11 by 6 is ignored. It's refused while a game or another import has the folder, or if it can't save. It sets damaged progress aside, as the game would, says so on standard error, and adds the nest. If the disk then refuses the save, the damaged file stays set aside.
 - A refused `--export` or `--import` exits with 1, gives its reason and any bad line's number on standard error, and changes nothing.
