@@ -1,4 +1,5 @@
 // The player's work on one nest: where it stands, how it got there, and the best win so far.
+import ./mirror
 import ./nest { Move, Nest }
 import ./puzzle { Puzzle }
 
@@ -137,6 +138,44 @@ pub fn Attempt.undo(edit self) -> Bool {
   previous = @past.pop() else return false
   _ = @history.pop()
   @now = previous.value
+  true
+}
+
+// Plays the same moves, mirrored, in the flipped puzzle. Another sister may follow there, so the
+// positions can't just be mirrored. Once a move is left out, so is the rest until a restart.
+pub fn Attempt.mirrored_in(self, take flipped: Puzzle) -> Attempt {
+  var image = Attempt(flipped)
+  best = @fewest_moves()
+  if @best_win is some(moves) {
+    for move in moves {
+      if not image.retrace(move, best) { break }
+    }
+
+    while image.undo() {}
+  }
+
+  var is_on_track = true
+  for action in @history {
+    match action {
+      :play(move) => is_on_track = is_on_track and image.retrace(move, best)
+      :restart => {
+        image.restart()
+        is_on_track = true
+      }
+    }
+  }
+
+  image
+}
+
+// Makes the move, mirrored. Returns false if it can't be made, or would be a better win than the
+// player has earned.
+fn Attempt.retrace(edit self, move: Move, earned: Size?) -> Bool {
+  if @now.nest.is_won() { return false }
+  mirrored = mirror.of_move(move)
+  next = @now.nest.after(mirrored) catch _ { return false }
+  if next.is_won() and not (earned is some(best) and best <= @now.moves + 1) { return false }
+  @play(mirrored) catch _ { panic("a move that's allowed was refused") }
   true
 }
 

@@ -2,6 +2,7 @@
 // but may not be fit to play.
 import ./ant { Ant, Caste, Drops }
 import ./burrow { Burrow, Space, Spot }
+import ./mirror
 import ./nest { InvalidNest, Move, Nest, you }
 import ./puzzle { Puzzle }
 import ./solver
@@ -100,6 +101,8 @@ pub fn Design.after(self, change: Edit, spot: Spot) -> Design fails Flaw {
 
   Design(@name, burrow, ants)
 }
+
+pub fn Design.flipped(self) -> Design { Design { name: @name, nest: mirror.of_nest(@nest) } }
 
 // Makes a puzzle whose par is a shortest win.
 pub fn Design.check(self) -> Puzzle fails Unfit {

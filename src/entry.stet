@@ -2,6 +2,7 @@
 // differently can only be a draft, or a new attempt.
 import ./attempt { Attempt }
 import ./design { Design }
+import ./mirror
 import ./nest { Nest }
 import ./progress { NestProgress, OwnNest }
 
@@ -121,4 +122,17 @@ pub fn Entry.rename(edit self, name: Str) {
     :playable(attempt) => attempt.rename(name)
     :draft(dug) => dug.rename(name)
   }
+}
+
+// A flipped nest may have another par, or no win at all, so it's checked again. If the search gives
+// up, the old solution may still serve.
+pub fn Entry.flipped(self) -> Entry {
+  dug = @design().flipped()
+  :playable(attempt) = self else return :draft(dug)
+  puzzle = dug.check() catch _ {
+    solution = attempt.puzzle.solution.map(move => mirror.of_move(move))
+    dug.solved_by(solution) else return :draft(dug)
+  }
+
+  :playable(attempt.mirrored_in(puzzle))
 }

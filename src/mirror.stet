@@ -1,7 +1,8 @@
-// Nests and moves as they look in a mirror.
+// Nests and moves as they look in a mirror. The rules aren't quite the same there, since a sister
+// on the left follows before one on the right.
 import ./ant { Ant }
-import ./burrow { Burrow, Space, Spot }
-import ./nest { Nest }
+import ./burrow { Burrow, Direction, Space, Spot }
+import ./nest { Move, Nest }
 
 // The leftmost and rightmost columns that are dug trade places, and so on inward.
 pub fn of_nest(nest: Nest) -> Nest {
@@ -16,6 +17,19 @@ pub fn of_nest(nest: Nest) -> Nest {
 pub fn is_image(image: Nest, nest: Nest) -> Bool {
   flipped = of_nest(nest)
   image.burrow == flipped.burrow and Set.of(image.ants) == Set.of(flipped.ants)
+}
+
+pub table of_move(move: Move) -> Move {
+  :step(direction) => :step(of_direction(direction))
+  :sip(direction)  => :sip(of_direction(direction))
+  :feed(direction) => :feed(of_direction(direction))
+}
+
+table of_direction(direction: Direction) -> Direction {
+  :up    => :up
+  :down  => :down
+  :left  => :right
+  :right => :left
 }
 
 fn sum_of_ends(burrow: Burrow) -> Int {

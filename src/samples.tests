@@ -9,6 +9,12 @@ import ./nests
 // One step to the right wins this.
 pub const drop = ".@0 .B2 |\n# # _"
 
+// A step up and a feed to the right win this. Flipped, that sister follows, and it takes 3 moves.
+pub const lopsided = "# _ _s0\n-B0 .@1 -B0"
+
+// A step up, a step down and a feed win this. Flipped, the small sister follows, and nothing does.
+pub const one_way = "# _ #\n-B0 .@3 -s0"
+
 pub fn designed(picture: Str, name: Str = "Name") -> Design {
   nest = layout.parse(picture)
   Design(name, nest.burrow.value, nest.ants)
