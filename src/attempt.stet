@@ -168,6 +168,14 @@ pub fn Attempt.mirrored_in(self, take flipped: Puzzle) -> Attempt {
   image
 }
 
+// Whether a flip has kept the par, the best score, the position and the number of actions.
+pub fn Attempt.is_mirror_of(self, other: Attempt) -> Bool {
+  @puzzle.par() == other.puzzle.par()
+    and @fewest_moves() == other.fewest_moves()
+    and @history.size == other.history.size
+    and mirror.is_image(@now.nest, other.now.nest)
+}
+
 // Makes the move, mirrored. Returns false if it can't be made, or would be a better win than the
 // player has earned.
 fn Attempt.retrace(edit self, move: Move, earned: Size?) -> Bool {

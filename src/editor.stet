@@ -1,13 +1,16 @@
 // A visit to the editor. It changes its nest in the list itself, so each edit is saved as it's
 // made.
+import tasks
 import ./attempt { Attempt }
 import ./burrow { Direction, Spot }
 import ./design { Edit, Flaw, Unfit }
 import ./entry { Entry }
+import ./mirror
 
 pub type Command =
   | point(Direction)
   | change(Edit)
+  | flip
   | undo
   | ask_for_name
   | type_name(Text)  // All that has been typed so far.
@@ -16,7 +19,12 @@ pub type Command =
   | check
 
 // What the editor has to say about the last key.
-pub type Remark = refused(Flaw) | unfit(Unfit) | nothing_to_undo
+pub type Remark =
+  | refused(Flaw)
+  | unfit(Unfit)
+  | nothing_to_undo
+  | flip_changed_progress
+  | flip_made_draft
 
 // `index` is the nest's position in the list, and `was_open` says whether it was the one in play.
 // `past` has the nest as it was before each edit, with its progress.
@@ -43,6 +51,7 @@ spec fn Editor.has_obeyed(
   match command {
     // No position or best win outlasts a change, except where undo can find it.
     :change(_) => is_unchanged or (entry is :draft(_) and is_remembered and @remark is none)
+    :flip => is_unchanged or is_remembered
     :accept_name => is_unchanged or (entry.is_renamed(before) and is_remembered)
     :undo => if earlier.past.size == 0 {
       is_unchanged
@@ -70,6 +79,7 @@ pub fn Editor.obey(edit self, command: Command, edit entry: Entry) {
       if design.is_on_grid(next) { @cursor = next }
     }
     :change(change) => @change(change, edit entry)
+    :flip => @flip(edit entry)
     :undo => @undo(edit entry)
     :ask_for_name => @new_name = ""
     :type_name(text) => if text.is_empty() or design.is_name(text) { @new_name = text }
@@ -88,6 +98,26 @@ fn Editor.change(edit self, change: Edit, edit entry: Entry) {
   }
 
   if dug.nest != entry.start() { @past.push(Frozen.of(replace(edit entry, :draft(dug)))) }
+}
+
+fn Editor.flip(edit self, edit entry: Entry) {
+  proved require entry.is_own()
+
+  if mirror.is_image(entry.start(), entry.start()) { return }
+  flipped = entry.flipped()
+  match (entry, flipped) {
+    (:playable(before), :playable(after)) => {
+      if not after.is_mirror_of(before) { @remark = :flip_changed_progress }
+    }
+    (:playable(_), :draft(_)) => {
+      // A signal ends the search early, and the game would save the draft as it stops.
+      if tasks.is_canceled() { return }
+      @remark = :flip_made_draft
+    }
+    (:draft(_), _) => {}
+  }
+
+  @past.push(Frozen.of(replace(edit entry, flipped)))
 }
 
 fn Editor.undo(edit self, edit entry: Entry) {

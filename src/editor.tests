@@ -1,7 +1,8 @@
+import tasks
 import ./app { App }
 import ./layout
 import ./nests
-import ./samples { app_with, checked, designed, drop }
+import ./samples { app_with, checked, designed, drop, lopsided, one_way }
 
 // Nest 14 is open and won, and nest 15 has been begun.
 fn played() -> App {
@@ -51,6 +52,59 @@ test "a new name keeps the progress, and can be undone" {
 
   app.obey(:undo)
   expect app.entries == played().entries
+}
+
+test "a flip leaves the cursor, the open nest and the others alone, and is one edit" {
+  index = each(13, 14)
+  var app = played()
+  app.open_editor(index)
+  app.obey_all([:point(:right), :flip])
+  var expected = copy played().entries
+  expected[index] = expected[index].flipped()
+  expect app.entries == expected and app.current == 13
+  expect app.editor().cursor == Spot { column: 1, row: 0 } and app.editor().remark is none
+
+  app.obey(:undo)
+  expect app.entries == played().entries and app.editor().past.is_empty()
+}
+
+// Nest 14 is open and in the editor, after these steps.
+fn editing(picture: Str, steps: [Direction]) -> App {
+  var app = app_with([checked(picture)])
+  app.open(13)
+  for direction in steps { app.point(direction) }
+  app.open_editor(13)
+  app
+}
+
+test "a flip says if it couldn't keep everything, and undo brings it all back" {
+  // In the last of these, only the position differs, as the other sister follows.
+  (picture, remark, current) = each(
+    (one_way, Remark.flip_made_draft, 0),
+    (lopsided, Remark.flip_changed_progress, 13),
+    ("# . #\n_s0 .@1 .s0", Remark.flip_changed_progress, 13),
+  )
+
+  before = editing(picture, [:up])
+  var app = copy before
+  app.obey(:flip)
+  expect app.editor().remark == remark and app.current == current
+
+  app.obey(:undo)
+  expect app.entries == before.entries and app.current == 13
+}
+
+test "a flip whose search is cut short doesn't make a draft" {
+  before = editing(lopsided, [:up])
+  var app = copy before
+  _ = tasks.race(
+    () => {
+      _ = tasks.sleep(1h)
+      app.obey(:flip)
+    },
+    () => {},
+  )
+  expect app.entries == before.entries and app.editor().past.is_empty()
 }
 
 test "checking a draft opens it afresh, and checking any other opens it as it was" {

@@ -111,6 +111,9 @@ pub fn for_remark(remark: Remark) -> Text {
     :refused(flaw) => for_flaw(flaw)
     :unfit(reason) => for_unfit(reason)
     :nothing_to_undo => for_notice(:nothing_to_undo)
+    :flip_changed_progress =>
+      "Sisters follow differently now, so the par or progress changed. u undoes it."
+    :flip_made_draft => "Sisters follow differently now, so this nest is a draft. u undoes it."
   }
 }
 
