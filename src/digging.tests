@@ -7,7 +7,7 @@ import ./sittings {
 }
 
 // Opens the list, and chooses the nest with this number.
-fn choose(number: Size) -> Text { "n{"k".repeat(16)}{"j".repeat(number - 1)}" }
+pub fn choose(number: Size) -> Text { "n{"k".repeat(16)}{"j".repeat(number - 1)}" }
 
 test "a new name or an undone change keeps a win, and any other change loses it" with scenarios {
   on_machine(() => {

@@ -67,28 +67,36 @@ fn name_prompt(edit app: App, name: Str) {
   if ui.is_pressed(:escape) { app.obey(:cancel_name) }
 }
 
+// The keys only fit on two rows of 80 columns if they have no margin.
 fn editing_keys(edit app: App, index: Size) {
-  key_line([
-    ("←↑↓→", "move"),
-    ("#", "earth"),
-    ("-", "crack"),
-    ("=", "tunnel"),
-    (".", "chamber"),
-    ("|", "shaft"),
-    ("_", "store"),
-    ("@", "you"),
-  ])
+  key_line(
+    [
+      ("#", "earth"),
+      ("-", "crack"),
+      ("=", "tunnel"),
+      (".", "chamber"),
+      ("|", "shaft"),
+      ("_", "store"),
+      ("f", "flip"),
+      ("n", "name"),
+      ("u", "undo"),
+    ],
+    margin: "",
+  )
 
-  key_line([
-    ("s B", "sister"),
-    ("x", "remove"),
-    ("0-4", "drops"),
-    ("n", "name"),
-    ("u", "undo"),
-    ("Enter", "check"),
-    ("Esc", "list"),
-    ("q", "quit"),
-  ])
+  key_line(
+    [
+      ("←↑↓→", "move"),
+      ("@", "you"),
+      ("s B", "sister"),
+      ("x", "remove"),
+      ("0-4", "drops"),
+      ("Enter", "check"),
+      ("Esc", "list"),
+      ("q", "quit"),
+    ],
+    margin: "",
+  )
 
   for direction in Direction.all {
     for key in keys_for(direction) {
@@ -102,6 +110,7 @@ fn editing_keys(edit app: App, index: Size) {
     true
   })
 
+  if ui.is_pressed(:char('f')) { app.obey(:flip) }
   if ui.is_pressed(:char('n')) { app.obey(:ask_for_name) }
   if ui.is_pressed(:char('u')) { app.obey(:undo) }
   if ui.is_pressed(:enter) { app.obey(:check) }

@@ -193,11 +193,12 @@ fn rules_page(edit app: App) {
 }
 
 // Shows each key beside what it does.
-fn key_line(keys: [(Str, Str)]) {
+fn key_line(keys: [(Str, Str)], margin: Str = " ") {
   var runs = List<Run>()
-  for (key, action) in keys {
-    runs.push(Run { text: " {key}", style: key_style })
-    runs.push(Run { text: " {action} " })
+  for at, (key, action) in keys {
+    runs.push(Run { text: if at == 0 { margin } else { "  " } })
+    runs.push(Run { text: key, style: key_style })
+    runs.push(Run { text: " {action}" })
   }
 
   ui.styled_text(runs)

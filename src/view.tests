@@ -4,7 +4,7 @@ import ./layout
 import ./nest { Move }
 import ./nests
 import ./puzzle { Puzzle }
-import ./samples { app_with, checked, designed, drop }
+import ./samples { app_with, checked, designed, drop, lopsided, one_way }
 
 const escape = "\x1b"
 const first_solution = "jllkljjj"
@@ -456,6 +456,22 @@ test "at 80 by 24 the editor shows its whole grid, its keys, its message and two
     )
 }
 
+test "at 80 by 24 the editor's keys take two rows, and what a flip says takes one" {
+  (picture, remark) = each(
+    (lopsided, "Sisters follow differently now, so the par or progress changed. u undoes it."),
+    (one_way, "Sisters follow differently now, so this nest is a draft. u undoes it."),
+  )
+
+  var app = app_with([checked(picture)]), session = ui.Session.new((80, 24))
+  session.send_keys("n{"j".repeat(13)}ef")
+  lines = render(edit session, edit app, longest_warnings).lines().map(line => line.trim())
+  expect lines[21..] == [
+    remark,
+    "# earth  - crack  = tunnel  . chamber  | shaft  _ store  f flip  n name  u undo",
+    "←↑↓→ move  @ you  s B sister  x remove  0-4 drops  Enter check  Esc list  q quit",
+  ]
+}
+
 test "Esc returns to the list with the nest chosen, and Enter there edits a draft" {
   var app = app_with([])
   expect app.press("ndl.{escape}").contains("14 My nest draft")
@@ -501,7 +517,7 @@ test "the open nest stays open if another is deleted, and nest 1 opens if it's d
   expect screen.contains("Nest 1 of 14") and not screen.contains("Tip")
 }
 
-const digging_keys = "\x1b \x1b \r \r d e e x xy n n u h j k l l # . _ | @ s B 1 2 r t"
+const digging_keys = "\x1b \x1b \r \r d e e x xy n n u h j k l l # . _ | @ s B 1 2 r t f f"
 
 test "after any keys on any screen, every nest can be restored as it is" (
   seed: u64,

@@ -1,0 +1,134 @@
+// Flipping own nests, through the real main on a simulated machine.
+import codec
+import server/scenarios { run_command, wait, write_file }
+import ./digging { choose }
+import ./samples { lopsided, one_way }
+import ./sharing { run_import }
+import ./sittings { not_saved, on_machine, press, quit, saved_file, screen, set_aside, start }
+
+// With " / " for the end of each line but the last.
+fn exported(number: Int) -> Text { run_command("--export {number}").stdout.lines().join(" / ") }
+
+fn add_nest(text: Str) { expect run_import(text).exit_code == 0 }
+
+test "a flipped nest keeps its par, and is played and exported as flipped" with scenarios {
+  on_machine(() => {
+    add_nest("Aqueduct / .@0 .s1 . _")
+    game = start("{choose(14)}ef\x1b")
+    expect screen(game).contains("14 Aqueduct 2 │")
+    expect press(game, "\r").contains("Moves 0, par 2")
+    expect press(game, "hh").contains("in a perfect 2 moves!")
+    quit(game)
+    expect exported(14) == "Aqueduct / _ . .s1 .@0"
+  })
+}
+
+// What the game saved before it could flip, with a copy of nest 7 open, after `lllllhslfuuq`.
+const earlier_save =
+  "83aa0abf62d778a104df30684e5b77b1e94d41204c6976696e6720436f726b69c14bddc00655c14bddc00655c1"
+    + "4bddc00655c14bddc00655c14bddc00655c14bddc03afec13c39c0ac84c14bddc00655c110cdc00655a3030c30"
+    + "f38678d5c0e6320082df2775590000c0dc810282df2775590200c09e9d0282df2775590401814ca0781c82df27"
+    + "75590000c0165982df2775590100c015a182df2775590200c0165982df2775590300c0165982df2775590400c0"
+    + "67ca82df2775590500c0165982df2775590600c067ca82df2775590401c067ca82df2775590601c067ca82df27"
+    + "75590402c067ca82df2775590602c067ca82df2775590403c0c97b82df2775590503c0c97b82df2775590603c0"
+    + "c97b0dae02f51faecbe060e060e060e060e060e060e060e060e060e060e060e060e06069c14bddc00655c14bdd"
+    + "c00655c14bddc00655c14bddc00655c14bddc00655c14bddc03afec13c39c0ac84c14bddc00655c110cdc00655"
+    + "67c1a81ac14bddc00655c1a81ac14bddc00655c1a81ac14bddc00655c1a81ac14bddc00655c1a81ac14bddc006"
+    + "55c1a81ac14bddc03afec1a81ac13c39c0ac84"
+
+test "play goes on from where it was in an earlier save, and outlasts quitting" with scenarios {
+  on_machine(() => {
+    cork = exported(7)
+    write_file(saved_file, codec.from_hex(earlier_save) else panic("it isn't hex"))
+    first = start("nef\x1b")
+    expect screen(first).contains("14 A Living Cork 9 9, perfect")
+    expect screen(first).contains("7 A Living Cork 9 │")
+    expect press(first, "\x1b").contains("Nest 14 of 14")
+      and screen(first).contains("Moves 7, par 9")
+    expect press(first, "hf").contains("in a perfect 9 moves!")
+    quit(first)
+    expect exported(7) == cork
+
+    game = start()
+    expect screen(game).contains("Nest 14 of 14") and screen(game).contains("in a perfect 9 moves!")
+    expect not screen(game).contains(set_aside) and not screen(game).contains(not_saved)
+    expect press(game, "u".repeat(9)).contains("Moves 0")
+    expect exported(14).starts_with("A Living Cork / | . | . .B2 - .@0 / ")
+    expect press(game, "hhhhhlshf").contains("in a perfect 9 moves!")
+  })
+}
+
+test "a restart can be taken back after a flip" with scenarios {
+  on_machine(() => {
+    add_nest(exported(1))
+    game = start("{choose(14)}\rjllrnef\r")
+    expect screen(game).contains("Moves 0, par 8") and press(game, "u").contains("Moves 3")
+    expect press(game, "khjjj").contains("in a perfect 8 moves!")
+  })
+}
+
+test "earth outside the nest stays where it is, and each flip is one edit" with scenarios {
+  on_machine(() => {
+    add_nest("Ledge / # # .@0 .B2 | / # # # # _")
+    quit(start("{choose(14)}\rl"), "nef")
+    expect exported(14) == "Ledge / # # | .B2 .@0 / # # _ # #"
+    quit(start(), "neffu")
+    expect exported(14) == "Ledge / # # .@0 .B2 | / # # # # _"
+
+    game = start()
+    expect screen(game).contains("Nest 14 of 14") and screen(game).contains("in a perfect 1 move!")
+    expect press(game, "n").contains("14 Ledge 1 1, perfect")
+  })
+}
+
+test "a draft is flipped under the cursor, and stays a draft" with scenarios {
+  on_machine(() => {
+    game = start("ndl=B2f")
+    expect screen(game).contains("Column 2, row 1: chamber")
+    expect press(game, "\x1b").contains("14 My nest draft")
+    expect press(game, "ell_\r").contains("Moves 0, par 4")
+    quit(game)
+    expect exported(14) == "My nest / =B2 .@0 _"
+  })
+}
+
+test "f does nothing to a nest that's its own mirror image" with scenarios {
+  on_machine(() => {
+    add_nest("Twins / _ .s1 .@0 .s1 _")
+    game = start("{choose(14)}\rlnefu")
+    expect screen(game).contains("There's nothing to undo.")
+    expect press(game, "\r").contains("Moves 1, par 3")
+    expect press(game, "hh").contains("in a perfect 3 moves!")
+  })
+}
+
+test "f is a letter in a name, and a flipped nest imports with the same par" with scenarios {
+  on_machine(() => {
+    add_nest(exported(13))
+    game = start("{choose(14)}efnfar off\r\x1b")
+    expect screen(game).contains("14 far off 55")
+    wait(1s)  // An export reads what has been saved.
+    flipped = run_command("--export 14").stdout
+    expect flipped.lines()[2] == "| .s1 | - # . . .@0 ."
+    quit(game)
+    expect run_import(flipped).stdout == "Added nest 15: far off, par 55.\n"
+  })
+}
+
+test "a nest that plays differently once it's flipped doesn't damage the save" with scenarios {
+  (picture, win, listed, heading) = each(
+    (lopsided, "kfl", "14 Odd 3 begun", "Nest 14 of 14"),
+    (one_way, "kjfk", "14 Odd draft", "Nest 1 of 14"),
+  )
+
+  on_machine(() => {
+    add_nest("Odd / {picture}")
+    first = start("{choose(14)}\r{win}")
+    expect screen(first).contains("perfect")
+    quit(first, "nef")
+
+    game = start()
+    expect screen(game).contains(heading) and not screen(game).contains(set_aside)
+    expect press(game, "n").contains(listed)
+  })
+}
