@@ -39,12 +39,16 @@ fn Handover.offer(edit self, take progress: Progress, shows_win: Bool) {
   if progress == @offered.value { return }
 
   // Undoing an edit can bring back a best win, which the list may show next.
-  @shows_win = shows_win or count_wins(progress) > count_wins(@offered.value)
+  @shows_win = shows_win or score(progress) > score(@offered.value)
   @offered = Frozen.of(progress)
   handover_changed.wake_all()
 }
 
-fn count_wins(progress: Progress) -> Int { progress.nests.count(nest => nest.best_win is not none) }
+// More wins score higher, and so do as many wins in fewer moves.
+fn score(progress: Progress) -> (Int, Int) {
+  wins = progress.nests.filter_map(nest => nest.best_win?.size)
+  (wins.size, -wins.sum())
+}
 
 // Until the report, the file could hold either the last progress or this one.
 fn Handover.begin_save(edit self) -> Frozen<Progress> {

@@ -1,10 +1,12 @@
 // Flipping own nests, through the real main on a simulated machine.
 import codec
-import server/scenarios { run_command, wait, write_file }
+import server/scenarios { run_command, set_disk_fault, wait, write_file }
 import ./digging { choose }
 import ./samples { lopsided, one_way }
 import ./sharing { run_import }
-import ./sittings { not_saved, on_machine, press, quit, saved_file, screen, set_aside, start }
+import ./sittings {
+  kill_when_it_shows, not_saved, on_machine, press, quit, saved_file, screen, set_aside, start,
+}
 
 // With " / " for the end of each line but the last.
 fn exported(number: Int) -> Text { run_command("--export {number}").stdout.lines().join(" / ") }
@@ -130,5 +132,21 @@ test "a nest that plays differently once it's flipped doesn't damage the save" w
     game = start()
     expect screen(game).contains(heading) and not screen(game).contains(set_aside)
     expect press(game, "n").contains(listed)
+  })
+}
+
+test "a better win that undo brings back outlasts a kill once the list has shown it"
+    with scenarios {
+  on_machine(() => {
+    add_nest("Odd / {lopsided}")
+
+    // Of these two wins, only the slower can be mirrored.
+    game = start("{choose(14)}\rkjfkrkflnef")
+    wait(1s)
+    set_disk_fault(:slow(100ms), optional: true)
+    game.type_text("u\x1b")
+    kill_when_it_shows(game, "2, perfect")
+    set_disk_fault(:ok)
+    expect screen(start("n")).contains("14 Odd 2 2, perfect")
   })
 }
