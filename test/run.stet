@@ -71,6 +71,9 @@ fn play_long_and_hang_up() {
 
   // The last nest has the longest solution to search for.
   game.press("n{"j".repeat(12)}\rt", "You can win in 55 moves")
+
+  // Unlike the nest itself, a copy can be flipped later.
+  game.press("ne\r", "Nest 14 of 14")
   for batch in 1..=100 { game.press("hl".repeat(100), "Moves {batch * 200},") }
   game.stop(:hup)
 }
@@ -120,13 +123,13 @@ fn give_up_in_time() {
 
 fn start_quickly_with_fifty_nests() {
   nest = hall(".@0 . . . . . . . . . .", ". .s1 .B2 .s1 . . _s0 _s0 _s0 _B4 _B4")
-  for number in 14..=63 {
+  for number in 15..=63 {
     import_nest(nest, "Added nest {number}: The Great Wide Halls, par 9.")
   }
 
   started = Clock.monotonic()
   var game = Game()
-  game.wait_for("Nest 13 of 63")
+  game.wait_for("Nest 14 of 63")
   opened = Clock.monotonic()
   if opened - started > 1s { panic("it took {opened - started} to start") }
 
@@ -136,10 +139,29 @@ fn start_quickly_with_fifty_nests() {
   game.quit()
 }
 
+fn flip_quickly() {
+  var game = Game()
+  game.wait_for("Moves 19800,")
+  started = Clock.monotonic()
+  for _ in 0..5 {
+    game.press("ne", "f flip")
+    game.press("f\r", "Moves 19800, par 55")
+  }
+
+  per_flip = (Clock.monotonic() - started) / 5
+  if per_flip > 500ms { panic("a flip took {per_flip}") }
+  game.quit()
+
+  var later = Game()
+  later.wait_for("Moves 19800, par 55")
+  later.quit()
+}
+
 fn main() {
   win_and_be_killed()
   play_long_and_hang_up()
   carry_on_quickly()
   give_up_in_time()
   start_quickly_with_fifty_nests()
+  flip_quickly()
 }
