@@ -98,6 +98,10 @@ pub spec fn Attempt.has_stopped_at_wins(self) -> Bool {
   every at, action in @history { action is :restart or not @past[at].nest.is_stocked() }
 }
 
+pub spec fn Attempt.is_no_better_than(self, earned: Size?) -> Bool {
+  if @best_win is some(moves) { earned is some(best) and best <= moves.size } else { true }
+}
+
 spec fn drops_in(nest: Nest) -> Int { nest.ants.sum(ant => ant.drops) }
 
 pub fn Attempt.new(take puzzle: Puzzle) -> Attempt {
@@ -144,6 +148,11 @@ pub fn Attempt.undo(edit self) -> Bool {
 // Plays the same moves, mirrored, in the flipped puzzle. Another sister may follow there, so the
 // positions can't just be mirrored. Once a move is left out, so is the rest until a restart.
 pub fn Attempt.mirrored_in(self, take flipped: Puzzle) -> Attempt {
+  claim identical(result.puzzle.value, flipped) and result.has_stopped_at_wins()
+
+  // A flip never gives the player a better score than she had.
+  claim result.is_no_better_than(@fewest_moves())
+
   var image = Attempt(flipped)
   best = @fewest_moves()
   if @best_win is some(moves) {

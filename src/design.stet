@@ -102,7 +102,11 @@ pub fn Design.after(self, change: Edit, spot: Spot) -> Design fails Flaw {
   Design(@name, burrow, ants)
 }
 
-pub fn Design.flipped(self) -> Design { Design { name: @name, nest: mirror.of_nest(@nest) } }
+pub fn Design.flipped(self) -> Design {
+  claim result.name == @name and mirror.is_flipped(result.nest, @nest)
+
+  Design { name: @name, nest: mirror.of_nest(@nest) }
+}
 
 // Makes a puzzle whose par is a shortest win.
 pub fn Design.check(self) -> Puzzle fails Unfit {

@@ -51,7 +51,7 @@ spec fn Editor.has_obeyed(
   match command {
     // No position or best win outlasts a change, except where undo can find it.
     :change(_) => is_unchanged or (entry is :draft(_) and is_remembered and @remark is none)
-    :flip => is_unchanged or is_remembered
+    :flip => is_unchanged or (entry.is_flipped(before) and is_remembered)
     :accept_name => is_unchanged or (entry.is_renamed(before) and is_remembered)
     :undo => if earlier.past.size == 0 {
       is_unchanged

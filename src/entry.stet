@@ -53,6 +53,18 @@ pub spec fn Entry.is_renamed(self, earlier: Entry) -> Bool {
   }
 }
 
+// It's the earlier nest in a mirror, with the same name. A draft is still one, and no score is
+// better than it was.
+pub spec fn Entry.is_flipped(self, earlier: Entry) -> Bool {
+  @name() == earlier.name()
+    and mirror.is_flipped(@start(), earlier.start())
+    and if self is :playable(now) {
+      earlier is :playable(before) and now.is_no_better_than(before.fewest_moves())
+    } else {
+      true
+    }
+}
+
 pub spec fn Entry.was_played_as(self, saved: NestProgress) -> Bool {
   match self {
     :playable(attempt) => saved.history == attempt.history and saved.best_win == attempt.best_win
@@ -127,6 +139,8 @@ pub fn Entry.rename(edit self, name: Str) {
 // A flipped nest may have another par, or no win at all, so it's checked again. If the search gives
 // up, the old solution may still serve.
 pub fn Entry.flipped(self) -> Entry {
+  claim result.is_flipped(self) and result.is_own()
+
   dug = @design().flipped()
   :playable(attempt) = self else return :draft(dug)
   puzzle = dug.check() catch _ {

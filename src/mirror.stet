@@ -4,13 +4,66 @@ import ./ant { Ant }
 import ./burrow { Burrow, Direction, Space, Spot }
 import ./nest { Move, Nest }
 
+// Each space and ant is in the same row, as far from one end of the nest as it was from the other.
+pub spec fn is_flipped(image: Nest, nest: Nest) -> Bool {
+  any ends: Int {
+    has_ends(nest.burrow, ends) and is_flipped_about(ends, image, nest)
+  }
+}
+
+// `ends` is the sum of the leftmost and rightmost columns that are dug.
+spec fn has_ends(burrow: Burrow, ends: Int) -> Bool {
+  any left, _ in burrow.spaces {
+    any right, _ in burrow.spaces {
+      ends == left.column + right.column
+        and every spot, _ in burrow.spaces { left.column <= spot.column <= right.column }
+    }
+  }
+}
+
+spec fn is_flipped_about(ends: Int, image: Nest, nest: Nest) -> Bool {
+  has_all_across(image.burrow, nest.burrow, ends)
+    and has_all_across(nest.burrow, image.burrow, ends)
+    and image.ants.size == nest.ants.size
+    and every i, ant in nest.ants {
+      image.ants[i].caste == ant.caste
+        and image.ants[i].drops == ant.drops
+        and is_across(image.ants[i].spot, ant.spot, ends)
+    }
+}
+
+spec fn has_all_across(image: Burrow, burrow: Burrow, ends: Int) -> Bool {
+  every spot, space in burrow.spaces {
+    any other, same in image.spaces { is_across(other, spot, ends) and same == space }
+  }
+}
+
+spec fn is_across(a: Spot, b: Spot, ends: Int) -> Bool {
+  a.row == b.row and a.column + b.column == ends
+}
+
 // The leftmost and rightmost columns that are dug trade places, and so on inward.
 pub fn of_nest(nest: Nest) -> Nest {
+  claim is_flipped(result, nest)
+
   ends = sum_of_ends(nest.burrow)
   var spaces = Map<Spot, Space>()
-  for spot, space in nest.burrow.spaces { spaces[across(spot, ends)] = space }
+  for spot, space in nest.burrow.spaces {
+    invariant every done, kind in nest.burrow.spaces {
+      if not _rest.has(done) {
+        any other, same in spaces { is_across(other, done, ends) and same == kind }
+      }
+    }
+
+    invariant has_all_across(nest.burrow, Burrow { spaces }, ends)
+
+    spaces[across(spot, ends)] = space
+  }
+
   ants = nest.ants.map(ant => Ant { ..ant, spot: across(ant.spot, ends) })
-  Nest.arrange(Burrow { spaces }, ants) catch _ { panic("an ant has lost her space") }
+  image = Nest.arrange(Burrow { spaces }, ants) catch _ { panic("an ant has lost her space") }
+  prove is_flipped_about(ends, image, nest)
+  image
 }
 
 // Sisters who look alike can't be told apart, so their order doesn't count.
@@ -33,9 +86,16 @@ table of_direction(direction: Direction) -> Direction {
 }
 
 fn sum_of_ends(burrow: Burrow) -> Int {
+  claim has_ends(burrow, result)
+
   columns = burrow.spaces.keys().map(spot => spot.column)
   (some(leftmost), some(rightmost)) = (columns.min(), columns.max()) else panic("nothing is dug")
   leftmost + rightmost
 }
 
 fn across(spot: Spot, ends: Int) -> Spot { Spot { ..spot, column: ends - spot.column } }
+
+pub proof fn flipping_twice_changes_nothing(nest: Nest, once: Nest, twice: Nest) {
+  require is_flipped(once, nest), is_flipped(twice, once)
+  claim twice.burrow.spaces == nest.burrow.spaces and twice.ants == nest.ants
+}
