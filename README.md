@@ -36,13 +36,16 @@ A nest has up to 11 columns, 6 rows, 8 sisters and 12 drops.
 | `@` | Move yourself there |
 | s, B, x | Add an empty small or big sister, or remove her |
 | 0 to 4 | Set an ant's drops |
+| f | Flip the nest left to right |
 | n, u | Rename the nest, undo |
 | Enter | Check the nest, and play it |
 | Esc, q | Return to the list, quit |
 
 The check searches for a shortest win, which sets the par. It gives up after 500,000 positions, which takes about a second and 300 MB. Until it passes, the nest is a draft, which is saved but can't be played.
 
-**Any change but a new name makes a nest a draft again, and drops its position, history and best win.** u brings them back, until you leave the editor.
+**Any change but a new name or a flip makes a nest a draft again, and drops its position, history and best win.** u brings them back, until you leave the editor.
+
+A flip keeps the par, and mirrors the position, history and best win. But a sister on the left follows before one on the right, so a few nests play differently the other way round. Such a nest gets its own par and keeps only the moves that can still be made, or becomes a draft if it can't be won. The editor says if your par or progress has changed, and u takes the flip back. To find out, a flip searches as a check does, which takes about 25 ms for the last supplied nest.
 
 ### Passing them on
     $ tmp/main --export 14 > aqueduct.txt
@@ -93,7 +96,8 @@ These hold in any nest, and not just the supplied ones.
 **Own nests**
 - Every nest that can be played has a win in just the number of moves that it shows as par, even if it came from a file. That starts from the check below.
 - A position, undo history or best win comes from play in the nest as it's now dug. An edit to a cell changes nothing, or leaves a draft. A new name changes no cell, par or progress, and undo puts back the nest and its progress as they were before the edit.
-- Digging, copying, editing, adding or deleting a nest leaves every other nest and its progress as they were. Deleting one leaves the same nest open, or nest 1 if it was the open one.
+- A flip changes nothing, or is one edit that mirrors every space and ant between the leftmost and rightmost columns that are dug. It keeps the name and each ant's drops, leaves a draft a draft, and never gives a better best win. Mirroring twice leaves every space and ant as it was. When it changes nothing, and how much progress it keeps, are only tested.
+- Digging, copying, editing, flipping, adding or deleting a nest leaves every other nest and its progress as they were. Deleting one leaves the same nest open, or nest 1 if it was the open one.
 - There are at most 50, and the open nest is never a draft. A supplied nest is never a draft, or in the editor.
 - A draft has a valid name, fits the grid, and has at most 8 sisters and 12 drops. No ant in it is in earth, in too small a space or on another.
 - A check says that an ant would slide exactly when one would, and otherwise that the nest is already won exactly when it is.
@@ -112,11 +116,12 @@ Saved progress holds only moves and restarts, and each own nest with its solutio
 ## What's only tested
 - That each par and tip is a shortest win, and that a tip or a check is right to say that a nest can't be won. A separate model of the rules maps every position of each supplied nest, and of small random ones. The search is compared with that map from up to 80 positions in each. With smaller limits, it's tested to give up only if there are more positions than that.
 - What each edit does to a cell, and that it's only refused when it has to be. A separate model is compared with the editor on random edits.
+- That a flip keeps the best win, the position and the history wherever the model of the rules can mirror them, and what it keeps elsewhere. That a flipped supplied nest has the same par. That f does nothing to a nest that's its own mirror image.
 - Export and import, from the text to the disk, with a failing disk and imports that run at once.
 - The sizes of bellies and spaces. The same model has its own, and is compared with the game move by move on random nests.
 - Which reason a refusal gives, beyond what's proved above, and that a nest is read as it's written.
 - The keys, the wording, the picture and when the ending appears. One test wins every nest from the keyboard, and another does so by obeying the words of each tip. Keys are tried at any speed through the whole program.
-- When and where progress is saved, setting damage aside, second games and the warnings. The whole program runs on a simulated machine, with kills, power cuts, a failing disk and games that start at once. A script times the built game after 20,000 moves and with 50 own nests, and a check that gives up.
+- When and where progress is saved, setting damage aside, second games and the warnings. The whole program runs on a simulated machine, with kills, power cuts, a failing disk and games that start at once. A script times the built game after 20,000 moves and with 50 own nests, a flip, and a check that gives up.
 - That no mark or ant is the color of its background, with 16 colors or more, and that a stuck sister's belly has a color of its own. How well the colors contrast isn't tested.
 
 ## The code
@@ -125,6 +130,7 @@ Saved progress holds only moves and restarts, and each own nest with its solutio
 | burrow, ant, nest | The spaces, the ants and the rules |
 | rules, lemmas | The rules again, as the claims state them, and help for their proofs |
 | layout, puzzle, nests | The notation for a nest, the check of its solution, and the supplied nests |
+| mirror | A nest or a move as it looks in a mirror |
 | solver | The search behind tips and checks |
 | attempt, entry, app, own_nests | Undo, scores, the list of nests and what the player is doing |
 | design, editor | A nest that's being dug, with its limits and check, and the editor's commands |
