@@ -45,7 +45,7 @@ The check searches for a shortest win, which sets the par. It gives up after 500
 
 **Any change but a new name or a flip makes a nest a draft again, and drops its position, history and best win.** u brings them back, until you leave the editor.
 
-A flip keeps the par, and mirrors the position, history and best win. But a sister on the left follows before one on the right, so a few nests play differently the other way round. Such a nest gets its own par and keeps only the moves that can still be made, or becomes a draft if it can't be won. The editor says if your par or progress has changed, and u takes the flip back. To find out, a flip searches as a check does, which takes about 25 ms for the last supplied nest.
+A flip keeps the par, and mirrors the position, history and best win. But a sister on the left follows before one on the right, so a few nests play differently the other way round. Such a nest gets its own par and keeps only the moves that can still be made, or becomes a draft if it can't be won. The editor says if your par or progress has changed, and u takes the flip back. To find out, a flip searches as a check does, which takes about 25 ms for the last supplied nest. If that gives up, the old par stands as long as the mirrored solution wins, though it may not be the shortest, and otherwise the nest is a draft.
 
 ### Passing them on
     $ tmp/main --export 14 > aqueduct.txt

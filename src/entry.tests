@@ -89,10 +89,18 @@ test "if the search gives up, a nest keeps its par as long as the mirrored solut
   expect Entry.playable(Attempt(puzzle)).flipped().attempt().puzzle.par() == puzzle.par()
 }
 
-// A small nest with many empty sisters, after some wandering, winning and restarting.
+// These play differently once they're flipped, which a random nest seldom does.
+const uneven = [lopsided, one_way, "# . #\n_s0 _@3 .B0", "_ .@1 #\n_s0 -s0 .s0"]
+
+// A small nest, after some wandering, winning and restarting.
 fn random_entry(edit rng: random.Rng) -> Entry {
   loop {
-    picture = random_model(edit rng, columns: 3, rows: 2, most_sisters: 3).picture()
+    picture: Text = if rng.below(8) == 0 {
+      uneven[rng.below(uneven.size)]
+    } else {
+      random_model(edit rng, columns: 3, rows: 2, most_sisters: 3).picture()
+    }
+
     var attempt = Attempt(designed(picture).check() catch _ { continue })
     for _ in 0..rng.below(60) {
       moves: List<Move> = match rng.below(20) {
