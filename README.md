@@ -90,23 +90,29 @@ These hold in any nest, and not just the supplied ones.
 - Undo takes back any other move, or a restart, and restores the position and the count of moves, all the way to the start.
 - A move sets your best score only by winning, and a slower win, an undo or a restart leaves it alone. A nest that's won takes no more moves, and nothing done in one nest changes another.
 - If nectar could pass on two sides, a sip or feed asks which, even if a space is too small for one of them. If it could pass on just one, that's the one that's tried. If it can't pass on any, nothing changes, and the reason given is true of every sister beside you.
-- No later action makes a tip stale: while it shows, its move begins a win in the number of moves that it promises. That starts from the check below. Opening a nest drops any tip or question.
-- Asking for a tip, canceling a question or opening a nest changes no position, undo history or score.
+- Each tip is checked by replaying its win. After that it can't go stale: while it shows, its move begins a win in the number of moves that it promises.
+- Asking for a tip, canceling a question or opening a nest changes no position, undo history or score. Opening a nest drops any tip or question.
 
 **Own nests**
-- Every nest that can be played has a win in just the number of moves that it shows as par, even if it came from a file. That starts from the check below.
-- A position, undo history or best win comes from play in the nest as it's now dug. An edit to a cell changes nothing, or leaves a draft. A new name changes no cell, par or progress, and undo puts back the nest and its progress as they were before the edit.
-- A flip changes nothing, or is one edit that mirrors every space and ant between the leftmost and rightmost columns that are dug. It keeps the name and each ant's drops, leaves a draft a draft, and never gives a better best win. Mirroring twice leaves every space and ant as it was. When it changes nothing, and how much progress it keeps, are only tested.
-- Digging, copying, editing, flipping, adding or deleting a nest leaves every other nest and its progress as they were. Deleting one leaves the same nest open, or nest 1 if it was the open one.
-- There are at most 50, and the open nest is never a draft. A supplied nest is never a draft, or in the editor.
+- No nest can be played until a win in its par has been checked by replaying it, even if the nest came from a file.
+- A position, undo history or best win comes from play in the nest as it's now dug.
+- An edit that changes a cell makes the nest a draft. A new name changes no cell, par or progress.
+- Undo in the editor puts back the nest and its progress exactly as they were before the last edit, new name or flip.
+- A flip that changes anything mirrors every space and ant between the leftmost and rightmost columns that are dug. It keeps the name and each ant's drops, leaves a draft a draft, and never improves your best win.
+- Flipping twice puts every space and ant back. It may not bring back progress that the first flip dropped.
+- The editor changes only the nest that it has open. Digging, copying, adding or deleting a nest leaves every other nest and its progress as they were.
+- Deleting a nest leaves the same one open, or nest 1 if you deleted the open one.
+- There are at most 50 own nests, and the open nest is never a draft. A supplied nest is never a draft, or in the editor.
 - A draft has a valid name, fits the grid, and has at most 8 sisters and 12 drops. No ant in it is in earth, in too small a space or on another.
-- A check says that an ant would slide exactly when one would, and otherwise that the nest is already won exactly when it is.
+- The editor's check says that an ant would slide exactly when one would. If none would, it says that the nest is already won exactly when it is.
 
 **Saved progress**
 - Whatever progress is loaded, each nest's position, count of moves and undo history come from its start by moves that the rules allow and by restarts, with no move after a win. Each best win is that many allowed moves from the start to a win.
 - Progress reads back from its bytes as it was written. If the game accepts it, the same nest is open, with no tip or question, and every nest and draft is exactly as it was. That the game always accepts its own progress is only tested.
 
-The proofs stop short of the keys, the screen and the disk. They take the sizes of bellies and spaces from the game's own tables, and don't cover a nest so wide or deep that a 64-bit number overflows.
+It isn't proved that a par or a tip is the shortest win, that the editor opens the nest that you chose and does what you ask, or that a flipped nest stays playable and keeps its par and progress. Those are only tested.
+
+The proofs also stop short of the keys, the screen and the disk. They take the sizes of bellies and spaces from the game's own tables, and don't cover a nest so wide or deep that a 64-bit number overflows.
 
 ## What's checked at run time
 Each nest's solution is replayed when the game starts, and the solution behind a tip or a new par is replayed before it's shown. It's proved that this check passes exactly the moves that are allowed in turn, and win with the last and no sooner.
@@ -116,7 +122,7 @@ Saved progress holds only moves and restarts, and each own nest with its solutio
 ## What's only tested
 - That each par and tip is a shortest win, and that a tip or a check is right to say that a nest can't be won. A separate model of the rules maps every position of each supplied nest, and of small random ones. The search is compared with that map from up to 80 positions in each. With smaller limits, it's tested to give up only if there are more positions than that.
 - What each edit does to a cell, and that it's only refused when it has to be. A separate model is compared with the editor on random edits.
-- That a flip keeps the best win, the position and the history wherever the model of the rules can mirror them, and what it keeps elsewhere. That a flipped supplied nest has the same par. That f does nothing to a nest that's its own mirror image.
+- That a flip of a small nest keeps the best win, the position and the history wherever the model of the rules can mirror them, and what it keeps elsewhere. A nest that's too big to check once it's flipped can lose them all. That a flipped supplied nest has the same par. That f does nothing to a nest that's its own mirror image.
 - Export and import, from the text to the disk, with a failing disk and imports that run at once.
 - The sizes of bellies and spaces. The same model has its own, and is compared with the game move by move on random nests.
 - Which reason a refusal gives, beyond what's proved above, and that a nest is read as it's written.
