@@ -11,7 +11,7 @@ import ./sittings {
 // With " / " for the end of each line but the last.
 fn exported(number: Int) -> Text { run_command("--export {number}").stdout.lines().join(" / ") }
 
-fn add_nest(text: Str) { expect run_import(text).exit_code == 0 }
+pub fn add_nest(text: Str) { expect run_import(text).exit_code == 0 }
 
 test "a flipped nest keeps its par, and is played and exported as flipped" with scenarios {
   on_machine(() => {

@@ -51,7 +51,7 @@ pub fn quit(game: HostProcess, keys: Str = "") {
 }
 
 // What the game wrote once it had left the full screen.
-fn parting_words(game: HostProcess) -> Text {
+pub fn parting_words(game: HostProcess) -> Text {
   game.terminal_output().split_text("\x1b[?1049l").list().last() else panic("it wrote nothing")
 }
 
@@ -326,7 +326,7 @@ test "of games that start at once, just one saves" with scenarios {
   })
 }
 
-fn remove_folder() {
+pub fn remove_folder() {
   main_host().run_function(() => io.remove_tree("/state/living-pantry"))
 }
 

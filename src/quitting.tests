@@ -1,0 +1,75 @@
+// Quitting after the save has been meddled with, through the real main on a simulated machine.
+import server/scenarios { HostProcess, read_file_bytes, remove_file, wait, write_file }
+import ./digging { choose }
+import ./flipping { add_nest }
+import ./sittings {
+  files_on_disk, folder, not_saved, on_machine, parting_words, press, remove_folder, saved_file,
+  screen, set_aside, start,
+}
+
+type Exit = q | ctrl_c | sigterm | hang_up
+
+// Returns what the game says as it ends.
+fn end(game: HostProcess, exit: Exit) -> Text {
+  match exit {
+    :q => game.type_text("q")
+    :ctrl_c => game.type_text("\x03")
+    :sigterm => game.signal(:term)
+    :hang_up => game.signal(:hup)
+  }
+
+  expect game.wait_for_exit(1s) == [0, 130, 143, 129][Int(exit)]
+  parting_words(game)
+}
+
+fn saved_bytes() -> List<u8> { read_file_bytes(saved_file) else panic("nothing is saved") }
+
+const aqueduct = "Aq / .@0 .s1 . _"
+
+// Returns a game that has won nest 14, and has had time to save that.
+fn after_winning() -> HostProcess {
+  game = start("{choose(14)}\rll")
+  wait(2s)
+  game
+}
+
+fn expect_win_at_next_start() {
+  game = start()
+  expect screen(game).contains("Nest 14 of 14") and screen(game).contains("a perfect 2 moves")
+  expect not screen(game).contains(set_aside) and not screen(game).contains(not_saved)
+  expect press(game, "n").contains("14 Aq 2 2, perfect")
+}
+
+test "quitting sets a damaged save aside, says so, and saves everything again" with scenarios {
+  on_machine(() => {
+    add_nest(aqueduct)
+    game = after_winning()
+    cut_short = copy saved_bytes()[..20]
+    write_file(saved_file, cut_short)
+    words = end(game, each(Exit.all))
+    expect words.contains(set_aside) and not words.contains(not_saved)
+    expect read_file_bytes("{folder}/damaged-1") == cut_short
+    expect_win_at_next_start()
+  })
+}
+
+test "quitting saves again, without a word, if the save or its folder has gone" with scenarios {
+  on_machine(() => {
+    add_nest(aqueduct)
+    game = after_winning()
+    if each(true, false) { remove_file(saved_file) } else { remove_folder() }
+    expect not end(game, each(Exit.all)).contains("pantry") and files_on_disk() == [saved_file]
+    expect_win_at_next_start()
+  })
+}
+
+test "quitting leaves other good progress alone, and says that it couldn't save" with scenarios {
+  on_machine(() => {
+    add_nest(aqueduct)
+    other = saved_bytes()
+    game = after_winning()
+    write_file(saved_file, other)
+    expect end(game, each(Exit.all)).contains("{not_saved}: it would replace other saved progress.")
+    expect saved_bytes() == other and files_on_disk() == [saved_file]
+  })
+}
