@@ -1,10 +1,12 @@
 // Quitting after the save has been meddled with, through the real main on a simulated machine.
-import server/scenarios { HostProcess, read_file_bytes, remove_file, wait, write_file }
+import server/scenarios {
+  HostProcess, main_host, read_file_bytes, remove_file, set_disk_fault, wait, write_file,
+}
 import ./digging { choose }
 import ./flipping { add_nest }
 import ./sittings {
   files_on_disk, folder, not_saved, on_machine, parting_words, press, remove_folder, saved_file,
-  screen, set_aside, start,
+  screen, set_aside, start, write_earlier_save,
 }
 
 type Exit = q | ctrl_c | sigterm | hang_up
@@ -71,5 +73,52 @@ test "quitting leaves other good progress alone, and says that it couldn't save"
     write_file(saved_file, other)
     expect end(game, each(Exit.all)).contains("{not_saved}: it would replace other saved progress.")
     expect saved_bytes() == other and files_on_disk() == [saved_file]
+  })
+}
+
+type Mishap = damage | lose_file | lose_folder | replace | deny_access | fill_disk
+type Step = move | pause | mishap(Mishap)
+type Steps = List<Step> where it.size <= 6
+
+fn suffer(mishap: Mishap) {
+  match mishap {
+    :damage => write_file(saved_file, "hello")
+    :lose_file => if read_file_bytes(saved_file) is not none { remove_file(saved_file) }
+    :lose_folder => remove_folder() catch _ {}  // An earlier mishap may prevent this.
+    :replace => write_earlier_save()
+    :deny_access => main_host().edit_disk(disk => disk.denied.push(saved_file))
+    :fill_disk => set_disk_fault(:full, optional: true)
+  }
+}
+
+test "whatever befalls the save, quitting leaves my progress in it, or says that it hasn't" (
+  steps: Steps,
+  exit: Exit,
+) with scenarios {
+  on_machine(() => {
+    game = start("l")
+    wait(1s)
+    var moves = 1
+    for step in steps {
+      match step {
+        :move => {
+          game.type_text(if moves % 2 == 0 { "l" } else { "h" })
+          moves += 1
+          wait(10ms)
+        }
+        :pause => wait(1s)
+        :mishap(mishap) => suffer(mishap)
+      }
+    }
+
+    is_warned = end(game, exit).contains(not_saved)
+    if steps.all(step => step is not :mishap(:replace | :deny_access | :fill_disk)) {
+      expect not is_warned
+    }
+
+    set_disk_fault(:ok)
+    main_host().edit_disk(disk => disk.denied.clear())
+    next = screen(start())
+    expect is_warned or (next.contains("Nest 1 of 13") and next.contains("Moves {moves},"))
   })
 }
