@@ -18,6 +18,7 @@
 11. Editing, flipping, deleting or importing one nest never changes another, or its progress.
 12. Flipping twice leaves every cell and ant dug as it was.
 13. u after a flip brings back the nest and all its progress, exactly.
+14. When a game that can save quits, my progress is saved, or it tells me that it isn't.
 
 ## Other rules
 - The nest is seen from the side. An ant who carries nectar slides down a shaft, but a full sister wedges in it, and others can then cross on top of her.
@@ -42,6 +43,7 @@
 - If what's saved is cut short, is something else, or couldn't have been reached by play, the game starts afresh. It says "Your saved progress couldn't be read, so it has been set aside." until the first key. The file stays in the folder, unchanged, under a name that nothing else has. One that the disk refuses to read may be whole, so it stays where it is, and that counts as a failed save.
 - Progress that only turns up after the game has started is left alone, never merged, and that counts as a failed save.
 - Damage that's found during play is set aside in the same way, and play goes on from where it is. A second game leaves damage alone, and starts afresh without that message.
+- However the game quits, it treats a damaged, missing or replaced save as it does after a move. It writes nothing if the file already holds its progress. If damage has been set aside since the last key, it says so on standard error, and the exit code is the same.
 - If saving fails, or there's no folder, play goes on. A nest's screen or the editor says "Progress isn't being saved", with the reason, until a later try works. If that's still so on quitting, it's also printed on standard error, and the exit code is the same.
 - A game that's started while any other is running opens the saved progress, but never changes the folder, even once the other has quit. It says "Progress isn't being saved: another game is open."
 - At 80 by 24, those messages hide none of a nest, a lesson, a tip, a question or a win.

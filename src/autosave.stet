@@ -92,9 +92,17 @@ pub fn run(edit file: SaveFile) {
   }
 }
 
-// Neither quitting nor a signal cuts this short.
 pub fn save_if_due(edit file: SaveFile) {
-  if not Autosave.is_due() { return }
+  if Autosave.is_due() { save(edit file) }
+}
+
+// Even if play hasn't changed since the last save, the file may have.
+pub fn save_before_quitting(edit file: SaveFile) {
+  if Autosave.is_due() or not as_cleanup(() => file.is_as_left()) { save(edit file) }
+}
+
+// Neither quitting nor a signal cuts this short.
+fn save(edit file: SaveFile) {
   progress = Autosave.begin_save()
   as_cleanup(() => file.save(progress.value, () => Autosave.note_damage())) catch problem {
     return Autosave.report(progress, problem)

@@ -30,10 +30,17 @@ const time_to_stop = 5s
 // No key uses Alt, so Esc and a key right behind it are two keys.
 const ui_options = ui.Options { uses_alt: false, redraw_on: autosave.warnings_changed }
 
-fn warnings() -> List<Text> {
+// What the player has to be told about saving, on the screen or once the game has left it.
+type Warnings { has_damage: Bool, problem: save_file.Problem? }
+
+fn Warnings.current() -> Warnings {
+  Warnings { has_damage: Autosave.shows_damage(), problem: Autosave.problem() }
+}
+
+fn Warnings.lines(self) -> List<Text> {
   var lines = List<Text>()
-  if Autosave.shows_damage() { lines.push(wording.damage) }
-  if Autosave.problem() is some(problem) { lines.push(wording.for_problem(problem)) }
+  if @has_damage { lines.push(wording.damage) }
+  if @problem is some(problem) { lines.push(wording.for_problem(problem)) }
   lines
 }
 
@@ -45,29 +52,30 @@ fn run_view(take app: App) -> ui.Ending {
       false
     })
 
-    view.show(edit draft, warnings())
+    view.show(edit draft, Warnings.current().lines())
     autosave.keep(draft)
   })
 }
 
-// Carries on from the saved progress. Returns how the game ended, and why if it couldn't be saved.
-fn play() -> (ui.Ending, save_file.Problem?) {
+// Carries on from the saved progress. Returns how the game ended, and the warnings that still
+// stand.
+fn play() -> (ui.Ending, Warnings) {
   var file = SaveFile()
   app = file.load() else App(nests.all())
   with Autosave = autosave.Handover(app.progress()) {
     // If saving doesn't work, the first screen says so.
     autosave.save_if_due(edit file)
     (_, ending) = tasks.race(() => autosave.run(edit file), () => run_view(app))
-    autosave.save_if_due(edit file)
-    (ending, Autosave.problem())
+    autosave.save_before_quitting(edit file)
+    (ending, Warnings.current())
   }
 }
 
 // Takes over the terminal, plays until the game ends, and then puts the terminal back.
 fn run_on_screen() -> ui.Ending {
-  ((ending, problem), received) =
+  ((ending, warnings), received) =
     terminal.full_screen(time_to_stop, screen => with ScreenIo = screen.io() { play() })
-  if problem is some(reason) { io.print_error("pantry: {wording.for_problem(reason)}") }
+  for line in warnings.lines() { io.print_error("pantry: {line}") }
 
   // If a signal stopped the program, it exits by that signal once main has returned.
   if received is some(signal) { Signals.exit_with_signal(signal) }

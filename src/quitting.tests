@@ -76,6 +76,30 @@ test "quitting leaves other good progress alone, and says that it couldn't save"
   })
 }
 
+test "quitting needn't write if all is saved, and doesn't repeat what a key has dismissed"
+    with scenarios {
+  on_machine(() => {
+    write_file(saved_file, "hello")
+    game = start()
+    expect screen(game).contains(set_aside)
+    set_disk_fault(:full, optional: true)
+    expect not end(game, each(Exit.q, Exit.ctrl_c)).contains("pantry")
+  })
+}
+
+test "a second game changes nothing as it quits, whatever has befallen the save" with scenarios {
+  on_machine(() => {
+    _first = start("l")
+    wait(1s)
+    second = start()
+    suffer(each(Mishap.damage, Mishap.lose_file, Mishap.lose_folder, Mishap.replace))
+    before = (files_on_disk(), read_file_bytes(saved_file))
+    words = end(second, each(Exit.all))
+    expect words.contains("{not_saved}: another game is open.") and not words.contains(set_aside)
+    expect (files_on_disk(), read_file_bytes(saved_file)) == before
+  })
+}
+
 type Mishap = damage | lose_file | lose_folder | replace | deny_access | fill_disk
 type Step = move | pause | mishap(Mishap)
 type Steps = List<Step> where it.size <= 6

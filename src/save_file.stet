@@ -63,6 +63,12 @@ pub fn SaveFile.save(edit self, progress: Progress, on_set_aside: fn()) fails Pr
   }
 }
 
+// Whether the file can still be read, and holds what this game last loaded or saved.
+pub fn SaveFile.is_as_left(self) -> Bool {
+  found = look_at(file_in(find_folder())) catch _ { return false }
+  found is :file(contents) and @known == [contents]
+}
+
 // Makes the folder and locks it, and does that again if it has been removed or replaced.
 fn SaveFile.lock_folder(edit self, folder: Path) {
   if @is_second_game { return }
