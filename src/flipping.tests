@@ -1,11 +1,13 @@
 // Flipping own nests, through the real main on a simulated machine.
 import codec
+import unix
 import server/scenarios { run_command, set_disk_fault, wait, write_file }
 import ./digging { choose }
-import ./samples { lopsided, one_way }
+import ./samples { lopsided, one_way, shortcut }
 import ./sharing { run_import }
 import ./sittings {
-  kill_when_it_shows, not_saved, on_machine, press, quit, saved_file, screen, set_aside, start,
+  first_win, kill_when_it_shows, not_saved, on_machine, press, quit, saved_file, screen, set_aside,
+  start,
 }
 
 // With " / " for the end of each line but the last.
@@ -148,5 +150,26 @@ test "a better win that undo brings back outlasts a kill once the list has shown
     kill_when_it_shows(game, "2, perfect")
     set_disk_fault(:ok)
     expect screen(start("n")).contains("14 Odd 2 2, perfect")
+  })
+}
+
+// A search takes no simulated time. So these keys wait behind a win until the signal has come, and
+// any search that they start is cut short.
+pub fn signal_with_keys_waiting(keys: Str, signal: unix.SignalKind) {
+  game = start()
+  set_disk_fault(:slow(50ms), optional: true)
+  game.type_text("{first_win}{keys}")
+  wait(20ms)
+  game.signal(signal)
+  expect game.wait_for_exit(5s) is not none
+  set_disk_fault(:ok)
+}
+
+test "a signal during a flip's search leaves the nest unflipped, with its par" with scenarios {
+  on_machine(() => {
+    add_nest("Odd / {shortcut}")
+    before = exported(14)
+    signal_with_keys_waiting("{choose(14)}ef", each(:term, :hup))
+    expect exported(14) == before and screen(start("n")).contains("14 Odd 3 │")
   })
 }

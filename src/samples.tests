@@ -15,6 +15,9 @@ pub const lopsided = "# _ _s0\n-B0 .@1 -B0"
 // A step up, a step down and a feed win this. Flipped, the small sister follows, and nothing does.
 pub const one_way = "# _ #\n-B0 .@3 -s0"
 
+// This takes 3 moves. Flipped, the same moves still win, but so do 2.
+pub const shortcut = "_ .@1 #\n_s0 -s0 .s0"
+
 pub fn designed(picture: Str, name: Str = "Name") -> Design {
   nest = layout.parse(picture)
   Design(name, nest.burrow.value, nest.ants)

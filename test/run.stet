@@ -10,16 +10,18 @@ import extra/tui
 type Game { child: exec.Child, screen: tui.Pane }
 
 // This keeps the test away from a player's own progress.
-const state_home = exec.EnvVar { name: "XDG_STATE_HOME", value: "state" }
+fn state_home(folder: Setting) -> exec.EnvVar {
+  exec.EnvVar { name: "XDG_STATE_HOME", value: folder }
+}
 
-fn Game.new() -> Game {
+fn Game.new(folder: Setting = "state") -> Game {
   program = settings.program("PROGRAM") else panic("PROGRAM isn't set")
   options = exec.Start {
     input: :terminal,
     output: :terminal,
     rows: 24,
     columns: 80,
-    settings: [state_home],
+    settings: [state_home(folder)],
     input_permit: exec.any_input(),
   }
 
@@ -96,11 +98,11 @@ fn carry_on_quickly() {
 }
 
 // Imports a nest, and checks all that the program prints, which has to come within five seconds.
-fn import_nest(text: Str, expected: Str) {
+fn import_nest(text: Str, expected: Str, folder: Setting = "state") {
   program = Env.get("PROGRAM") else panic("PROGRAM isn't set")
   options = exec.Start {
     error: :same_as_output,
-    settings: [state_home],
+    settings: [state_home(folder)],
     input_permit: exec.any_input(),
   }
 
@@ -157,6 +159,43 @@ fn flip_quickly() {
   later.quit()
 }
 
+// Starts a game whose only own nest is this one, with that chosen in the list.
+fn start_afresh_in(folder: Setting, name: Str, rows: Str, par: Size) -> Game {
+  import_nest("{name}\n{rows}", "Added nest 14: {name}, par {par}.", folder)
+  var game = Game(folder)
+  game.press("n{"j".repeat(13)}", "14 {name}")
+  game
+}
+
+// Flipped, this has par 18, and the search for that takes a few tenths of a second.
+const cellar = "= . .s2 .s2 . .B2 .\n# . # .B0 . . |\n. _ _ . # = _@0"
+
+fn Game.shows(self, text: Str) -> Bool {
+  @screen.frame(0).text().words().list().join(" ").contains(text)
+}
+
+fn signal_during_a_flip(folder: Setting, signal: unix.SignalKind, delay: Duration) {
+  var game = start_afresh_in(folder, "Cellar", cellar, par: 19)
+  game.press("\rkhshhsjhhkfksllsjjfh", "a perfect 19 moves")
+  game.press("ne", "f flip")
+  game.terminal().add("f".bytes)
+  _ = tasks.sleep(delay)
+  game.stop(signal)
+
+  var later = Game(folder)
+  later.wait_for("q quit")
+  if later.shows("par 18") {
+    later.press("rklslksfjsllsjjlhflkhh", "a perfect 18 moves")
+  } else {
+    // The moves that won it before only win it again if it isn't flipped.
+    later.wait_for("a perfect 19 moves")
+    later.press("r", "Moves 0,")
+    later.press("khshhsjhhkfksllsjjfh", "a perfect 19 moves")
+  }
+
+  later.quit()
+}
+
 fn main() {
   win_and_be_killed()
   play_long_and_hang_up()
@@ -164,4 +203,7 @@ fn main() {
   give_up_in_time()
   start_quickly_with_fifty_nests()
   flip_quickly()
+  signal_during_a_flip("early", :term, 20ms)
+  signal_during_a_flip("midway", :hup, 100ms)
+  signal_during_a_flip("late", :term, 500ms)
 }
