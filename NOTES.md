@@ -19,6 +19,7 @@
 12. Flipping twice leaves every cell and ant dug as it was.
 13. u after a flip brings back the nest and all its progress, exactly.
 14. When a game that can save quits, my progress is saved, or it tells me that it isn't.
+15. A signal never leaves a par that the finished flip wouldn't have.
 
 ## Other rules
 - The nest is seen from the side. An ant who carries nectar slides down a shaft, but a full sister wedges in it, and others can then cross on top of her.
@@ -56,7 +57,8 @@
 - Any change but a new name or a flip makes a nest a draft, with no position, history or best win. Only u brings those back, and not digging the change back by hand. The nest is then still the open one if it was. If the open nest is deleted or left a draft, nest 1 opens instead. Enter after a win skips drafts.
 - f in the editor trades the leftmost and rightmost columns that are dug, and so on inward. Each ant goes with her space. The name and the cursor stay. It's one edit, unless the nest as dug is its own mirror image, when nothing changes. A draft stays a draft. Any other nest keeps its par, best win, position, count of moves and undo history, mirrored, and is still the open one if it was.
 - If a flipped nest plays differently, its par is its own shortest win, and your moves are played again in it, mirrored. From a move that can't be made, or that would be a better win than you had, they're dropped as far as the next restart. The best win is kept if its moves still win, and otherwise it's the best that's left in the history, if any. The editor says if the par, the best win, the position or the length of the history has changed.
-- A flipped nest that can't be won is a draft, and the editor says so. If the search gives up, the nest keeps its par if the mirrored solution wins, and is otherwise a draft. A signal that cuts the search short never makes a draft.
+- A flipped nest that can't be won is a draft, and the editor says so. If the search gives up, the nest keeps its par if the mirrored solution wins, and is otherwise a draft.
+- A signal that cuts short the search of a flip or a check leaves the nest and its progress as they were, and the keys typed behind it are dropped. A save that already has too long a par from such a flip still opens.
 - Only y confirms a deletion. Any other key cancels it and does nothing else, except that q and Ctrl keys still work. The list stays open.
 - `--export` never changes the folder, and works while a game is running. It refuses a draft, or a number that no nest has.
 - `--import` applies the editor's limits and check, and leaves the same nest open. A blank line is a row of earth, and earth beyond the 11 by 6 is ignored. It's refused while a game or another import has the folder, or if it can't save. It sets damaged progress aside, as the game would, says so on standard error, and adds the nest. If the disk then refuses the save, the damaged file stays set aside.

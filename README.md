@@ -65,6 +65,7 @@ The game saves as you play, and starts in the nest that you last had open. Every
 Progress is in the folder `$XDG_STATE_HOME/living-pantry`, or `~/.local/state/living-pantry` if that variable isn't set. **To start afresh, quit and remove that folder.** That removes your own nests too.
 
 - Quitting loses nothing, whether by q, Ctrl-C, SIGTERM or closing the terminal. If the game is killed outright, it keeps every win that it has shown, and loses at most the last second of other play. A very slow disk can stretch that second, and delay a win's screen.
+- SIGTERM or closing the terminal doesn't wait for a flip or a check that's still searching. The nest is saved as it was before that key.
 - If the file `progress` is damaged, it's renamed to `damaged-1`, `damaged-2` and so on, and the game starts afresh.
 - If it's damaged or removed while the game is running, the game saves everything again at the next move, or as it quits. Other good progress in its place is left alone, and counts as a failed save.
 - If saving fails, the game says why, and keeps trying as you play.

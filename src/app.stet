@@ -229,8 +229,12 @@ pub fn App.ask_for_tip(edit self) {
 
   // A key that's held down doesn't repeat a search that has just given up.
   if @is_won() or @notice is some(:too_many_ways) { return }
-  solution = solver.shortest_solution(@attempt().now.nest) catch _ {
-    @notice = :too_many_ways
+  solution = solver.shortest_solution(@attempt().now.nest) catch failure {
+    @notice = match failure {
+      solver.GaveUp(_) => :too_many_ways
+      solver.CutShort(_) => none
+    }
+
     return
   }
 

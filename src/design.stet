@@ -109,7 +109,7 @@ pub fn Design.flipped(self) -> Design {
 }
 
 // Makes a puzzle whose par is a shortest win.
-pub fn Design.check(self) -> Puzzle fails Unfit {
+pub fn Design.check(self) -> Puzzle fails Unfit | solver.CutShort {
   claim if succeeds {
     result.title == @name and result.lesson == "" and identical(result.start, @nest)
   }
@@ -119,7 +119,7 @@ pub fn Design.check(self) -> Puzzle fails Unfit {
 
   if @nest.has_slider() { fail Unfit.would_slide }
   if @nest.is_won() { fail Unfit.already_won }
-  solution = solver.shortest_solution(@nest) catch _ { fail Unfit.too_big }
+  solution = solver.shortest_solution(@nest) catch solver.GaveUp(_) { fail Unfit.too_big }
   @solved_by(solution else fail Unfit.cant_be_won) else panic("the search's win was refused")
 }
 

@@ -1,6 +1,5 @@
 // A visit to the editor. It changes its nest in the list itself, so each edit is saved as it's
 // made.
-import tasks
 import ./attempt { Attempt }
 import ./burrow { Direction, Spot }
 import ./design { Edit, Flaw, Unfit }
@@ -70,6 +69,9 @@ pub fn Editor.obey(edit self, command: Command, edit entry: Entry) {
   claim entry.is_own() and @index == old @index and @was_open == old @was_open
   claim @has_obeyed(command, entry, earlier: old self, before: old entry)
 
+  // Only a search that's cut short fails, and the nest keeps its par and all its progress.
+  claim if fails { identical(entry, old entry) }
+
   // A key that's held down doesn't repeat a check that has just failed.
   if command is :check and @remark is some(:unfit(_)) { return }
   @remark = none
@@ -109,11 +111,7 @@ fn Editor.flip(edit self, edit entry: Entry) {
     (:playable(before), :playable(after)) => {
       if not after.is_mirror_of(before) { @remark = :flip_changed_progress }
     }
-    (:playable(_), :draft(_)) => {
-      // A signal ends the search early, and the game would save the draft as it stops.
-      if tasks.is_canceled() { return }
-      @remark = :flip_made_draft
-    }
+    (:playable(_), :draft(_)) => @remark = :flip_made_draft
     (:draft(_), _) => {}
   }
 
@@ -145,7 +143,7 @@ fn Editor.accept_name(edit self, edit entry: Entry) {
 // A nest that isn't a draft has been checked already, and keeps its progress.
 fn Editor.check(edit self, edit entry: Entry) {
   :draft(dug) = entry else return
-  puzzle = dug.check() catch reason {
+  puzzle = dug.check() catch Unfit(reason) {
     @remark = :unfit(reason)
     return
   }

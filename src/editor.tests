@@ -3,6 +3,7 @@ import ./app { App }
 import ./layout
 import ./nests
 import ./samples { app_with, checked, designed, drop, lopsided, one_way }
+import ./solver
 
 // Nest 14 is open and won, and nest 15 has been begun.
 fn played() -> App {
@@ -100,7 +101,7 @@ test "a flip whose search is cut short doesn't make a draft" {
   _ = tasks.race(
     () => {
       _ = tasks.sleep(1h)
-      app.obey(:flip)
+      expect app.obey(:flip) fails solver.CutShort {}
     },
     () => {},
   )

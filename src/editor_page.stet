@@ -59,12 +59,12 @@ fn name_prompt(edit app: App, name: Str) {
     ui.label("New name:", style: Style { color: :cyan, bold: true })
     var typed: Text = name
     is_entered = ui.text_input("name", edit typed)
-    if typed != name { app.obey(:type_name(typed)) }
-    if is_entered { app.obey(:accept_name) }
+    if typed != name { obey(edit app, :type_name(typed)) }
+    if is_entered { obey(edit app, :accept_name) }
   })
 
   key_line([("Enter", "accept"), ("Esc", "cancel")])
-  if ui.is_pressed(:escape) { app.obey(:cancel_name) }
+  if ui.is_pressed(:escape) { obey(edit app, :cancel_name) }
 }
 
 // The keys only fit on two rows of 80 columns if they have no margin.
@@ -100,19 +100,25 @@ fn editing_keys(edit app: App, index: Size) {
 
   for direction in Direction.all {
     for key in keys_for(direction) {
-      if ui.is_pressed(key) { app.obey(:point(direction)) }
+      if ui.is_pressed(key) { obey(edit app, :point(direction)) }
     }
   }
 
   ui.on_event(event => {
     :key(:char(key), :plain) = event else return false
-    app.obey(:change(edit_for(key) else return false))
+    obey(edit app, :change(edit_for(key) else return false))
     true
   })
 
-  if ui.is_pressed(:char('f')) { app.obey(:flip) }
-  if ui.is_pressed(:char('n')) { app.obey(:ask_for_name) }
-  if ui.is_pressed(:char('u')) { app.obey(:undo) }
-  if ui.is_pressed(:enter) { app.obey(:check) }
+  if ui.is_pressed(:char('f')) { obey(edit app, :flip) }
+  if ui.is_pressed(:char('n')) { obey(edit app, :ask_for_name) }
+  if ui.is_pressed(:char('u')) { obey(edit app, :undo) }
+  if ui.is_pressed(:enter) { obey(edit app, :check) }
   if ui.is_pressed(:escape) { app.turn_to(:menu(index, none)) }
+}
+
+// If a signal cuts a flip or a check short, the keys behind it are dropped too, since they were
+// meant for the nest that it would have left.
+fn obey(edit app: App, command: Command) {
+  app.obey(command) catch solver.CutShort(_) { ui.quit() }
 }

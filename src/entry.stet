@@ -1,7 +1,7 @@
 // One nest in the list. An attempt holds the nest that it was made on, so a nest that's dug
 // differently can only be a draft, or a new attempt.
 import ./attempt { Attempt }
-import ./design { Design }
+import ./design { Design, Unfit }
 import ./mirror
 import ./nest { Nest }
 import ./progress { NestProgress, OwnNest }
@@ -139,11 +139,11 @@ pub fn Entry.rename(edit self, name: Str) {
 // A flipped nest may have another par, or no win at all, so it's checked again. If the search gives
 // up, the old solution may still serve.
 pub fn Entry.flipped(self) -> Entry {
-  claim result.is_flipped(self) and result.is_own()
+  claim if succeeds { result.is_flipped(self) and result.is_own() }
 
   dug = @design().flipped()
   :playable(attempt) = self else return :draft(dug)
-  puzzle = dug.check() catch _ {
+  puzzle = dug.check() catch Unfit(_) {
     solution = attempt.puzzle.solution.map(move => mirror.of_move(move))
     dug.solved_by(solution) else return :draft(dug)
   }

@@ -173,3 +173,32 @@ test "a signal during a flip's search leaves the nest unflipped, with its par" w
     expect exported(14) == before and screen(start("n")).contains("14 Odd 3 │")
   })
 }
+
+// What an earlier game saved when a signal cut short its flip of a won nest, whose par is now 18.
+const save_with_wrong_par =
+  "83aa0abf62d778a104df30684e5b77b1e94643656c6c617273c14bddc06348c14bddc00655c13c39c06348c14b"
+    + "ddc00655c14bddc00655c13c39c06348c14bddc0ac84c14bddc00655c14bddc00655c14bddc06348c110cdc0ac"
+    + "84c14bddc06348c13c39c03afec14bddc03afec14bddc03afec13c39c03afec14bddc0ac84c14bddc0ac84c110"
+    + "cdc00655a5030c30f38678d5c0e6320082df2775590002c09e9d0282df2775590400c09e9d0282df2775590300"
+    + "c0dc810282df2775590100c0dc810082df2775590301814ca0782482df2775590600c035f082df2775590500c0"
+    + "165982df2775590400c0165982df2775590300c0165982df2775590200c0165982df2775590100c0165982df27"
+    + "75590000c0165982df2775590501c0165982df2775590301c0165982df2775590201c0165982df2775590101c0"
+    + "165982df2775590001c067ca82df2775590602c0165982df2775590502c0c97b82df2775590402c0c97b82df27"
+    + "75590302c0165982df2775590102c035f082df2775590002c0c97b0dae02f51faecbe060e060e060e060e060e0"
+    + "60e060e060e060e060e060e060e06073c14bddc06348c14bddc00655c13c39c06348c14bddc00655c14bddc006"
+    + "55c13c39c06348c14bddc0ac84c14bddc00655c14bddc00655c14bddc06348c110cdc0ac84c14bddc06348c13c"
+    + "39c03afec14bddc03afec14bddc03afec13c39c03afec14bddc0ac84c14bddc0ac84c110cdc0065573c1a81ac1"
+    + "4bddc06348c1a81ac14bddc00655c1a81ac13c39c06348c1a81ac14bddc00655c1a81ac14bddc00655c1a81ac1"
+    + "3c39c06348c1a81ac14bddc0ac84c1a81ac14bddc00655c1a81ac14bddc00655c1a81ac14bddc06348c1a81ac1"
+    + "10cdc0ac84c1a81ac14bddc06348c1a81ac13c39c03afec1a81ac14bddc03afec1a81ac14bddc03afec1a81ac1"
+    + "3c39c03afec1a81ac14bddc0ac84c1a81ac14bddc0ac84c1a81ac110cdc00655"
+
+test "a save whose par is too long still opens, even once that par is beaten" with scenarios {
+  on_machine(() => {
+    write_file(saved_file, codec.from_hex(save_with_wrong_par) else panic("it isn't hex"))
+    first = start()
+    expect screen(first).contains("Nest 14 of 14: Cellar") and not screen(first).contains(set_aside)
+    quit(first, "rklslksfjsllsjjlhflkhh")
+    expect screen(start("n")).contains("14 Cellar 19 18 │")
+  })
+}

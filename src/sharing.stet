@@ -7,6 +7,7 @@ import ./layout
 import ./nests
 import ./puzzle { Puzzle }
 import ./save_file { Problem, SaveFile }
+import ./solver
 
 pub type Refusal =
   | no_such_nest
@@ -43,7 +44,14 @@ pub fn export_nest(number: Int) -> Text fails Refusal {
 // Returns the new nest's number, and the nest. The folder isn't touched until it has been checked,
 // so a long search doesn't keep a game that starts meanwhile from saving.
 pub fn import_nest(text: Str, on_set_aside: fn()) -> (Size, Puzzle) fails Refusal {
-  puzzle = read_design(text).check() catch Unfit(reason) { fail Refusal.unfit(reason) }
+  dug = read_design(text)
+  puzzle = dug.check() catch failure {
+    match failure {
+      Unfit(reason) => fail Refusal.unfit(reason)
+      solver.CutShort(_) => panic("a signal ends an import at once")
+    }
+  }
+
   var file = SaveFile(), app = file.load() else App(nests.all())
   if not app.has_room() { fail Refusal.no_room }
   earlier = app.progress()

@@ -45,3 +45,9 @@ test "a signal leaves progress that the keys up to some point would have left wi
   saved = progress_after_signal(start, keys.join("")) else panic("it can't be read")
   expect progress_after_each(start, [first_win] + keys).has(saved)
 }
+
+test "the moves behind a tip that's cut short are still made" with scenarios {
+  start = app_with([])
+  expect progress_after_signal(start, "\rthh")
+    == progress_after_each(start, ["{first_win}\rthh"])[0]
+}

@@ -7,8 +7,11 @@ import ./puzzle { is_solution }
 
 const most_positions = 500_000
 
-// The search stopped before it knew whether the nest can be won.
+// The nest has too many positions for the search to tell whether it can be won.
 pub data GaveUp {}
+
+// A signal has stopped the search, which says nothing about the nest. The game is about to end.
+pub data CutShort {}
 
 // Sisters of one caste are alike, so a position is known by its ants in sorted order.
 type PositionKey = List<(Int, Int, Caste, Int)>
@@ -21,7 +24,7 @@ pub fn shortest_solution(start: Nest) -> List<Move>? {
   claim if succeeds and result is some(moves) { is_solution(start, moves) }
 
   // On a thread of its own, a long search holds up neither saving nor a signal.
-  found = cores.compute(() => search(start, most_positions)) else fail GaveUp {}
+  found = cores.compute(() => search(start, most_positions)) else fail CutShort {}
   moves = try found
   if not is_solution(start, moves) { panic("the search found moves that don't win") }
   moves

@@ -6,9 +6,10 @@ import extra/tui { Key, Run, Style }
 import ./app { App, MenuNotice }
 import ./burrow { Direction }
 import ./design { Edit }
-import ./editor { Editor }
+import ./editor { Command, Editor }
 import ./entry { Entry }
 import ./picture
+import ./solver
 import ./wording
 
 const key_style = Style { color: :yellow, bold: true }
