@@ -1,9 +1,13 @@
 // Flipping own nests, through the real main on a simulated machine.
+import bytes
 import codec
 import unix
-import server/scenarios { run_command, set_disk_fault, wait, write_file }
+import server/scenarios {
+  HostProcess, read_file_bytes, run_command, set_disk_fault, wait, write_file,
+}
 import ./digging { choose }
-import ./samples { lopsided, one_way, shortcut }
+import ./progress { Progress }
+import ./samples { designed, lopsided, one_way, shortcut }
 import ./sharing { run_import }
 import ./sittings {
   first_win, kill_when_it_shows, not_saved, on_machine, press, quit, saved_file, screen, set_aside,
@@ -137,7 +141,7 @@ test "a nest that plays differently once it's flipped doesn't damage the save" w
   })
 }
 
-test "a better win that undo brings back outlasts a kill once the list has shown it"
+test "a better win that u or f brings back outlasts a kill once the list has shown it"
     with scenarios {
   on_machine(() => {
     add_nest("Odd / {lopsided}")
@@ -146,7 +150,7 @@ test "a better win that undo brings back outlasts a kill once the list has shown
     game = start("{choose(14)}\rkjfkrkflnef")
     wait(1s)
     set_disk_fault(:slow(100ms), optional: true)
-    game.type_text("u\x1b")
+    game.type_text("{each("u", "f")}\x1b")
     kill_when_it_shows(game, "2, perfect")
     set_disk_fault(:ok)
     expect screen(start("n")).contains("14 Odd 2 2, perfect")
@@ -200,5 +204,54 @@ test "a save whose par is too long still opens, even once that par is beaten" wi
     expect screen(first).contains("Nest 14 of 14: Cellar") and not screen(first).contains(set_aside)
     quit(first, "rklslksfjsllsjjlhflkhh")
     expect screen(start("n")).contains("14 Cellar 19 18 │")
+  })
+}
+
+pub fn saved_progress() -> Progress {
+  contents = read_file_bytes(saved_file) else panic("nothing is saved")
+  bytes.try_decode<Progress>(contents) else panic("it can't be read")
+}
+
+const made_draft = "Sisters follow differently now, so this nest is a draft. u undoes it."
+
+// Returns a game that has won a nest which can't be won once it's flipped, and is editing it.
+fn editing_one_way() -> HostProcess {
+  add_nest("One way / {one_way}")
+  start("{choose(14)}\rkjfkne")
+}
+
+test "flipping back brings back a win that the first flip dropped" with scenarios {
+  (between, message, name) = each(
+    ("", made_draft, "One way"),
+    ("\r", "This nest can't be won.", "One way"),
+    ("nBack\r", "Editing nest 14: Back", "Back"),
+  )
+
+  on_machine(() => {
+    game = editing_one_way()
+    expect press(game, "f{between}").contains(message)
+    expect not press(game, "f").contains("Sisters follow")
+    expect press(game, "\x1b").contains("14 {name} 3 3, perfect")
+    expect press(game, "\x1b").contains("Nest 14 of 14: {name}")
+    expect screen(game).contains("in a perfect 3 moves!") and press(game, "uuu").contains("Moves 0")
+  })
+}
+
+test "each flip back is an edit, which warns if it drops progress, and only within a visit"
+    with scenarios {
+  (keys, is_warned, listed, row) = each(
+    ("fff", true, "draft", "-s0 .@3 -B0"),
+    ("fffu", false, "3 3, perfect", "-B0 .@3 -s0"),
+    ("ffu", false, "draft", "-s0 .@3 -B0"),
+    ("ffuf", false, "3 3, perfect", "-B0 .@3 -s0"),
+    ("f\x1bef", false, "draft", "-B0 .@3 -s0"),
+  )
+
+  on_machine(() => {
+    game = editing_one_way()
+    expect press(game, keys).contains(made_draft) == is_warned
+    expect press(game, "\x1b").contains("14 One way {listed}")
+    quit(game)
+    expect Set.of(saved_progress().own[0].ants) == Set.of(designed("# _ #\n{row}").nest.ants)
   })
 }

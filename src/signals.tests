@@ -2,10 +2,10 @@
 import bytes
 import random
 import extra/term_ui as ui
-import server/scenarios { read_file_bytes, write_file }
+import server/scenarios { write_file }
 import ./app { App }
 import ./digging { choose }
-import ./flipping { signal_with_keys_waiting }
+import ./flipping { saved_progress, signal_with_keys_waiting }
 import ./progress { Progress }
 import ./samples { app_with, checked, designed, lopsided, one_way, shortcut }
 import ./sittings { first_win, on_machine, saved_file }
@@ -22,14 +22,14 @@ fn progress_after_each(start: App, keys: [Text]) -> List<Progress> {
 }
 
 fn progress_after_signal(start: App, keys: Str) -> Progress? {
-  var saved: List<u8>? = none
+  var saved: Progress? = none
   on_machine(() => {
     write_file(saved_file, bytes.encode(start.progress()))
     signal_with_keys_waiting(keys, :term)
-    saved = read_file_bytes(saved_file)
+    saved = saved_progress()
   })
 
-  bytes.try_decode<Progress>(try saved)
+  saved
 }
 
 const choices = ["f", "f", "\r", "\r", "t", "u", "k", "l", "l", "s", "_", "1", "n", "\x1b"]
@@ -42,7 +42,7 @@ test "a signal leaves progress that the keys up to some point would have left wi
   start = app_with([if rng.below(2) == 0 { checked(picture) } else { :draft(designed(picture)) }])
   var keys: List<Text> = ["{choose(14)}e"]
   for _ in 0..8 { keys.push(choices[rng.below(choices.size)]) }
-  saved = progress_after_signal(start, keys.join("")) else panic("it can't be read")
+  saved = progress_after_signal(start, keys.join("")) else panic("it didn't run")
   expect progress_after_each(start, [first_win] + keys).has(saved)
 }
 
