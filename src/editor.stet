@@ -150,3 +150,15 @@ fn Editor.check(edit self, edit entry: Entry) {
 
   entry = :playable(Attempt(puzzle))
 }
+
+// Only the prover uses this. Whatever has been done in a visit, two flips in a row leave the nest
+// and all its progress exactly as they were.
+pub fn two_flips_lose_nothing(editor: Editor, entry: Entry) -> ProofOnly<Bool> {
+  proved require entry.is_own()
+  claim if succeeds { result }
+
+  var visit = copy editor, later = copy entry
+  visit.obey(:flip, edit later)
+  visit.obey(:flip, edit later)
+  proof_only(identical(later, entry))
+}

@@ -1,5 +1,7 @@
+import random
 import tasks
 import ./app { App }
+import ./entry { random_entry }
 import ./layout
 import ./nests
 import ./samples { app_with, checked, designed, drop, lopsided, one_way }
@@ -158,4 +160,58 @@ test "whatever is edited, it can be restored, and undo goes back to the opening"
 
   for _ in commands { app.obey(:undo) }
   expect app.entries == played().entries and app.current == 13
+}
+
+// What has been done to a nest, as the player would list it.
+data Done { command: Command, before: Entry, remark: Remark? }
+
+// The last edit that stands, not counting new names, if that's a flip.
+fn last_flip(edits: [Done]) -> Size? {
+  at = try edits.find_last_where(done => done.command != :accept_name)
+  if edits[at].command == :flip { at } else { none }
+}
+
+test "f brings back what was there before the last flip, and otherwise flips afresh" (seed: u64) {
+  var rng = random.new(seed)
+  for _ in 0..5 {
+    var app = app_with([random_entry(edit rng)]), edits = List<Done>()
+    was_open = rng.below(2) == 0
+    if was_open { app.open(13) }
+    app.open_editor(13)
+    for _ in 0..20 {
+      before = copy app.entries[13]
+      commands: List<Command> = match rng.below(10) {
+        0 => [:change(:dig(if rng.below(2) == 0 { :store } else { :chamber }))]
+        1 => [:point(Direction.all[rng.below(4)])]
+        2 => [:ask_for_name, :type_name("Name {rng.below(2)}"), :accept_name]
+        3 | 4 => [:undo]
+        else => [:flip]
+      }
+
+      app.obey_all(commands)
+      command = commands[commands.size - 1]
+      now = app.entries[13]
+      remark = app.editor().remark
+      if command == :undo {
+        expect now == (edits.pop()?.before else before)
+      } else if now != before {
+        if command == :flip {
+          flip = last_flip(edits)
+          var expected = if flip is some(at) { copy edits[at].before } else { before.flipped() }
+          expected.rename(before.name())
+          expect now == expected
+
+          // Going back to the first of a run of flips is quiet, and leaving it warns as before.
+          if flip is some(at) {
+            expect remark
+              == if last_flip(edits[..at]) is some(other) { edits[other].remark } else { none }
+          }
+        }
+
+        edits.push(Done { command, before, remark })
+      }
+
+      expect app.current == if was_open and now is :playable(_) { 13 } else { 0 }
+    }
+  }
 }

@@ -93,7 +93,7 @@ test "if the search gives up, a nest keeps its par as long as the mirrored solut
 const uneven = [lopsided, one_way, "# . #\n_s0 _@3 .B0", "_ .@1 #\n_s0 -s0 .s0"]
 
 // A small nest, after some wandering, winning and restarting.
-fn random_entry(edit rng: random.Rng) -> Entry {
+pub fn random_entry(edit rng: random.Rng) -> Entry {
   loop {
     picture: Text = if rng.below(8) == 0 {
       uneven[rng.below(uneven.size)]
