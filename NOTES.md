@@ -1,8 +1,7 @@
 # Notes
 
 ## Open questions about the spec
-- **What should a flip do when the mirror image isn't the same puzzle?** A sister on the left follows before one on the right, so a few nests play differently once flipped, and some can't be won. Keeping their par and progress would break rules 6 to 8 and 10. Here the nest is flipped, keeps what still holds, and the editor says so. The other way is to have flipped nests favor the right, but an export has no way to say that.
-- **Should a flip keep a par that's no longer the shortest?** Here it doesn't, since the game would call a win perfect that isn't, and an import of the same nest would get another par. So f searches again, and takes as long as a check.
+None.
 
 ## Rules that must always hold
 1. No drop is ever made or lost.
@@ -16,7 +15,7 @@
 9. No crash, failed save or second game destroys progress that was already saved.
 10. A position or best win always belongs to the nest as it's now dug.
 11. Editing, flipping, deleting or importing one nest never changes another, or its progress.
-12. Flipping twice leaves every cell and ant dug as it was.
+12. Flipping twice leaves every cell and ant dug as it was. Two flips in a row, in one visit to the editor, leave the nest and all its progress exactly as they were.
 13. u after a flip brings back the nest and all its progress, exactly.
 14. When a game that can save quits, my progress is saved, or it tells me that it isn't.
 15. A signal never leaves a par that the finished flip wouldn't have.
@@ -55,9 +54,10 @@
 - A search may give up only after 500,000 positions, and ends within five seconds. A tip that gives up says "There are too many ways to go for a tip."
 - A new copy of a supplied nest is a draft until it's checked.
 - Any change but a new name or a flip makes a nest a draft, with no position, history or best win. Only u brings those back, and not digging the change back by hand. The nest is then still the open one if it was. If the open nest is deleted or left a draft, nest 1 opens instead. Enter after a win skips drafts.
-- f in the editor trades the leftmost and rightmost columns that are dug, and so on inward. Each ant goes with her space. The name and the cursor stay. It's one edit, unless the nest as dug is its own mirror image, when nothing changes. A draft stays a draft. Any other nest keeps its par, best win, position, count of moves and undo history, mirrored, and is still the open one if it was.
+- f in the editor trades the leftmost and rightmost columns that are dug, and so on inward. Each ant goes with her space. The name and the cursor stay. It's one edit, unless the nest as dug is its own mirror image, when nothing changes. Unless f is flipping back, a draft stays a draft, and any other nest keeps its par, best win, position, count of moves and undo history, mirrored, and is still the open one if it was.
 - If a flipped nest plays differently, its par is its own shortest win, and your moves are played again in it, mirrored. From a move that can't be made, or that would be a better win than you had, they're dropped as far as the next restart. The best win is kept if its moves still win, and otherwise it's the best that's left in the history, if any. The editor says if the par, the best win, the position or the length of the history has changed.
 - A flipped nest that can't be won is a draft, and the editor says so. If the search gives up, the nest keeps its par if the mirrored solution wins, and is otherwise a draft.
+- Within one visit to the editor, if the last edit that stands is a flip, not counting new names, f brings back the nest as it was before that flip, under its latest name. That means its par, best win, position, count of moves and history, whether it was a draft, and whether it was the open nest. This is the only flip that may end a draft or better a best win. It's one edit, and a win that it brings back is saved as one that u brings back is. The editor says nothing when f goes back to where the flipping began, and repeats the first flip's warning when f leaves it again.
 - A signal that cuts short the search of a flip or a check leaves the nest and its progress as they were, and the keys typed behind it are dropped. A save that already has too long a par from such a flip still opens.
 - Only y confirms a deletion. Any other key cancels it and does nothing else, except that q and Ctrl keys still work. The list stays open.
 - `--export` never changes the folder, and works while a game is running. It refuses a draft, or a number that no nest has.

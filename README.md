@@ -47,6 +47,8 @@ The check searches for a shortest win, which sets the par. It gives up after 500
 
 A flip keeps the par, and mirrors the position, history and best win. But a sister on the left follows before one on the right, so a few nests play differently the other way round. Such a nest gets its own par and keeps only the moves that can still be made, or becomes a draft if it can't be won. The editor says if your par or progress has changed, and u takes the flip back. To find out, a flip searches as a check does, which takes about 25 ms for the last supplied nest. If that gives up, the old par stands as long as the mirrored solution wins, though it may not be the shortest, and otherwise the nest is a draft.
 
+Until you change a cell or leave the editor, another f brings the nest back just as it was before the flip, with all its progress and its latest name.
+
 ### Passing them on
     $ tmp/main --export 14 > aqueduct.txt
     $ cat aqueduct.txt
@@ -100,8 +102,9 @@ These hold in any nest, and not just the supplied ones.
 - A position, undo history or best win comes from play in the nest as it's now dug.
 - An edit that changes a cell makes the nest a draft. A new name changes no cell, par or progress.
 - Undo in the editor puts back the nest and its progress exactly as they were before the last edit, new name or flip.
-- A flip that changes anything mirrors every space and ant between the leftmost and rightmost columns that are dug. It keeps the name and each ant's drops, leaves a draft a draft, and never improves your best win.
-- Flipping twice puts every space and ant back. It may not bring back progress that the first flip dropped.
+- A flip that changes anything mirrors every space and ant between the leftmost and rightmost columns that are dug. It keeps the name and each ant's drops.
+- If the last edit that stands is a flip, not counting new names, flipping brings back the nest, its par and its progress as they were before that. Any other flip leaves a draft a draft, and never improves your best win.
+- Flipping twice puts every space and ant back. Two flips in a row, in one visit to the editor, leave the nest and all its progress exactly as they were.
 - The editor changes only the nest that it has open. Digging, copying, adding or deleting a nest leaves every other nest and its progress as they were.
 - Deleting a nest leaves the same one open, or nest 1 if you deleted the open one.
 - There are at most 50 own nests, and the open nest is never a draft. A supplied nest is never a draft, or in the editor.
@@ -124,7 +127,7 @@ Saved progress holds only moves and restarts, and each own nest with its solutio
 ## What's only tested
 - That each par and tip is a shortest win, and that a tip or a check is right to say that a nest can't be won. A separate model of the rules maps every position of each supplied nest, and of small random ones. The search is compared with that map from up to 80 positions in each. With smaller limits, it's tested to give up only if there are more positions than that.
 - What each edit does to a cell, and that it's only refused when it has to be. A separate model is compared with the editor on random edits.
-- That a flip of a small nest keeps the best win, the position and the history wherever the model of the rules can mirror them, and what it keeps elsewhere. A nest that's too big to check once it's flipped can lose them all. That a flipped supplied nest has the same par. That f does nothing to a nest that's its own mirror image.
+- That a flip of a small nest keeps the best win, the position and the history wherever the model of the rules can mirror them, and what it keeps elsewhere. A nest that's too big to check once it's flipped can lose them all. That a flipped supplied nest has the same par. That f does nothing to a nest that's its own mirror image, when a flip warns, and that flipping back reopens a nest that was open.
 - Export and import, from the text to the disk, with a failing disk and imports that run at once.
 - The sizes of bellies and spaces. The same model has its own, and is compared with the game move by move on random nests.
 - Which reason a refusal gives, beyond what's proved above, and that a nest is read as it's written.

@@ -43,7 +43,9 @@ pub type App {
   claim @current < @entries.size and @entries[@current] is :playable(_)
   claim every i in 0..@supplied { @entries[i] is :playable(_) }
   claim if @page is :editor(editor) {
-    @supplied <= editor.index < @entries.size and (editor.was_open or editor.index != @current)
+    @supplied <= editor.index < @entries.size
+      and (editor.was_open or editor.index != @current)
+      and editor.is_editing(@entries[editor.index])
   }
   // A tip is never stale. It begins a win, in the moves that it promises, from the nest as it is.
   claim if @notice is some(:tip(move, moves_left)) {

@@ -25,17 +25,38 @@ pub type Remark =
   | flip_changed_progress
   | flip_made_draft
 
+// The nest as it was before a flip, with its progress. It's the original if flipping began there,
+// so that going back to it drops nothing.
+data OtherSide { entry: Frozen<Entry>, is_original: Bool }
+
+// What undo puts back.
+data Version { entry: Frozen<Entry>, other_side: OtherSide? }
+
 // `index` is the nest's position in the list, and `was_open` says whether it was the one in play.
-// `past` has the nest as it was before each edit, with its progress.
+// `past` has the nest as it was before each edit, with its progress. There's an `other_side` just
+// when the last edit that stands is a flip, not counting new names.
 pub type Editor {
   pub readonly index: Size,
   pub readonly was_open: Bool,
   pub readonly cursor: Spot = design.top_left,
   pub readonly remark: Remark? = none,
   pub readonly new_name: Text? = none,
-  past: List<Frozen<Entry>> = [],
+  other_side: OtherSide? = none,
+  past: List<Version> = [],
 }
-  claim every entry in @past { entry.is_own() }
+  claim every version in @past { are_sides(version.entry.value, version.other_side) }
+
+// The editor was opened on this nest, which nothing else has dug differently since.
+pub spec fn Editor.is_editing(self, entry: Entry) -> Bool { are_sides(entry, @other_side) }
+
+spec fn are_sides(entry: Entry, other_side: OtherSide?) -> Bool {
+  entry.is_own()
+    and if other_side is some(other) {
+      other.entry.is_own() and mirror.is_flipped(other.entry.start(), entry.start())
+    } else {
+      true
+    }
+}
 
 // The command has turned the nest `before` into `entry`.
 spec fn Editor.has_obeyed(
@@ -45,28 +66,39 @@ spec fn Editor.has_obeyed(
   earlier: Editor,
   before: Entry,
 ) -> Bool {
-  is_unchanged = identical(entry, before) and identical(@past, earlier.past)
-  is_remembered = identical(@past, earlier.past + [Frozen.of(before)])
+  is_side_kept = identical(@other_side, earlier.other_side)
+  is_unchanged = identical(entry, before) and identical(@past, earlier.past) and is_side_kept
+  is_remembered = @has_remembered(earlier, before)
   match command {
     // No position or best win outlasts a change, except where undo can find it.
-    :change(_) => is_unchanged or (entry is :draft(_) and is_remembered and @remark is none)
-    :flip => is_unchanged or (entry.is_flipped(before) and is_remembered)
-    :accept_name => is_unchanged or (entry.is_renamed(before) and is_remembered)
-    :undo => if earlier.past.size == 0 {
-      is_unchanged
-    } else {
-      identical(earlier.past, @past + [Frozen.of(entry)])
+    :change(_) => is_unchanged
+      or (entry is :draft(_) and is_remembered and @remark is none and @other_side is none)
+    :flip => {
+      is_kept_behind =
+        is_remembered and @other_side is some(kept) and identical(kept.entry.value, before)
+      if earlier.other_side is some(other) {
+        entry.is_mirrored(before) and entry.is_renamed(other.entry.value) and is_kept_behind
+      } else {
+        is_unchanged or (entry.is_flipped(before) and is_kept_behind)
+      }
     }
+    :accept_name => is_unchanged or (entry.is_renamed(before) and is_remembered and is_side_kept)
+    :undo => if earlier.past.size == 0 { is_unchanged } else { earlier.has_remembered(self, entry) }
     :check => is_unchanged or (before is :draft(dug) and entry.is_unplayed(dug.nest))
     :point(_) | :ask_for_name | :type_name(_) | :cancel_name => is_unchanged
   }
 }
 
+spec fn Editor.has_remembered(self, earlier: Editor, before: Entry) -> Bool {
+  version = Version { entry: Frozen.of(before), other_side: earlier.other_side }
+  identical(@past, earlier.past + [version])
+}
+
 pub fn Editor.new(index: Size, was_open: Bool) -> Editor { Editor { index, was_open } }
 
 pub fn Editor.obey(edit self, command: Command, edit entry: Entry) {
-  proved require entry.is_own()
-  claim entry.is_own() and @index == old @index and @was_open == old @was_open
+  proved require @is_editing(entry)
+  claim @is_editing(entry) and @index == old @index and @was_open == old @was_open
   claim @has_obeyed(command, entry, earlier: old self, before: old entry)
 
   // Only a search that's cut short fails, and the nest keeps its par and all its progress.
@@ -92,41 +124,65 @@ pub fn Editor.obey(edit self, command: Command, edit entry: Entry) {
 }
 
 fn Editor.change(edit self, change: Edit, edit entry: Entry) {
-  proved require entry.is_own()
+  proved require @is_editing(entry)
 
   dug = entry.design().after(change, @cursor) catch flaw {
     @remark = :refused(flaw)
     return
   }
 
-  if dug.nest != entry.start() { @past.push(Frozen.of(replace(edit entry, :draft(dug)))) }
+  if dug.nest == entry.start() { return }
+  @remember(Frozen.of(replace(edit entry, :draft(dug))))
+  @other_side = none
 }
 
+// Only the first of a run of flips searches. The rest trade the two sides.
 fn Editor.flip(edit self, edit entry: Entry) {
-  proved require entry.is_own()
+  proved require @is_editing(entry)
+  claim @is_editing(entry) and @index == old @index and @was_open == old @was_open
+  claim @has_obeyed(:flip, entry, earlier: old self, before: old entry)
+  claim if fails { identical(entry, old entry) }
 
-  if mirror.is_image(entry.start(), entry.start()) { return }
-  flipped = entry.flipped()
+  if @other_side is none and mirror.is_image(entry.start(), entry.start()) { return }
+  var flipped = if @other_side is some(other) { copy other.entry.value } else { entry.flipped() }
+
+  // allow(slow-guard): A name has at most 20 bytes.
+  flipped.rename(entry.name())
+  proof mirror.flipping_goes_both_ways(flipped.start(), entry.start())
+  is_going_back = @other_side is some(other) and other.is_original
+  if not is_going_back { @remark = remark_on_flip(entry, flipped) }
+  before = Frozen.of(replace(edit entry, flipped))
+  @remember(before)
+  @other_side = OtherSide { entry: before, is_original: not is_going_back }
+}
+
+fn remark_on_flip(entry: Entry, flipped: Entry) -> Remark? {
   match (entry, flipped) {
-    (:playable(before), :playable(after)) => {
-      if not after.is_mirror_of(before) { @remark = :flip_changed_progress }
+    (:playable(before), :playable(after)) => if after.is_mirror_of(before) {
+      none
+    } else {
+      :flip_changed_progress
     }
-    (:playable(_), :draft(_)) => @remark = :flip_made_draft
-    (:draft(_), _) => {}
+    (:playable(_), :draft(_)) => :flip_made_draft
+    (:draft(_), _) => none
   }
+}
 
-  @past.push(Frozen.of(replace(edit entry, flipped)))
+fn Editor.remember(edit self, take before: Frozen<Entry>) {
+  proved require @is_editing(before.value)
+
+  @past.push(Version { entry: before, other_side: @other_side })
 }
 
 fn Editor.undo(edit self, edit entry: Entry) {
   match @past.pop() {
-    some(earlier) => entry = earlier.value
+    some(earlier) => (entry, @other_side) = (earlier.entry.value, earlier.other_side)
     none => @remark = :nothing_to_undo
   }
 }
 
 fn Editor.accept_name(edit self, edit entry: Entry) {
-  proved require entry.is_own()
+  proved require @is_editing(entry)
 
   name = @new_name else return
   if not design.is_name(name) {
@@ -136,7 +192,7 @@ fn Editor.accept_name(edit self, edit entry: Entry) {
 
   @new_name = none
   if name == entry.name() { return }
-  @past.push(Frozen.of(entry))
+  @remember(Frozen.of(entry))
   entry.rename(name)
 }
 
@@ -154,7 +210,7 @@ fn Editor.check(edit self, edit entry: Entry) {
 // Only the prover uses this. Whatever has been done in a visit, two flips in a row leave the nest
 // and all its progress exactly as they were.
 pub fn two_flips_lose_nothing(editor: Editor, entry: Entry) -> ProofOnly<Bool> {
-  proved require entry.is_own()
+  proved require editor.is_editing(entry)
   claim if succeeds { result }
 
   var visit = copy editor, later = copy entry

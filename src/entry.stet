@@ -53,11 +53,14 @@ pub spec fn Entry.is_renamed(self, earlier: Entry) -> Bool {
   }
 }
 
-// It's the earlier nest in a mirror, with the same name. A draft is still one, and no score is
-// better than it was.
+// It's the earlier nest in a mirror, with the same name.
+pub spec fn Entry.is_mirrored(self, earlier: Entry) -> Bool {
+  @name() == earlier.name() and mirror.is_flipped(@start(), earlier.start())
+}
+
+// Besides that, a draft is still one, and no score is better than it was.
 pub spec fn Entry.is_flipped(self, earlier: Entry) -> Bool {
-  @name() == earlier.name()
-    and mirror.is_flipped(@start(), earlier.start())
+  @is_mirrored(earlier)
     and if self is :playable(now) {
       earlier is :playable(before) and now.is_no_better_than(before.fewest_moves())
     } else {

@@ -99,3 +99,8 @@ pub proof fn flipping_twice_changes_nothing(nest: Nest, once: Nest, twice: Nest)
   require is_flipped(once, nest), is_flipped(twice, once)
   claim twice.burrow.spaces == nest.burrow.spaces and twice.ants == nest.ants
 }
+
+pub proof fn flipping_goes_both_ways(image: Nest, nest: Nest) {
+  require is_flipped(image, nest)
+  claim is_flipped(nest, image)
+}
