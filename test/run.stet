@@ -46,12 +46,14 @@ fn Game.press(edit self, keys: Str, expected: Str) {
   @wait_for(expected)
 }
 
-fn Game.quit(take self) {
-  @terminal().add("q".bytes)
+fn Game.quit(take self, key: Str = "q", exit_code: Int = 0) {
+  @terminal().add(key.bytes)
 
   // Read to the end, since it can't end while the terminal's buffer is full.
   while tasks.limit_waits(10s, () => @terminal().next()) is not none {}
-  if not exec.wait_for_end(@child) is :exited(0) { panic("it didn't end cleanly") }
+  if not (exec.wait_for_end(@child) is :exited(code) and code == exit_code) {
+    panic("it didn't end cleanly")
+  }
 }
 
 fn Game.stop(take self, signal: unix.SignalKind) {
@@ -163,6 +165,7 @@ fn flip_quickly() {
 fn start_afresh_in(folder: Setting, name: Str, rows: Str, par: Size) -> Game {
   import_nest("{name}\n{rows}", "Added nest 14: {name}, par {par}.", folder)
   var game = Game(folder)
+  game.wait_for("Nest 1 of 14")
   game.press("n{"j".repeat(13)}", "14 {name}")
   game
 }
@@ -196,6 +199,49 @@ fn signal_during_a_flip(folder: Setting, signal: unix.SignalKind, delay: Duratio
   later.quit()
 }
 
+// Repeats a key as a keyboard does, 30 times a second.
+fn Game.hold(edit self, key: Str, presses: Size) {
+  for _ in 0..presses {
+    @terminal().add(key.bytes)
+    _ = tasks.sleep(33ms)
+  }
+}
+
+fn Game.interrupt_quickly(take self) {
+  started = Clock.monotonic()
+  @quit("\x03", exit_code: 130)
+  waited = Clock.monotonic() - started
+  if waited > 2s { panic("it took {waited} to quit") }
+}
+
+fn hold_t() {
+  // A tip here takes about half a second.
+  rows = ". . . . . . . .@0\n. . . .B3 . . . .\n. . . . .B2 . .s1 .\n_ _ _ . . . . ."
+  var game = start_afresh_in("tips", "Hall", rows, par: 15)
+  game.press("\r", "Moves 0, par 15")
+  game.hold("t", presses: 90)
+  game.wait_for("Tip: go down. You can win in 15 moves from here.")
+  game.interrupt_quickly()
+
+  var later = Game("tips")
+  later.wait_for("Moves 0, par 15")
+  later.press("{"t".repeat(90)}jt", "You can win in 14 moves from here.")
+  later.wait_for("Moves 1,")
+  later.quit()
+}
+
+fn hold_f(folder: Setting, presses: Size, par: Size) {
+  var game = start_afresh_in(folder, "Cellar", cellar, par: 19)
+  game.press("e", "f flip")
+  game.hold("f", presses)
+  game.interrupt_quickly()
+
+  var later = Game(folder)
+  later.wait_for("Nest 1 of 14")
+  later.press("n{"j".repeat(13)}\r", "Moves 0, par {par}")
+  later.quit()
+}
+
 fn main() {
   win_and_be_killed()
   play_long_and_hang_up()
@@ -206,4 +252,7 @@ fn main() {
   signal_during_a_flip("early", :term, 20ms)
   signal_during_a_flip("midway", :hup, 100ms)
   signal_during_a_flip("late", :term, 500ms)
+  hold_f("even", presses: 30, par: 19)
+  hold_f("odd", presses: 31, par: 18)
+  hold_t()
 }
