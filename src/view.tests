@@ -1,10 +1,11 @@
 // A Session runs the view with no terminal.
 import random
+import tasks
 import ./layout
 import ./nest { Move }
 import ./nests
 import ./puzzle { Puzzle }
-import ./samples { app_with, checked, designed, drop, lopsided, one_way }
+import ./samples { app_with, checked, designed, drop, lopsided, one_way, shortcut }
 
 const escape = "\x1b"
 const first_solution = "jllkljjj"
@@ -533,5 +534,39 @@ test "after any keys on any screen, every nest can be restored as it is" (
     session.send_keys(choices[rng.below(choices.size)], uses_alt: false)
     _ = render(edit session, edit app)
     expect App.restore(puzzles, app.progress())?.entries == app.entries
+  }
+}
+
+// As `press`, but any search is cut short, so a key that needs one doesn't do what it would have.
+fn App.press_without_searching(edit self, keys: Str) {
+  _ = tasks.race(
+    () => {
+      _ = tasks.sleep(1h)
+      _ = @press(keys)
+    },
+    () => {},
+  )
+}
+
+test "wherever a key is held, it needs no search after its first two presses" (seed: u64) {
+  var rng = random.new(seed)
+  picture = [drop, lopsided, one_way, shortcut][rng.below(4)]
+  var app = App([checked(picture).attempt().puzzle.value])
+  choices = digging_keys.split(' ').list()
+
+  // It begins in the nest, or in the editor with a copy that's a draft or has been checked.
+  _ = app.press(["", "ne", "ne\rne"][rng.below(3)])
+  for _ in 0..10 {
+    _ = app.press(choices[rng.below(choices.size)])
+    for key in Set.of(choices.filter(keys => keys.size == 1).map(keys => "{keys}")) {
+      // Enter may open the editor before it checks a draft.
+      var held = copy app
+      _ = held.press(key.repeat(2))
+      var unhurried = copy held
+      _ = unhurried.press(key.repeat(3))
+      held.press_without_searching(key.repeat(3))
+      expect (key, held.notice, held.page) == (key, unhurried.notice, unhurried.page)
+      expect held.entries == unhurried.entries
+    }
   }
 }
