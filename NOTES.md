@@ -51,6 +51,7 @@ None.
 - An edit is refused, with its reason, if it would break those limits, or leave an ant in earth, in too small a space, on another or overfull. One that would change nothing isn't an edit, so it makes no draft and u passes over it.
 - u in the editor takes back new names too, and leaves the cursor where it is. A name keeps its spaces, and a key that would make it invalid is ignored.
 - A check says the first that applies: "An ant would slide at once.", "This nest is already won.", "This nest can't be won." or "This nest is too big to check." Otherwise a shortest win sets the par. Checking a nest that isn't a draft just opens it, as it was left.
+- Holding t, or f in the editor, keeps the next key waiting about as long as one press does, whatever the answer is. No key is dropped.
 - A search may give up only after 500,000 positions, and ends within five seconds. A tip that gives up says "There are too many ways to go for a tip."
 - A new copy of a supplied nest is a draft until it's checked.
 - Any change but a new name or a flip makes a nest a draft, with no position, history or best win. Only u brings those back, and not digging the change back by hand. The nest is then still the open one if it was. If the open nest is deleted or left a draft, nest 1 opens instead. Enter after a win skips drafts.

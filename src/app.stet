@@ -51,6 +51,12 @@ pub type App {
   claim if @notice is some(:tip(move, moves_left)) {
     @entries[@current] is :playable(attempt) and begins_a_win(move, moves_left, attempt.now.nest)
   }
+  // Nor does any other answer outlast the position that it's about, so asking again needn't search.
+  claim every method except [ask_for_tip] {
+    if @shows_answer() {
+      @notice == old @notice and identical(@attempt().now.nest, (old self).attempt().now.nest)
+    }
+  }
   // No history has a move that was made after a win, even one that came from a file.
   claim every entry in @entries { entry.has_stopped_at_wins() }
   claim every i in @supplied..@entries.size { @entries[i].is_own() }
@@ -229,8 +235,8 @@ pub fn App.begin_transfer(edit self, transfer: Transfer) {
 pub fn App.ask_for_tip(edit self) {
   claim @current == old @current and identical(@entries, old @entries)
 
-  // A key that's held down doesn't repeat a search that has just given up.
-  if @is_won() or @notice is some(:too_many_ways) { return }
+  // A key that's held down doesn't repeat the search.
+  if @is_won() or @shows_answer() { return }
   solution = solver.shortest_solution(@attempt().now.nest) catch failure {
     @notice = match failure {
       solver.GaveUp(_) => :too_many_ways
@@ -244,6 +250,11 @@ pub fn App.ask_for_tip(edit self) {
     some(moves) => :tip(moves[0], moves.size)
     none => :no_way_to_win
   }
+}
+
+// Whether the notice answers a request for a tip.
+fn App.shows_answer(self) -> Bool {
+  @notice is some(:tip(_, _) | :no_way_to_win | :too_many_ways)
 }
 
 pub fn App.dismiss_notice(edit self) {

@@ -3,7 +3,7 @@ import bytes
 import codec
 import unix
 import server/scenarios {
-  HostProcess, read_file_bytes, run_command, set_disk_fault, wait, write_file,
+  HostProcess, becomes_true, read_file_bytes, run_command, set_disk_fault, wait, write_file,
 }
 import ./digging { choose }
 import ./progress { Progress }
@@ -253,5 +253,19 @@ test "each flip back is an edit, which warns if it drops progress, and only with
     expect press(game, "\x1b").contains("14 One way {listed}")
     quit(game)
     expect Set.of(saved_progress().own[0].ants) == Set.of(designed("# _ #\n{row}").nest.ants)
+  })
+}
+
+test "a held f keeps up on a slow disk, though every other press brings back a win" with scenarios {
+  on_machine(() => {
+    game = editing_one_way()
+    set_disk_fault(:slow(20ms), optional: true)
+    for _ in 0..300 {
+      game.type_text("f")
+      wait(33ms)
+    }
+
+    game.type_text("\x1b")
+    expect becomes_true(1s, () => screen(game).contains("14 One way 3 3, perfect"))
   })
 }
