@@ -436,6 +436,16 @@ test "n asks for a name, in which no key is a command" {
   expect after_digging("n\r").1.contains("1 to 20 printable ASCII characters. New name:")
 }
 
+const left = "\x1b[D"
+const home = "\x1b[H"
+
+test "a key that a name can't take leaves the cursor where it is" {
+  var app = app_with([])
+  keys = "The Great Wide Halls{left.repeat(6)}r{"\x7f".repeat(4)}Deep"
+  expect app.press("ndn{keys}\r").contains("Editing nest 14: The Great Deep Halls Column")
+  expect app.press("nbc{home}éa\r").contains("Editing nest 14: abc Column")
+}
+
 test "the cursor can be seen without color, wherever it is" {
   (column, row) = (each(0, 5, 10), each(0, 5))
   var app = app_with([]), session = ui.Session.new((80, 24))
