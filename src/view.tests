@@ -446,6 +446,47 @@ test "a key that a name can't take leaves the cursor where it is" {
   expect app.press("nbc{home}éa\r").contains("Editing nest 14: abc Column")
 }
 
+fn pasted(text: Str) -> Text { "\x1b[200~{text}\x1b[201~" }
+
+// Keys that add to a name, move in it, or cut from it. Ctrl-Y adds the last cut, and Ctrl-_ undoes.
+fn naming_keys() -> List<Text> {
+  letters: List<Text> = ["a", "B", " ", "~", "é", "🐜", "\x19", "\x19", "\x19", "\x1f"]
+  pastes = ["", "two words", "in a long row", "é", "a\tb", "a\r\nb\n\n", "\rab\r", "\n"]
+  controls = "\x01\x02\x04\x05\x06\x08\x0b\x14\x15\x17\x7f".char_list()
+  sequences = "C D H F 3~ 1;5D 1;5C 3;3~ 3;5~ 127;3u 127;5u 100;3u 97;2u 233;2u".split(' ').list()
+  letters
+    + pastes.map(text => pasted(text))
+    + controls.map(key => "{key}")
+    + sequences.map(key => "\x1b[{key}")
+}
+
+// What an input with no rules holds after these keys.
+fn typed_freely(keys: Str) -> Text {
+  var typed = "", session = ui.Session.new((80, 24))
+  session.send_keys(keys, uses_alt: false)
+  _ = session.render((edit provider) => with ui.View = edit provider {
+    _ = ui.text_input("any", edit typed)
+  })
+
+  typed
+}
+
+test "a name is typed as if the keys that it can't take had never been pressed" (seed: u64) {
+  var rng = random.new(seed), app = app_with([]), session = ui.Session.new((80, 24))
+  choices = naming_keys()
+  var taken = "The Great Wide Hall"
+  session.send_keys("ndn{taken}")
+  for _ in 0..60 {
+    key = choices[rng.below(choices.size)]
+    with_key = typed_freely(taken + key)
+    if with_key.size <= 20 and with_key.bytes.all(byte => 32 <= byte <= 126) { taken += key }
+    session.send_keys(key, uses_alt: false)
+    _ = render(edit session, edit app)
+    expect app.page is :editor(editor)
+      and (key, editor.new_name) == (key, some(typed_freely(taken)))
+  }
+}
+
 test "the cursor can be seen without color, wherever it is" {
   (column, row) = (each(0, 5, 10), each(0, 5))
   var app = app_with([]), session = ui.Session.new((80, 24))
