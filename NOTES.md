@@ -49,7 +49,7 @@ None.
 - At 80 by 24, those messages hide none of a nest, a lesson, a tip, a question or a win.
 - Up to 50 own nests follow the supplied ones. Each has a name of 1 to 20 printable ASCII characters, fits in 11 columns by 6 rows, and has at most 8 sisters and 12 drops, yours included. They and their drafts are progress, under all its rules. They have no lesson.
 - An edit is refused, with its reason, if it would break those limits, or leave an ant in earth, in too small a space, on another or overfull. One that would change nothing isn't an edit, so it makes no draft and u passes over it.
-- u in the editor takes back new names too, and leaves the cursor where it is. A name keeps its spaces, and a key that would make it invalid is ignored.
+- u in the editor takes back new names too, and leaves the cursor where it is. A name keeps its spaces, and a key or a paste that would make it invalid changes neither the name nor the cursor in it.
 - A check says the first that applies: "An ant would slide at once.", "This nest is already won.", "This nest can't be won." or "This nest is too big to check." Otherwise a shortest win sets the par. Checking a nest that isn't a draft just opens it, as it was left.
 - Holding t, or f in the editor, keeps the next key waiting about as long as one press does, whatever the answer is. No key is dropped.
 - A search may give up only after 500,000 positions, and ends within five seconds. A tip that gives up says "There are too many ways to go for a tip."

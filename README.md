@@ -131,6 +131,7 @@ Saved progress holds only moves and restarts, and each own nest with its solutio
 - Export and import, from the text to the disk, with a failing disk and imports that run at once.
 - The sizes of bellies and spaces. The same model has its own, and is compared with the game move by move on random nests.
 - Which reason a refusal gives, beyond what's proved above, and that a nest is read as it's written.
+- That a key that a name can't take changes neither the name nor the cursor, on random keys.
 - The keys, the wording, the picture and when the ending appears. One test wins every nest from the keyboard, and another does so by obeying the words of each tip. Keys are tried at any speed through the whole program.
 - When and where progress is saved, setting damage aside, second games and the warnings. The whole program runs on a simulated machine, with kills, power cuts, a failing disk and games that start at once. A script times the built game after 20,000 moves and with 50 own nests, a flip, and a check that gives up.
 - That no mark or ant is the color of its background, with 16 colors or more, and that a stuck sister's belly has a color of its own. How well the colors contrast isn't tested.

@@ -71,6 +71,8 @@ pub fn is_name(name: Str) -> Bool {
   1 <= name.size <= longest_name and name.bytes.all(byte => byte is ' '..='~')
 }
 
+pub fn is_start_of_name(text: Str) -> Bool { text.is_empty() or is_name(text) }
+
 pub fn is_on_grid(spot: Spot) -> Bool { 0 <= spot.column < columns and 0 <= spot.row < rows }
 
 pub fn Design.rename(edit self, name: Str) {

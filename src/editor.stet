@@ -116,7 +116,7 @@ pub fn Editor.obey(edit self, command: Command, edit entry: Entry) {
     :flip => @flip(edit entry)
     :undo => @undo(edit entry)
     :ask_for_name => @new_name = ""
-    :type_name(text) => if text.is_empty() or design.is_name(text) { @new_name = text }
+    :type_name(text) => if design.is_start_of_name(text) { @new_name = text }
     :accept_name => @accept_name(edit entry)
     :cancel_name => @new_name = none
     :check => @check(edit entry)

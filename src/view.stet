@@ -1,6 +1,7 @@
 // What the screen shows, and what each key does.
 part editor_page
 
+import json
 import extra/term_ui as ui
 import extra/tui { Key, Run, Style }
 import ./app { App, MenuNotice }
