@@ -47,7 +47,7 @@ The check searches for a shortest win, which sets the par. It gives up after 500
 
 A flip keeps the par, and mirrors the position, history and best win. But a sister on the left follows before one on the right, so a few nests play differently the other way round. Such a nest gets its own par and keeps only the moves that can still be made, or becomes a draft if it can't be won. The editor says if your par or progress has changed, and u takes the flip back. To find out, a flip searches as a check does, which takes about 25 ms for the last supplied nest. If that gives up, the old par stands as long as the mirrored solution wins, though it may not be the shortest, and otherwise the nest is a draft.
 
-Until you change a cell or leave the editor, another f brings the nest back just as it was before the flip, with all its progress and its latest name.
+Until you change a cell or leave the editor, another f brings the nest back just as it was before the flip, with all its progress and its latest name. That needs no search, and only warns if it drops progress again.
 
 ### Passing them on
     $ tmp/main --export 14 > aqueduct.txt
@@ -67,7 +67,7 @@ The game saves as you play, and starts in the nest that you last had open. Every
 Progress is in the folder `$XDG_STATE_HOME/living-pantry`, or `~/.local/state/living-pantry` if that variable isn't set. **To start afresh, quit and remove that folder.** That removes your own nests too.
 
 - Quitting loses nothing, whether by q, Ctrl-C, SIGTERM or closing the terminal. If the game is killed outright, it keeps every win that it has shown, and loses at most the last second of other play. A very slow disk can stretch that second, and delay a win's screen.
-- SIGTERM or closing the terminal doesn't wait for a flip or a check that's still searching. The nest is saved as it was before that key.
+- SIGTERM or closing the terminal doesn't wait for a flip or a check that's still searching. The nest is saved as it was before that key, and any keys behind it are dropped.
 - If the file `progress` is damaged, it's renamed to `damaged-1`, `damaged-2` and so on, and the game starts afresh.
 - If it's damaged or removed while the game is running, the game saves everything again at the next move, or as it quits. Other good progress in its place is left alone, and counts as a failed save.
 - If saving fails, the game says why, and keeps trying as you play.
@@ -94,7 +94,7 @@ These hold in any nest, and not just the supplied ones.
 - Undo takes back any other move, or a restart, and restores the position and the count of moves, all the way to the start.
 - A move sets your best score only by winning, and a slower win, an undo or a restart leaves it alone. A nest that's won takes no more moves, and nothing done in one nest changes another.
 - If nectar could pass on two sides, a sip or feed asks which, even if a space is too small for one of them. If it could pass on just one, that's the one that's tried. If it can't pass on any, nothing changes, and the reason given is true of every sister beside you.
-- Each tip is checked by replaying its win. After that it can't go stale: while it shows, its move begins a win in the number of moves that it promises.
+- Each tip is checked by replaying its win. After that it can't go stale: while it shows, its move begins a win in the number of moves that it promises. Nor does word that a nest is lost, or has too many ways to go, outlast the position that it's about.
 - Asking for a tip, canceling a question or opening a nest changes no position, undo history or score. Opening a nest drops any tip or question.
 
 **Own nests**
@@ -127,13 +127,14 @@ Saved progress holds only moves and restarts, and each own nest with its solutio
 ## What's only tested
 - That each par and tip is a shortest win, and that a tip or a check is right to say that a nest can't be won. A separate model of the rules maps every position of each supplied nest, and of small random ones. The search is compared with that map from up to 80 positions in each. With smaller limits, it's tested to give up only if there are more positions than that.
 - What each edit does to a cell, and that it's only refused when it has to be. A separate model is compared with the editor on random edits.
-- That a flip of a small nest keeps the best win, the position and the history wherever the model of the rules can mirror them, and what it keeps elsewhere. A nest that's too big to check once it's flipped can lose them all. That a flipped supplied nest has the same par. That f does nothing to a nest that's its own mirror image, when a flip warns, and that flipping back reopens a nest that was open.
+- That a flip of a small nest keeps the best win, the position and the history wherever the model of the rules can mirror them, and what it keeps elsewhere. A nest that's too big to check once it's flipped can lose them all. That a flipped supplied nest has the same par. That f does nothing to a nest that's its own mirror image. When a flip warns, and that flipping back reopens a nest that was open.
 - Export and import, from the text to the disk, with a failing disk and imports that run at once.
 - The sizes of bellies and spaces. The same model has its own, and is compared with the game move by move on random nests.
 - Which reason a refusal gives, beyond what's proved above, and that a nest is read as it's written.
-- That a key that a name can't take changes neither the name nor the cursor, on random keys.
+- That a key that a name can't take changes neither the name nor the cursor, and that no key goes on searching while it's held. Both are tried after random keys.
+- That quitting saves your progress or says that it hasn't, after random mishaps to the save. That a signal during a search leaves only progress that your keys would have left without it.
 - The keys, the wording, the picture and when the ending appears. One test wins every nest from the keyboard, and another does so by obeying the words of each tip. Keys are tried at any speed through the whole program.
-- When and where progress is saved, setting damage aside, second games and the warnings. The whole program runs on a simulated machine, with kills, power cuts, a failing disk and games that start at once. A script times the built game after 20,000 moves and with 50 own nests, a flip, and a check that gives up.
+- When and where progress is saved, setting damage aside, second games and the warnings. The whole program runs on a simulated machine, with kills, power cuts, a failing disk and games that start at once. A script times the built game after 20,000 moves and with 50 own nests, a flip, a held t or f, and a check that gives up. It also signals the game during a flip.
 - That no mark or ant is the color of its background, with 16 colors or more, and that a stuck sister's belly has a color of its own. How well the colors contrast isn't tested.
 
 ## The code

@@ -46,7 +46,7 @@ pub type Editor {
 }
   claim every version in @past { are_sides(version.entry.value, version.other_side) }
 
-// The editor was opened on this nest, which nothing else has dug differently since.
+// The nest is an own one, and any other side that the editor has is its mirror image.
 pub spec fn Editor.is_editing(self, entry: Entry) -> Bool { are_sides(entry, @other_side) }
 
 spec fn are_sides(entry: Entry, other_side: OtherSide?) -> Bool {

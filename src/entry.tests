@@ -7,7 +7,7 @@ import ./model { all_moves, random_model, read_model }
 import ./nest { Move }
 import ./nests
 import ./puzzle { Puzzle }
-import ./samples { app_with, checked, designed, lopsided, one_way }
+import ./samples { app_with, checked, designed, lopsided, one_way, shortcut }
 
 const up = Action.play(:step(:up))
 const down = Action.play(:step(:down))
@@ -47,8 +47,7 @@ test "each supplied nest keeps its par when it's flipped, and a best win that wa
 
 test "the par of a flipped nest is its own shortest win" {
   // In the last of these, the old solution still wins.
-  (picture, pars) =
-    each((lopsided, (2, 3)), ("_ .@3 #\n.s0 -B0 .B0", (3, 3)), ("_ .@1 #\n_s0 -s0 .s0", (3, 2)))
+  (picture, pars) = each((lopsided, (2, 3)), ("_ .@3 #\n.s0 -B0 .B0", (3, 3)), (shortcut, (3, 2)))
 
   entry = checked(picture)
   expect (entry.attempt().puzzle.par(), entry.flipped().attempt().puzzle.par()) == pars
@@ -90,7 +89,7 @@ test "if the search gives up, a nest keeps its par as long as the mirrored solut
 }
 
 // These play differently once they're flipped, which a random nest seldom does.
-const uneven = [lopsided, one_way, "# . #\n_s0 _@3 .B0", "_ .@1 #\n_s0 -s0 .s0"]
+const uneven = [lopsided, one_way, "# . #\n_s0 _@3 .B0", shortcut]
 
 // A small nest, after some wandering, winning and restarting.
 pub fn random_entry(edit rng: random.Rng) -> Entry {
