@@ -1,4 +1,5 @@
 // Quitting after the save has been meddled with, through the real main on a simulated machine.
+import io
 import server/scenarios {
   HostProcess, main_host, read_file_bytes, remove_file, set_disk_fault, wait, write_file,
 }
@@ -108,7 +109,9 @@ fn suffer(mishap: Mishap) {
   match mishap {
     :damage => write_file(saved_file, "hello")
     :lose_file => if read_file_bytes(saved_file) is not none { remove_file(saved_file) }
-    :lose_folder => remove_folder() catch _ {}  // An earlier mishap may prevent this.
+    :lose_folder => main_host().run_function(() => {
+      io.remove_tree("/state/living-pantry") catch _ {}  // An earlier mishap may prevent this.
+    })
     :replace => write_earlier_save()
     :deny_access => main_host().edit_disk(disk => disk.denied.push(saved_file))
     :fill_disk => set_disk_fault(:full, optional: true)

@@ -599,7 +599,20 @@ fn App.press_without_searching(edit self, keys: Str) {
   )
 }
 
-test "wherever a key is held, it needs no search after its first two presses" (seed: u64) {
+// How many presses of a held key need a search.
+fn searches_while_holding(key: Str, start: App) -> Size {
+  var app = copy start, searches = 0
+  for _ in 0..5 {
+    var hurried = copy app
+    hurried.press_without_searching(key)
+    _ = app.press(key)
+    if hurried != app { searches += 1 }
+  }
+
+  searches
+}
+
+test "wherever a key is held, it searches at most once" (seed: u64) {
   var rng = random.new(seed)
   picture = [drop, lopsided, one_way, shortcut][rng.below(4)]
   var app = App([checked(picture).attempt().puzzle.value])
@@ -607,17 +620,14 @@ test "wherever a key is held, it needs no search after its first two presses" (s
 
   // It begins in the nest, or in the editor with a copy that's a draft or has been checked.
   _ = app.press(["", "ne", "ne\rne"][rng.below(3)])
-  for _ in 0..10 {
-    _ = app.press(choices[rng.below(choices.size)])
-    for key in Set.of(choices.filter(keys => keys.size == 1).map(keys => "{keys}")) {
-      // Enter may open the editor before it checks a draft.
-      var held = copy app
-      _ = held.press(key.repeat(2))
-      var unhurried = copy held
-      _ = unhurried.press(key.repeat(3))
-      held.press_without_searching(key.repeat(3))
-      expect (key, held.notice, held.page) == (key, unhurried.notice, unhurried.page)
-      expect held.entries == unhurried.entries
-    }
+  for _ in 0..rng.below(10) { _ = app.press(choices[rng.below(choices.size)]) }
+  for key in Set.of(choices.filter(keys => keys.size == 1).map(keys => "{keys}")) {
+    expect searches_while_holding(key, app) <= 1
   }
+}
+
+test "a held Enter that cancels a deletion, and then edits a draft, checks it just once" {
+  var app = with_a_draft_between()
+  _ = app.press("n{"j".repeat(14)}x")
+  expect searches_while_holding("\r", app) == 1
 }
