@@ -1,10 +1,10 @@
 import random
 import ./attempt { Action }
 import ./burrow { Burrow, Spot }
-import ./model { all_moves }
+import ./testing/model { all_moves }
 import ./nests
 import ./progress { OwnNest }
-import ./samples { app_with, checked, designed, drop }
+import ./testing/samples { app_with, checked, designed, drop }
 
 // Wanders, follows solutions, undoes and restarts, mostly in the first few nests and the own ones.
 fn after_random_play(seed: u64) -> App {

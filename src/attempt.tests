@@ -1,5 +1,5 @@
 import ./layout
-import ./model { all_moves }
+import ./testing/model { all_moves }
 import ./nest { Refusal }
 import ./nests
 

@@ -1,6 +1,6 @@
 import random
 import ./layout
-import ./samples { designed }
+import ./testing/samples { designed }
 
 test "a new nest is all earth, but for you" {
   expect Design.blank().name == "My nest" and layout.format(Design.blank().nest) == ".@0"

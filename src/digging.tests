@@ -1,13 +1,11 @@
 // Own nests from one sitting to the next, through the real main on a simulated machine.
 import server/scenarios { run_command, set_disk_fault, wait }
-import ./sharing { dig_aqueduct, drop_rows, run_import }
-import ./sittings {
-  first_win, kill_when_it_shows, not_saved, on_machine, press, quit, screen, start,
-  write_earlier_save,
+import ./testing/machine {
+  add_nest, choose, dig_aqueduct, kill_when_it_shows, not_saved, on_machine, press, quit, screen,
+  start,
 }
-
-// Opens the list, and chooses the nest with this number.
-pub fn choose(number: Size) -> Text { "n{"k".repeat(16)}{"j".repeat(number - 1)}" }
+import ./testing/old_saves
+import ./testing/samples { drop, first_win }
 
 test "a new name or an undone change keeps a win, and any other change loses it" with scenarios {
   on_machine(() => {
@@ -23,7 +21,7 @@ test "a new name or an undone change keeps a win, and any other change loses it"
 
 test "a copy of a supplied nest is changed without touching any other" with scenarios {
   on_machine(() => {
-    write_earlier_save()
+    old_saves.install(old_saves.before_own_nests)
     game = start("nkejjjlll_\r")
     expect screen(game).contains("Nest 14 of 14: The First Jar Stored ○○ Moves 0, par 7")
     expect press(game, "jllkljj").contains("in a perfect 7 moves!")
@@ -34,7 +32,7 @@ test "a copy of a supplied nest is changed without touching any other" with scen
 
 test "deleting a nest moves the later ones up, with their progress" with scenarios {
   on_machine(() => {
-    for name in ["A", "B", "C"] { expect run_import("{name} / {drop_rows}").exit_code == 0 }
+    for name in ["A", "B", "C"] { add_nest("{name} / {drop}") }
     first = start("{choose(15)}e_\x1bk\rl\r")
     expect screen(first).contains("Nest 16 of 16: C") and press(first, "l").contains("perfect")
     expect press(first, "nkkxn").contains("14 A 1 1, perfect")

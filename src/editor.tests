@@ -4,7 +4,7 @@ import ./app { App }
 import ./entry { random_entry }
 import ./layout
 import ./nests
-import ./samples { app_with, checked, designed, drop, lopsided, one_way }
+import ./testing/samples { app_with, checked, designed, drop, lopsided, one_way }
 import ./solver
 
 // Nest 14 is open and won, and nest 15 has been begun.

@@ -3,11 +3,11 @@ import ./app { App }
 import ./attempt { Action }
 import ./layout
 import ./mirror { flipped_words }
-import ./model { all_moves, random_model, read_model }
+import ./testing/model { all_moves, random_model, read_model }
 import ./nest { Move }
 import ./nests
 import ./puzzle { Puzzle }
-import ./samples { app_with, checked, designed, lopsided, one_way, shortcut }
+import ./testing/samples { app_with, checked, designed, lopsided, one_way, shortcut }
 
 const up = Action.play(:step(:up))
 const down = Action.play(:step(:down))

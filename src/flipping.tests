@@ -1,23 +1,11 @@
 // Flipping own nests, through the real main on a simulated machine.
-import bytes
-import codec
-import unix
-import server/scenarios {
-  HostProcess, becomes_true, read_file_bytes, run_command, set_disk_fault, wait, write_file,
+import server/scenarios { HostProcess, becomes_true, run_command, set_disk_fault, wait }
+import ./testing/machine {
+  add_nest, choose, exported, kill_when_it_shows, not_saved, on_machine, press, quit, run_import,
+  saved_progress, screen, set_aside, start,
 }
-import ./digging { choose }
-import ./progress { Progress }
-import ./samples { designed, lopsided, one_way, shortcut }
-import ./sharing { run_import }
-import ./sittings {
-  first_win, kill_when_it_shows, not_saved, on_machine, press, quit, saved_file, screen, set_aside,
-  start,
-}
-
-// With " / " for the end of each line but the last.
-fn exported(number: Int) -> Text { run_command("--export {number}").stdout.lines().join(" / ") }
-
-pub fn add_nest(text: Str) { expect run_import(text).exit_code == 0 }
+import ./testing/old_saves
+import ./testing/samples { designed, lopsided, one_way }
 
 test "a flipped nest keeps its par, and is played and exported as flipped" with scenarios {
   on_machine(() => {
@@ -31,23 +19,10 @@ test "a flipped nest keeps its par, and is played and exported as flipped" with 
   })
 }
 
-// What the game saved before it could flip, with a copy of nest 7 open, after `lllllhslfuuq`.
-const earlier_save =
-  "83aa0abf62d778a104df30684e5b77b1e94d41204c6976696e6720436f726b69c14bddc00655c14bddc00655c1"
-    + "4bddc00655c14bddc00655c14bddc00655c14bddc03afec13c39c0ac84c14bddc00655c110cdc00655a3030c30"
-    + "f38678d5c0e6320082df2775590000c0dc810282df2775590200c09e9d0282df2775590401814ca0781c82df27"
-    + "75590000c0165982df2775590100c015a182df2775590200c0165982df2775590300c0165982df2775590400c0"
-    + "67ca82df2775590500c0165982df2775590600c067ca82df2775590401c067ca82df2775590601c067ca82df27"
-    + "75590402c067ca82df2775590602c067ca82df2775590403c0c97b82df2775590503c0c97b82df2775590603c0"
-    + "c97b0dae02f51faecbe060e060e060e060e060e060e060e060e060e060e060e060e06069c14bddc00655c14bdd"
-    + "c00655c14bddc00655c14bddc00655c14bddc00655c14bddc03afec13c39c0ac84c14bddc00655c110cdc00655"
-    + "67c1a81ac14bddc00655c1a81ac14bddc00655c1a81ac14bddc00655c1a81ac14bddc00655c1a81ac14bddc006"
-    + "55c1a81ac14bddc03afec1a81ac13c39c0ac84"
-
 test "play goes on from where it was in an earlier save, and outlasts quitting" with scenarios {
   on_machine(() => {
     cork = exported(7)
-    write_file(saved_file, codec.from_hex(earlier_save) else panic("it isn't hex"))
+    old_saves.install(old_saves.before_flips)
     first = start("nef\x1b")
     expect screen(first).contains("14 A Living Cork 9 9, perfect")
     expect screen(first).contains("7 A Living Cork 9 │")
@@ -157,59 +132,14 @@ test "a better win that u or f brings back outlasts a kill once the list has sho
   })
 }
 
-// A search takes no simulated time. So these keys wait behind a win until the signal has come, and
-// any search that they start is cut short.
-pub fn signal_with_keys_waiting(keys: Str, signal: unix.SignalKind) {
-  game = start()
-  set_disk_fault(:slow(50ms), optional: true)
-  game.type_text("{first_win}{keys}")
-  wait(20ms)
-  game.signal(signal)
-  expect game.wait_for_exit(5s) is not none
-  set_disk_fault(:ok)
-}
-
-test "a signal during a flip's search leaves the nest unflipped, with its par" with scenarios {
-  on_machine(() => {
-    add_nest("Odd / {shortcut}")
-    before = exported(14)
-    signal_with_keys_waiting("{choose(14)}ef", each(:term, :hup))
-    expect exported(14) == before and screen(start("n")).contains("14 Odd 3 │")
-  })
-}
-
-// What an earlier game saved when a signal cut short its flip of a won nest, whose par is now 18.
-const save_with_wrong_par =
-  "83aa0abf62d778a104df30684e5b77b1e94643656c6c617273c14bddc06348c14bddc00655c13c39c06348c14b"
-    + "ddc00655c14bddc00655c13c39c06348c14bddc0ac84c14bddc00655c14bddc00655c14bddc06348c110cdc0ac"
-    + "84c14bddc06348c13c39c03afec14bddc03afec14bddc03afec13c39c03afec14bddc0ac84c14bddc0ac84c110"
-    + "cdc00655a5030c30f38678d5c0e6320082df2775590002c09e9d0282df2775590400c09e9d0282df2775590300"
-    + "c0dc810282df2775590100c0dc810082df2775590301814ca0782482df2775590600c035f082df2775590500c0"
-    + "165982df2775590400c0165982df2775590300c0165982df2775590200c0165982df2775590100c0165982df27"
-    + "75590000c0165982df2775590501c0165982df2775590301c0165982df2775590201c0165982df2775590101c0"
-    + "165982df2775590001c067ca82df2775590602c0165982df2775590502c0c97b82df2775590402c0c97b82df27"
-    + "75590302c0165982df2775590102c035f082df2775590002c0c97b0dae02f51faecbe060e060e060e060e060e0"
-    + "60e060e060e060e060e060e060e06073c14bddc06348c14bddc00655c13c39c06348c14bddc00655c14bddc006"
-    + "55c13c39c06348c14bddc0ac84c14bddc00655c14bddc00655c14bddc06348c110cdc0ac84c14bddc06348c13c"
-    + "39c03afec14bddc03afec14bddc03afec13c39c03afec14bddc0ac84c14bddc0ac84c110cdc0065573c1a81ac1"
-    + "4bddc06348c1a81ac14bddc00655c1a81ac13c39c06348c1a81ac14bddc00655c1a81ac14bddc00655c1a81ac1"
-    + "3c39c06348c1a81ac14bddc0ac84c1a81ac14bddc00655c1a81ac14bddc00655c1a81ac14bddc06348c1a81ac1"
-    + "10cdc0ac84c1a81ac14bddc06348c1a81ac13c39c03afec1a81ac14bddc03afec1a81ac14bddc03afec1a81ac1"
-    + "3c39c03afec1a81ac14bddc0ac84c1a81ac14bddc0ac84c1a81ac110cdc00655"
-
 test "a save whose par is too long still opens, even once that par is beaten" with scenarios {
   on_machine(() => {
-    write_file(saved_file, codec.from_hex(save_with_wrong_par) else panic("it isn't hex"))
+    old_saves.install(old_saves.with_wrong_par)
     first = start()
     expect screen(first).contains("Nest 14 of 14: Cellar") and not screen(first).contains(set_aside)
     quit(first, "rklslksfjsllsjjlhflkhh")
     expect screen(start("n")).contains("14 Cellar 19 18 │")
   })
-}
-
-pub fn saved_progress() -> Progress {
-  contents = read_file_bytes(saved_file) else panic("nothing is saved")
-  bytes.try_decode<Progress>(contents) else panic("it can't be read")
 }
 
 const made_draft = "Sisters follow differently now, so this nest is a draft. u undoes it."

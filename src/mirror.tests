@@ -1,6 +1,6 @@
 import random
 import ./layout
-import ./model { random_model }
+import ./testing/model { random_model }
 
 test "the dug columns trade places, and earth outside them stays where it is" {
   (picture, image) = each(

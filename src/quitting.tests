@@ -3,12 +3,11 @@ import io
 import server/scenarios {
   HostProcess, main_host, read_file_bytes, remove_file, set_disk_fault, wait, write_file,
 }
-import ./digging { choose }
-import ./flipping { add_nest }
-import ./sittings {
-  files_on_disk, folder, not_saved, on_machine, parting_words, press, remove_folder, saved_file,
-  screen, set_aside, start, write_earlier_save,
+import ./testing/machine {
+  add_nest, choose, files_on_disk, folder, not_saved, on_machine, parting_words, press,
+  remove_folder, saved_bytes, saved_file, screen, set_aside, start,
 }
+import ./testing/old_saves
 
 type Exit = q | ctrl_c | sigterm | hang_up
 
@@ -24,8 +23,6 @@ fn end(game: HostProcess, exit: Exit) -> Text {
   expect game.wait_for_exit(1s) == [0, 130, 143, 129][Int(exit)]
   parting_words(game)
 }
-
-fn saved_bytes() -> List<u8> { read_file_bytes(saved_file) else panic("nothing is saved") }
 
 const aqueduct = "Aq / .@0 .s1 . _"
 
@@ -112,7 +109,7 @@ fn suffer(mishap: Mishap) {
     :lose_folder => main_host().run_function(() => {
       io.remove_tree("/state/living-pantry") catch _ {}  // An earlier mishap may prevent this.
     })
-    :replace => write_earlier_save()
+    :replace => old_saves.install(old_saves.before_own_nests)
     :deny_access => main_host().edit_disk(disk => disk.denied.push(saved_file))
     :fill_disk => set_disk_fault(:full, optional: true)
   }

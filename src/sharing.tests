@@ -1,28 +1,15 @@
-// These tests run the real main on a simulated machine, as those in sittings.tests do.
+// Export and import, through the real main on a simulated machine.
 import tasks
 import server/scenarios {
   CommandResult, main_host, read_file, read_file_bytes, run_command, set_disk_fault, wait,
   write_file,
 }
-import ./sittings {
-  files_on_disk, folder, kill, on_machine, press, quit, saved_file, screen, set_aside, start,
-  write_earlier_save,
+import ./testing/machine {
+  dig_aqueduct, files_on_disk, folder, kill, on_machine, press, printed, quit, refused, run_import,
+  saved_file, screen, set_aside, start,
 }
-
-fn printed(text: Str) -> CommandResult { CommandResult { stdout: "{text}\n" } }
-
-fn refused(reason: Str) -> CommandResult {
-  CommandResult { exit_code: 1, stderr: "pantry: {reason}\n" }
-}
-
-// Digs nest 14 in a new game, wins it and quits.
-pub fn dig_aqueduct() {
-  game = start("ndl.s1l.l_nAqueduct\r\r")
-  expect screen(game).contains("Nest 14 of 14: Aqueduct Stored ○ Moves 0, par 2")
-  expect press(game, "ll").contains("in a perfect 2 moves!")
-  expect press(game, "\r").contains("Nest 1 of 14")
-  quit(game)
-}
+import ./testing/old_saves
+import ./testing/samples { drop }
 
 test "a nest that's dug and won is exported as it was dug, even while a game runs" with scenarios {
   on_machine(() => {
@@ -68,17 +55,10 @@ test "an export leaves damaged progress alone, and still has the supplied nests"
   })
 }
 
-// In `text`, " / " stands for a line's end.
-pub fn run_import(text: Str) -> CommandResult {
-  run_command("--import", input: text.replace(" / ", "\n").bytes)
-}
-
-pub const drop_rows = ".@0   .B2 | / # # _"
-
 test "an import adds a nest, and leaves the same one open as it was" with scenarios {
   on_machine(() => {
-    write_earlier_save()
-    expect run_import("Drop / {drop_rows}") == printed("Added nest 14: Drop, par 1.")
+    old_saves.install(old_saves.before_own_nests)
+    expect run_import("Drop / {drop}") == printed("Added nest 14: Drop, par 1.")
     last_rain = run_command("--export 13")
     expect run_import(last_rain.stdout) == printed("Added nest 15: The Last Rain, par 55.")
     expect run_command("--export 15") == last_rain
@@ -101,7 +81,7 @@ const bad_name = "line 1: A name has 1 to 20 printable ASCII characters."
 
 test "an import that's refused says why, names any bad line, and changes nothing" with scenarios {
   on_machine(() => {
-    write_earlier_save()
+    old_saves.install(old_saves.before_own_nests)
     before = read_file_bytes(saved_file)
     cases: List<(Text, Text)> = [
       ("Tight / .@0 .B3 = _", "This nest can't be won."),
@@ -116,8 +96,8 @@ test "an import that's refused says why, names any bad line, and changes nothing
       ("Crowd / .@0{" .s0".repeat(9)}", "A nest can't have more than 8 sisters."),
       ("Flood / .@1 .B4 .B4 .B4", "A nest can't have more than 12 drops."),
       ("", bad_name),
-      ("{"x".repeat(21)} / {drop_rows}", bad_name),
-      ("Café / {drop_rows}", bad_name),
+      ("{"x".repeat(21)} / {drop}", bad_name),
+      ("Café / {drop}", bad_name),
     ]
 
     for (text, reason) in cases { expect run_import(text) == refused(reason) }
@@ -139,8 +119,7 @@ test "any text is read as a design or refused" (rows: Text) {
 test "an import is refused while a game is running, or if it can't save" with scenarios {
   on_machine(() => {
     game = start("jll")
-    expect run_import("Drop / {drop_rows}")
-      == refused("The nest can't be saved: another game is open.")
+    expect run_import("Drop / {drop}") == refused("The nest can't be saved: another game is open.")
     quit(game)
 
     before = read_file_bytes(saved_file)
@@ -150,7 +129,7 @@ test "an import is refused while a game is running, or if it can't save" with sc
       else => main_host().edit_disk(disk => disk.denied.push(saved_file))
     }
 
-    result = run_import("Drop / {drop_rows}")
+    result = run_import("Drop / {drop}")
     expect result.exit_code == 1 and result.stderr.starts_with("pantry: The nest can't be saved: ")
     expect result.stdout == "" and read_file_bytes(saved_file) == before
   })
@@ -159,9 +138,8 @@ test "an import is refused while a game is running, or if it can't save" with sc
 test "a 51st own nest is refused" with scenarios {
   on_machine(() => {
     quit(start("n{"d\x1b".repeat(49)}"))
-    expect run_import("Drop / {drop_rows}") == printed("Added nest 63: Drop, par 1.")
-    expect run_import("Drop / {drop_rows}")
-      == refused("You can't have more than 50 nests of your own.")
+    expect run_import("Drop / {drop}") == printed("Added nest 63: Drop, par 1.")
+    expect run_import("Drop / {drop}") == refused("You can't have more than 50 nests of your own.")
   })
 }
 
@@ -169,7 +147,7 @@ test "only an import that's accepted sets damaged progress aside, and it says so
   on_machine(() => {
     write_file(saved_file, "hello")
     expect run_import("Won / .@0").exit_code == 1 and files_on_disk() == [saved_file]
-    expect run_import("Drop / {drop_rows}")
+    expect run_import("Drop / {drop}")
       == CommandResult { stdout: "Added nest 14: Drop, par 1.\n", stderr: "pantry: {set_aside}\n" }
     expect read_file("{folder}/damaged-1") == "hello"
   })
@@ -178,7 +156,7 @@ test "only an import that's accepted sets damaged progress aside, and it says so
 test "of imports that run at once, just those that say so are added" with scenarios {
   on_machine(() => {
     names = ["A", "B", "C"]
-    results = simulate(only: [], () => tasks.map(names, name => run_import("{name} / {drop_rows}")))
+    results = simulate(only: [], () => tasks.map(names, name => run_import("{name} / {drop}")))
     added = results.filter(result => result.exit_code == 0).map(result => result.stdout).sorted()
     expect added.size > 0 and run_command("--export {14 + added.size}").exit_code == 1
     for i, line in added {
@@ -190,8 +168,8 @@ test "of imports that run at once, just those that say so are added" with scenar
 
 test "whatever fails during an import, the progress that was there is kept" with scenarios {
   on_machine(() => {
-    write_earlier_save()
-    result = simulate(() => run_import("Drop / {drop_rows}"))
+    old_saves.install(old_saves.before_own_nests)
+    result = simulate(() => run_import("Drop / {drop}"))
     game = start()
     expect screen(game).contains("Moves 3") and not screen(game).contains(set_aside)
     if result.exit_code == 0 { expect screen(game).contains("Nest 2 of 14") }

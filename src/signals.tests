@@ -1,19 +1,41 @@
 // A signal while keys are still waiting, through the real main on a simulated machine.
 import bytes
 import random
+import unix
 import extra/term_ui as ui
-import server/scenarios { write_file }
+import server/scenarios { set_disk_fault, wait, write_file }
 import ./app { App }
-import ./digging { choose }
-import ./flipping { saved_progress, signal_with_keys_waiting }
 import ./progress { Progress }
-import ./samples { app_with, checked, designed, lopsided, one_way, shortcut }
-import ./sittings { first_win, on_machine, saved_file }
+import ./testing/machine {
+  add_nest, choose, exported, on_machine, saved_file, saved_progress, screen, start,
+}
+import ./testing/samples { app_with, checked, designed, first_win, lopsided, one_way, shortcut }
 import ./view
 
+// A search takes no simulated time. So these keys wait behind a win until the signal has come, and
+// any search that they start is cut short.
+fn signal_with_keys_waiting(keys: Str, signal: unix.SignalKind) {
+  game = start()
+  set_disk_fault(:slow(50ms), optional: true)
+  game.type_text("{first_win}{keys}")
+  wait(20ms)
+  game.signal(signal)
+  expect game.wait_for_exit(5s) is not none
+  set_disk_fault(:ok)
+}
+
+test "a signal during a flip's search leaves the nest unflipped, with its par" with scenarios {
+  on_machine(() => {
+    add_nest("Odd / {shortcut}")
+    before = exported(14)
+    signal_with_keys_waiting("{choose(14)}ef", each(:term, :hup))
+    expect exported(14) == before and screen(start("n")).contains("14 Odd 3 │")
+  })
+}
+
 // The progress after each of these keys, in a game that no signal disturbs.
-fn progress_after_each(start: App, keys: [Text]) -> List<Progress> {
-  var app = copy start, session = ui.Session.new((80, 24))
+fn progress_after_each(opening: App, keys: [Text]) -> List<Progress> {
+  var app = copy opening, session = ui.Session.new((80, 24))
   keys.map(key => {
     session.send_keys(key, uses_alt: false)
     _ = session.render((edit provider) => with ui.View = edit provider { view.show(edit app) })
@@ -21,10 +43,10 @@ fn progress_after_each(start: App, keys: [Text]) -> List<Progress> {
   })
 }
 
-fn progress_after_signal(start: App, keys: Str) -> Progress? {
+fn progress_after_signal(opening: App, keys: Str) -> Progress? {
   var saved: Progress? = none
   on_machine(() => {
-    write_file(saved_file, bytes.encode(start.progress()))
+    write_file(saved_file, bytes.encode(opening.progress()))
     signal_with_keys_waiting(keys, :term)
     saved = saved_progress()
   })
@@ -39,15 +61,15 @@ test "a signal leaves progress that the keys up to some point would have left wi
 ) with scenarios {
   var rng = random.new(seed)
   picture = [shortcut, lopsided, one_way, ".@0 .s1 . _"][rng.below(4)]
-  start = app_with([if rng.below(2) == 0 { checked(picture) } else { :draft(designed(picture)) }])
+  opening = app_with([if rng.below(2) == 0 { checked(picture) } else { :draft(designed(picture)) }])
   var keys: List<Text> = ["{choose(14)}e"]
   for _ in 0..8 { keys.push(choices[rng.below(choices.size)]) }
-  saved = progress_after_signal(start, keys.join("")) else panic("it didn't run")
-  expect progress_after_each(start, [first_win] + keys).has(saved)
+  saved = progress_after_signal(opening, keys.join("")) else panic("it didn't run")
+  expect progress_after_each(opening, [first_win] + keys).has(saved)
 }
 
 test "the moves behind a tip that's cut short are still made" with scenarios {
-  start = app_with([])
-  expect progress_after_signal(start, "\rthh")
-    == progress_after_each(start, ["{first_win}\rthh"])[0]
+  opening = app_with([])
+  expect progress_after_signal(opening, "\rthh")
+    == progress_after_each(opening, ["{first_win}\rthh"])[0]
 }

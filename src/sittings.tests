@@ -1,61 +1,20 @@
-// These tests run the real main on a simulated machine, which keeps its disk from one sitting to
-// the next.
+// Progress from one sitting to the next, through the real main on a simulated machine.
 import bytes
-import codec
-import io
 import extra/term_ui as ui
-import extra/tui
 import server/scenarios {
-  HostProcess, main_host, power_loss, read_file, read_file_bytes, remove_file, set_disk_fault,
-  start_command, wait, write_file,
+  main_host, power_loss, read_file, read_file_bytes, remove_file, set_disk_fault, start_command,
+  wait, write_file,
 }
 import ./app { App }
-import ./main
 import ./nests
 import ./progress { NestProgress }
+import ./testing/machine {
+  files_on_disk, folder, kill, kill_when_it_shows, not_saved, on_machine, parting_words, press,
+  quit, remove_folder, saved_file, screen, set_aside, start,
+}
+import ./testing/old_saves
+import ./testing/samples { first_win }
 import ./view
-
-pub const folder = "/state/living-pantry"
-pub const saved_file = "{folder}/progress"
-pub const first_win = "jllkljjj"
-pub const not_saved = "Progress isn't being saved"
-
-pub fn on_machine(settings: [Str] = ["XDG_STATE_HOME=/state"], scene: fn()) {
-  scenarios.run(main.main, autostart: false, settings: settings, scene)
-}
-
-// Returns what the screen says, with one space between words.
-pub fn screen(game: HostProcess) -> Text {
-  var pane = tui.Pane.new(80, 24, 0)
-  _ = pane.push(game.terminal_output().bytes)
-  pane.frame(0).text().words().list().join(" ")
-}
-
-// Types the keys, and returns the screen a moment later.
-pub fn press(game: HostProcess, keys: Str) -> Text {
-  game.type_text(keys)
-  wait(200ms)
-  screen(game)
-}
-
-pub fn start(keys: Str = "") -> HostProcess {
-  game = start_command("", has_terminal: true)
-  wait(200ms)
-  _ = press(game, keys)
-  game
-}
-
-pub fn quit(game: HostProcess, keys: Str = "") {
-  game.type_text("{keys}q")
-  expect game.wait_for_exit(1s) == 0
-}
-
-// What the game wrote once it had left the full screen.
-pub fn parting_words(game: HostProcess) -> Text {
-  game.terminal_output().split_text("\x1b[?1049l").list().last() else panic("it wrote nothing")
-}
-
-pub fn files_on_disk() -> List<Text> { main_host().edit_disk(disk => disk.files.keys()).sorted() }
 
 test "the open nest, its position, its undo history and the wins outlast q" with scenarios {
   on_machine(() => {
@@ -165,20 +124,6 @@ test "with no folder to save in, the game says so as it goes on and as it ends" 
     expect parting_words(game).contains(not_saved)
     expect files_on_disk() == ["/plain"] and read_file("/plain") == "mine"
   })
-}
-
-pub fn kill(game: HostProcess) {
-  game.signal(:kill)
-  expect game.wait_for_exit(1s) is not none
-}
-
-pub fn kill_when_it_shows(game: HostProcess, text: Str) {
-  for _ in 0..1000 {
-    if screen(game).contains(text) { return kill(game) }
-    wait(5ms)
-  }
-
-  panic("it never showed {text}")
 }
 
 test "a win that has been shown outlasts a kill, even on a slow disk" with scenarios {
@@ -326,10 +271,6 @@ test "of games that start at once, just one saves" with scenarios {
   })
 }
 
-pub fn remove_folder() {
-  main_host().run_function(() => io.remove_tree("/state/living-pantry"))
-}
-
 test "removing the folder starts afresh, unless a running game saves there again" with scenarios {
   on_machine(() => {
     quit(start(first_win))
@@ -344,8 +285,6 @@ test "removing the folder starts afresh, unless a running game saves there again
     expect screen(second).contains("Moves 3") and screen(second).contains(another_game)
   })
 }
-
-pub const set_aside = "Your saved progress couldn't be read, so it has been set aside."
 
 test "damaged progress is set aside, and never over an earlier one" with scenarios {
   on_machine(() => {
@@ -428,21 +367,9 @@ test "whatever fails while damaged progress is set aside, it's kept" with scenar
   })
 }
 
-// What the game saved before it had own nests, after the first win, Enter, and then `hslq`.
-const earlier_save =
-  "82bf62d77801ad02f51faecb68c14bddc0ac84c14bddc00655c14bddc00655c14bddc06348c14bddc00655c14b"
-    + "ddc0ac84c14bddc0ac84c14bddc0ac8468c1a81ac14bddc0ac84c1a81ac14bddc00655c1a81ac14bddc00655c1"
-    + "a81ac14bddc06348c1a81ac14bddc00655c1a81ac14bddc0ac84c1a81ac14bddc0ac84c1a81ac14bddc0ac84e0"
-    + "63c1a81ac14bddc03afec1a81ac13c39c03afec1a81ac14bddc00655e060e060e060e060e060e060e060e060e0"
-    + "60e060e060"
-
-pub fn write_earlier_save() {
-  write_file(saved_file, codec.from_hex(earlier_save) else panic("it isn't hex"))
-}
-
 test "progress from before own nests still opens" with scenarios {
   on_machine(() => {
-    write_earlier_save()
+    old_saves.install(old_saves.before_own_nests)
     game = start()
     expect screen(game).contains("Nest 2 of 13") and screen(game).contains("Moves 3")
     expect not screen(game).contains(not_saved) and not screen(game).contains(set_aside)

@@ -1,6 +1,6 @@
 import random
 import ./layout
-import ./model { Model, all_moves, random_model, read_model }
+import ./testing/model { Model, all_moves, random_model, read_model }
 import ./nests
 
 test "it finds the shortest solution" {

@@ -5,7 +5,7 @@ import ./layout
 import ./nest { Move }
 import ./nests
 import ./puzzle { Puzzle }
-import ./samples { app_with, checked, designed, drop, lopsided, one_way, shortcut }
+import ./testing/samples { app_with, checked, designed, drop, lopsided, one_way, shortcut }
 
 const escape = "\x1b"
 const first_solution = "jllkljjj"

@@ -1,10 +1,10 @@
-// Own nests for the tests of several modules.
-import ./app { App }
-import ./attempt { Attempt }
-import ./design { Design }
-import ./entry { Entry }
-import ./layout
-import ./nests
+// Nests and wins for the tests of several modules.
+import ../app { App }
+import ../attempt { Attempt }
+import ../design { Design }
+import ../entry { Entry }
+import ../layout
+import ../nests
 
 // One step to the right wins this.
 pub const drop = ".@0 .B2 |\n# # _"
@@ -32,3 +32,6 @@ pub fn app_with(own: [Entry]) -> App {
   for entry in own { app.add(entry) }
   app
 }
+
+// The keys that win the first nest in its par.
+pub const first_win = "jllkljjj"

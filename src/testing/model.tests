@@ -1,9 +1,9 @@
 // Plays random nests beside a plain model of the rules. The model moves words around a grid, in the
 // notation of layout.stet, and calls nothing of the game's.
 import random
-import ./burrow { Direction }
-import ./layout
-import ./nest { Move }
+import ../burrow { Direction }
+import ../layout
+import ../nest { Move }
 
 type Cell = (Int, Int)
 
