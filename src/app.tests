@@ -1,9 +1,9 @@
 import random
 import ./attempt { Action }
 import ./burrow { Burrow, Spot }
-import ./testing/model { all_moves }
 import ./nests
 import ./progress { OwnNest }
+import ./testing/model { all_moves }
 import ./testing/samples { app_with, checked, designed, drop }
 
 // Wanders, follows solutions, undoes and restarts, mostly in the first few nests and the own ones.

@@ -1,7 +1,7 @@
 import ./layout
-import ./testing/model { all_moves }
 import ./nest { Refusal }
 import ./nests
+import ./testing/model { all_moves }
 
 fn new_attempt() -> Attempt { Attempt(Puzzle("Title", "Lesson", ".@0 .s1 _\n. . .", "R")) }
 

@@ -1,11 +1,11 @@
 // Own nests from one sitting to the next, through the real main on a simulated machine.
 import server/scenarios { run_command, set_disk_fault, wait }
+import ./testing/keystrokes { choose, first_win }
 import ./testing/machine {
-  add_nest, choose, dig_aqueduct, kill_when_it_shows, not_saved, on_machine, press, quit, screen,
-  start,
+  add_nest, dig_aqueduct, kill_when_it_shows, not_saved, on_machine, press, quit, screen, start,
 }
 import ./testing/old_saves
-import ./testing/samples { drop, first_win }
+import ./testing/samples { drop }
 
 test "a new name or an undone change keeps a win, and any other change loses it" with scenarios {
   on_machine(() => {

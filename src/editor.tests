@@ -1,11 +1,10 @@
 import random
 import tasks
 import ./app { App }
-import ./entry { random_entry }
 import ./layout
 import ./nests
-import ./testing/samples { app_with, checked, designed, drop, lopsided, one_way }
 import ./solver
+import ./testing/samples { app_with, checked, designed, drop, lopsided, one_way, random_entry }
 
 // Nest 14 is open and won, and nest 15 has been begun.
 fn played() -> App {

@@ -2,12 +2,11 @@ import random
 import ./app { App }
 import ./attempt { Action }
 import ./layout
-import ./mirror { flipped_words }
-import ./testing/model { all_moves, random_model, read_model }
-import ./nest { Move }
 import ./nests
-import ./puzzle { Puzzle }
-import ./testing/samples { app_with, checked, designed, lopsided, one_way, shortcut }
+import ./testing/model { flipped_words, read_model }
+import ./testing/samples {
+  app_with, checked, designed, lopsided, one_way, random_entry, shortcut, too_big_to_search,
+}
 
 const up = Action.play(:step(:up))
 const down = Action.play(:step(:down))
@@ -78,47 +77,8 @@ test "a flip doesn't win a nest for the player" {
 
 test "if the search gives up, a nest keeps its par as long as the mirrored solution wins" {
   set_time_limit(120s)
-  hall = """
-    .@0 .   .   .   .   .   .   .   .   .   .
-    .   .s1 .B2 .s1 .B2 .s1 .B2 .s1 .B2 .   .
-    .   .   .   .   .   .   .   .   .   .   .
-    _   _   _   _   _   _   _   _   _   _   _
-    """
-  puzzle = Puzzle("Title", "", hall, "{"R D D U U ".repeat(7)}R D D")
+  puzzle = too_big_to_search()
   expect Entry.playable(Attempt(puzzle)).flipped().attempt().puzzle.par() == puzzle.par()
-}
-
-// These play differently once they're flipped, which a random nest seldom does.
-const uneven = [lopsided, one_way, "# . #\n_s0 _@3 .B0", shortcut]
-
-// A small nest, after some wandering, winning and restarting.
-pub fn random_entry(edit rng: random.Rng) -> Entry {
-  loop {
-    picture: Text = if rng.below(8) == 0 {
-      uneven[rng.below(uneven.size)]
-    } else {
-      random_model(edit rng, columns: 3, rows: 2, most_sisters: 3).picture()
-    }
-
-    var attempt = Attempt(designed(picture).check() catch _ { continue })
-    for _ in 0..rng.below(60) {
-      moves: List<Move> = match rng.below(20) {
-        0 | 1 => {
-          attempt.restart()
-          if rng.below(2) == 0 { attempt.puzzle.solution } else { [] }
-        }
-        else => [all_moves[rng.below(all_moves.size)]]
-      }
-
-      for move in moves {
-        if not attempt.now.nest.is_won() {
-          attempt.play(move) catch _ {}
-        }
-      }
-    }
-
-    return :playable(attempt)
-  }
 }
 
 // Whether the model, in the flipped nest, shows the mirror image after each of these actions.

@@ -1,7 +1,8 @@
 // Flipping own nests, through the real main on a simulated machine.
 import server/scenarios { HostProcess, becomes_true, run_command, set_disk_fault, wait }
+import ./testing/keystrokes { choose }
 import ./testing/machine {
-  add_nest, choose, exported, kill_when_it_shows, not_saved, on_machine, press, quit, run_import,
+  add_nest, exported, kill_when_it_shows, not_saved, on_machine, press, quit, run_import,
   saved_progress, screen, set_aside, start,
 }
 import ./testing/old_saves

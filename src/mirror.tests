@@ -1,6 +1,6 @@
 import random
 import ./layout
-import ./testing/model { random_model }
+import ./testing/model { flipped_words, random_model }
 
 test "the dug columns trade places, and earth outside them stays where it is" {
   (picture, image) = each(
@@ -24,13 +24,6 @@ test "a nest is its own image only if its spaces, castes and drops all match" {
   )
 
   expect is_image(layout.parse(picture), layout.parse(picture)) == is_symmetric
-}
-
-// A plain model of a flip, which turns round the words of each row.
-pub fn flipped_words(picture: Str) -> Text {
-  rows = picture.lines().map(line => line.words().list())
-  margin = rows.filter_map(row => row.find_where(word => word != "#")).min() else panic("no space")
-  rows.map(row => (row[..margin] + row[margin..].reversed()).join(" ")).join("\n")
 }
 
 test "random nests flip as the model says, and flip back" (seed: u64) {

@@ -1,4 +1,6 @@
+import random
 import ./layout
+import ./testing/model { all_moves, random_model }
 
 // Returns the layout after a step in each direction.
 fn after_steps(text: Str, directions: [Direction]) -> Text {
@@ -126,5 +128,24 @@ test "a nest is won when sisters in the store hold every drop" {
   for text in ["_@1 _B3", ".@0 _B3 .s1", ".@0 _B3 |s1"] {
     short = layout.parse(text)
     expect not short.is_won() and short.stored_drops() == 3 and short.total_drops() == 4
+  }
+}
+
+test "the game agrees with the model, on every move from every position of a random walk" (
+  seed: u64,
+) {
+  var rng = random.new(seed)
+  var model = random_model(edit rng, columns: 4, rows: 4, most_sisters: 6)
+  var game = layout.parse(model.picture())
+  for _ in 0..30 {
+    expect game.is_won() == model.is_won()
+    for move in all_moves {
+      actual: Text? = layout.format(game.after(move)) catch _ { none }
+      expect actual == model.after(move)?.picture()
+    }
+
+    move = all_moves[rng.below(all_moves.size)]
+    model = model.after(move) else continue
+    game = game.after(move)
   }
 }

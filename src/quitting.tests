@@ -3,9 +3,10 @@ import io
 import server/scenarios {
   HostProcess, main_host, read_file_bytes, remove_file, set_disk_fault, wait, write_file,
 }
+import ./testing/keystrokes { choose }
 import ./testing/machine {
-  add_nest, choose, files_on_disk, folder, not_saved, on_machine, parting_words, press,
-  remove_folder, saved_bytes, saved_file, screen, set_aside, start,
+  add_nest, files_on_disk, folder, not_saved, on_machine, parting_words, press, remove_folder,
+  saved_bytes, saved_file, screen, set_aside, start,
 }
 import ./testing/old_saves
 

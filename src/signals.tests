@@ -6,10 +6,11 @@ import extra/term_ui as ui
 import server/scenarios { set_disk_fault, wait, write_file }
 import ./app { App }
 import ./progress { Progress }
+import ./testing/keystrokes { choose, first_win }
 import ./testing/machine {
-  add_nest, choose, exported, on_machine, saved_file, saved_progress, screen, start,
+  add_nest, exported, on_machine, saved_file, saved_progress, screen, start,
 }
-import ./testing/samples { app_with, checked, designed, first_win, lopsided, one_way, shortcut }
+import ./testing/samples { app_with, checked, designed, lopsided, one_way, shortcut }
 import ./view
 
 // A search takes no simulated time. So these keys wait behind a win until the signal has come, and

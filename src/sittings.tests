@@ -8,12 +8,12 @@ import server/scenarios {
 import ./app { App }
 import ./nests
 import ./progress { NestProgress }
+import ./testing/keystrokes { choose, first_win }
 import ./testing/machine {
   files_on_disk, folder, kill, kill_when_it_shows, not_saved, on_machine, parting_words, press,
   quit, remove_folder, saved_file, screen, set_aside, start,
 }
 import ./testing/old_saves
-import ./testing/samples { first_win }
 import ./view
 
 test "the open nest, its position, its undo history and the wins outlast q" with scenarios {
@@ -71,7 +71,7 @@ test "a tip, the list or the rules page isn't brought back" with scenarios {
 
 // Opens a nest from the list, and plays its solution.
 fn keys_to_win(index: Size) -> Text {
-  var app = App(nests.all()), keys = "n{"k".repeat(12)}{"j".repeat(index)}\r"
+  var app = App(nests.all()), keys = "{choose(index + 1)}\r"
   app.open(index)
   for move in nests.all()[index].solution {
     (:step(direction) | :sip(direction) | :feed(direction)) = move

@@ -1,7 +1,7 @@
 import random
 import ./layout
-import ./testing/model { Model, all_moves, random_model, read_model }
 import ./nests
+import ./testing/model { Model, all_moves, random_model, read_model }
 
 test "it finds the shortest solution" {
   expect shortest_solution(layout.parse(".s1 .@0 _B0")) == [:sip(:left), :feed(:right)]

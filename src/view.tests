@@ -5,10 +5,10 @@ import ./layout
 import ./nest { Move }
 import ./nests
 import ./puzzle { Puzzle }
-import ./testing/samples { app_with, checked, designed, drop, lopsided, one_way, shortcut }
-
-const escape = "\x1b"
-const first_solution = "jllkljjj"
+import ./testing/keystrokes { escape, first_win, home }
+import ./testing/samples {
+  app_with, checked, designed, drop, lopsided, one_way, shortcut, too_big_to_search,
+}
 
 fn render(edit session: ui.Session, edit app: App, warnings: [Text] = []) -> Text {
   session
@@ -112,10 +112,10 @@ test "u undoes a move or a restart" {
 }
 
 test "a win is announced and stays put, and only then does Enter go on" {
-  expect screen_after(first_solution).contains(each("Stored ●● ", "a perfect 8 moves"))
-  expect screen_after("lh{first_solution}").contains("in 10 moves. It can be done in 8.")
-  expect screen_after("{first_solution}kksf") == screen_after(first_solution)
-  expect screen_after("{first_solution}\r").contains("Mouth to Mouth")
+  expect screen_after(first_win).contains(each("Stored ●● ", "a perfect 8 moves"))
+  expect screen_after("lh{first_win}").contains("in 10 moves. It can be done in 8.")
+  expect screen_after("{first_win}kksf") == screen_after(first_win)
+  expect screen_after("{first_win}\r").contains("Mouth to Mouth")
   expect screen_after("\r") == screen_after("")
 }
 
@@ -124,37 +124,31 @@ test "t names the next move, or says that the nest is lost" {
   expect screen_after("hsllshjjt", nest: 2)
     .contains("feed the sister below you. You can win in 1 move ")
   expect screen_after("llllsjt", nest: 7).contains("can't be won from here")
-  expect screen_after("{first_solution}t") == screen_after(first_solution)
+  expect screen_after("{first_win}t") == screen_after(first_win)
 }
 
 test "a tip that gives up says so, and doesn't call the nest lost" {
   set_time_limit(120s)
-  hall = """
-    .@0 .   .   .   .   .   .   .   .   .   .
-    .   .s1 .B2 .s1 .B2 .s1 .B2 .s1 .B2 .   .
-    .   .   .   .   .   .   .   .   .   .   .
-    _   _   _   _   _   _   _   _   _   _   _
-    """
-  puzzle = Puzzle("Title", "Lesson", hall, "{"R D D U U ".repeat(7)}R D D")
+  puzzle = too_big_to_search()
   expect after_typing_in(puzzle, "t").1.contains("There are too many ways to go for a tip.")
 }
 
 test "n lists the nests with your best wins, and Enter opens one" {
-  expect screen_after("{first_solution}n").contains("8, perfect")
+  expect screen_after("{first_win}n").contains("8, perfect")
   expect screen_after(each("njj\r", "n\x1b[B\x1b[B\r", "nkjjjk\r")) == screen_after("", nest: 3)
   expect screen_after("n{"j".repeat(20)}\r") == screen_after("", nest: 13)
   expect screen_after(each("njj{escape}", "nn")) == screen_after("")
 }
 
 test "the list has each nest's number, name and par, and how far you've got" {
-  lines = screen_after("lh{first_solution}\rhn").lines().map(line => line.words().list().join(" "))
+  lines = screen_after("lh{first_win}\rhn").lines().map(line => line.words().list().join(" "))
   row = each("1 The First Jar 8 10 ", "2 Mouth to Mouth 9 begun ", "13 The Last Rain 55 │")
   expect lines.any(line => line.contains(" {row}"))
 }
 
 test "Enter only leaves a nest while it's won, and goes from the last to the first" {
-  expect screen_after("{first_solution}u\r") == screen_after("{first_solution}u")
-  expect screen_after("{first_solution}\r").contains("Nest 2 of 13: Mouth to Mouth")
+  expect screen_after("{first_win}u\r") == screen_after("{first_win}u")
+  expect screen_after("{first_win}\r").contains("Nest 2 of 13: Mouth to Mouth")
 
   var app = App(nests.all()), session = ui.Session.new((80, 24))
   app.open(12)
@@ -217,7 +211,7 @@ fn words_on(size: (Int, Int), edit app: App, warnings: [Text] = []) -> Text {
 }
 
 test "a narrow screen shows the end of a lesson, and how to go on after a win" {
-  var won = after_typing(first_solution).0, second = after_typing("", nest: 2).0
+  var won = after_typing(first_win).0, second = after_typing("", nest: 2).0
   expect words_on((60, 16), edit second).contains("the receiver is full.")
   expect words_on((40, 12), edit won).contains("Press Enter for the next nest.")
 }
@@ -369,7 +363,7 @@ test "Enter after a win skips drafts, even at the end of the list" {
 test "the ending needs only the supplied nests, and shows only there" {
   var app = App(nests.all()[..1])
   app.add(checked(drop))
-  expect app.press(first_solution).contains("All the nests are stocked.")
+  expect app.press(first_win).contains("All the nests are stocked.")
   expect app.press("\rl").contains("in a perfect 1 move! Press Enter for the next nest.")
 }
 
@@ -437,7 +431,6 @@ test "n asks for a name, in which no key is a command" {
 }
 
 const left = "\x1b[D"
-const home = "\x1b[H"
 
 test "a key that a name can't take leaves the cursor where it is" {
   var app = app_with([])

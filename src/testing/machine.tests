@@ -62,9 +62,6 @@ pub fn parting_words(game: HostProcess) -> Text {
   game.terminal_output().split_text("\x1b[?1049l").list().last() else panic("it wrote nothing")
 }
 
-// Opens the list, and chooses the nest with this number.
-pub fn choose(number: Size) -> Text { "n{"k".repeat(16)}{"j".repeat(number - 1)}" }
-
 // Digs nest 14 in a new game, wins it and quits.
 pub fn dig_aqueduct() {
   game = start("ndl.s1l.l_nAqueduct\r\r")

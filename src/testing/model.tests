@@ -1,8 +1,7 @@
-// Plays random nests beside a plain model of the rules. The model moves words around a grid, in the
-// notation of layout.stet, and calls nothing of the game's.
+// A plain model of the rules, for tests to compare the game with. It moves words around a grid, in
+// the notation of layout.stet, and calls nothing of the game's.
 import random
 import ../burrow { Direction }
-import ../layout
 import ../nest { Move }
 
 type Cell = (Int, Int)
@@ -188,21 +187,9 @@ pub fn random_model(edit rng: random.Rng, columns: Size, rows: Size, most_sister
   model
 }
 
-test "the game agrees with the model, on every move from every position of a random walk" (
-  seed: u64,
-) {
-  var rng = random.new(seed)
-  var model = random_model(edit rng, columns: 4, rows: 4, most_sisters: 6)
-  var game = layout.parse(model.picture())
-  for _ in 0..30 {
-    expect game.is_won() == model.is_won()
-    for move in all_moves {
-      actual: Text? = layout.format(game.after(move)) catch _ { none }
-      expect actual == model.after(move)?.picture()
-    }
-
-    move = all_moves[rng.below(all_moves.size)]
-    model = model.after(move) else continue
-    game = game.after(move)
-  }
+// A plain model of a flip, which turns round the words of each row.
+pub fn flipped_words(picture: Str) -> Text {
+  rows = picture.lines().map(line => line.words().list())
+  margin = rows.filter_map(row => row.find_where(word => word != "#")).min() else panic("no space")
+  rows.map(row => (row[..margin] + row[margin..].reversed()).join(" ")).join("\n")
 }
