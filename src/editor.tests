@@ -1,10 +1,10 @@
 import random
-import tasks
 import ./app { App }
 import ./layout
 import ./nests
 import ./solver
 import ./testing/samples { app_with, checked, designed, drop, lopsided, one_way, random_entry }
+import ./testing/searches { with_searches_cut_short }
 
 // Nest 14 is open and won, and nest 15 has been begun.
 fn played() -> App {
@@ -99,13 +99,7 @@ test "a flip says if it couldn't keep everything, and undo brings it all back" {
 test "a flip whose search is cut short doesn't make a draft" {
   before = editing(lopsided, [:up])
   var app = copy before
-  _ = tasks.race(
-    () => {
-      _ = tasks.sleep(1h)
-      expect app.obey(:flip) fails solver.CutShort {}
-    },
-    () => {},
-  )
+  with_searches_cut_short(() => { expect app.obey(:flip) fails solver.CutShort {} })
   expect app.entries == before.entries and app.editor().past.is_empty()
 }
 

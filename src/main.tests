@@ -4,6 +4,7 @@ import sockets { FakeSignals }
 import system { FakeDisk, FakeEnv, FakeLog, FakeStdin, FakeStdout }
 import unix { FakeTerminal }
 import extra/tui
+import ./testing/screens { Game }
 
 with Env = FakeEnv { vars: Map.of_pairs([("HOME", "/home/player")]) },
   Fs, Disk, FileInfo, FileControl = FakeDisk.new(),
@@ -45,19 +46,16 @@ const keys = "\x1b \r \x7f \x1b[A \x1b[B \x1b[C \x1b[D h j k l s f u r t n ?"
 
 test "keys do the same however quickly they come" (seed: u64) {
   run_as_written()
-  var rng = random.new(seed), app = App(nests.all()), session = ui.Session.new((80, 24)), time = 1s
+  var rng = random.new(seed), one_by_one = Game.in_nest(1), time = 1s
   choices = keys.split(' ').list()
   for _ in 0..30 {
     key = choices[rng.below(choices.size)]
-    session.send_keys(key)
+    one_by_one.send(key)
     time += 1ms * rng.below(2) * rng.below(100)
     Stdin.after(time, key)
   }
 
-  one_by_one =
-    session.render((edit provider) => with ui.View = edit provider { view.show(edit app) })
-
-  expect last_screen() == one_by_one.text()
+  expect last_screen() == one_by_one.screen()
 }
 
 test "Ctrl-C isn't a success" {

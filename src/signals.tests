@@ -2,7 +2,6 @@
 import bytes
 import random
 import unix
-import extra/term_ui as ui
 import server/scenarios { set_disk_fault, wait, write_file }
 import ./app { App }
 import ./progress { Progress }
@@ -11,7 +10,7 @@ import ./testing/machine {
   add_nest, exported, on_machine, saved_file, saved_progress, screen, start,
 }
 import ./testing/samples { app_with, checked, designed, lopsided, one_way, shortcut }
-import ./view
+import ./testing/screens { Game }
 
 // A search takes no simulated time. So these keys wait behind a win until the signal has come, and
 // any search that they start is cut short.
@@ -36,11 +35,10 @@ test "a signal during a flip's search leaves the nest unflipped, with its par" w
 
 // The progress after each of these keys, in a game that no signal disturbs.
 fn progress_after_each(opening: App, keys: [Text]) -> List<Progress> {
-  var app = copy opening, session = ui.Session.new((80, 24))
+  var game = Game(opening)
   keys.map(key => {
-    session.send_keys(key, uses_alt: false)
-    _ = session.render((edit provider) => with ui.View = edit provider { view.show(edit app) })
-    app.progress()
+    _ = game.press(key)
+    game.app.progress()
   })
 }
 

@@ -1,6 +1,5 @@
 // Progress from one sitting to the next, through the real main on a simulated machine.
 import bytes
-import extra/term_ui as ui
 import server/scenarios {
   main_host, power_loss, read_file, read_file_bytes, remove_file, set_disk_fault, start_command,
   wait, write_file,
@@ -14,7 +13,7 @@ import ./testing/machine {
   quit, remove_folder, saved_file, screen, set_aside, start,
 }
 import ./testing/old_saves
-import ./view
+import ./testing/screens { Game }
 
 test "the open nest, its position, its undo history and the wins outlast q" with scenarios {
   on_machine(() => {
@@ -23,11 +22,8 @@ test "the open nest, its position, its undo history and the wins outlast q" with
     expect not parting_words(first).contains(not_saved)
 
     game = start()
-    var app = App(nests.all()), session = ui.Session.new((80, 24))
-    session.send_keys("nj\rhsl")
-    unbroken =
-      session.render((edit provider) => with ui.View = edit provider { view.show(edit app) })
-    expect screen(game) == unbroken.text().words().list().join(" ")
+    var unbroken = Game.in_nest(1)
+    expect screen(game) == unbroken.press("nj\rhsl")
     expect press(game, "n").contains("8 8, perfect") and screen(game).contains("9 begun")
     expect press(game, "nuuu").contains("Moves 0") and not screen(game).contains("nothing to undo")
     expect press(game, "u").contains("There's nothing to undo.")
@@ -70,33 +66,20 @@ test "a tip, the list or the rules page isn't brought back" with scenarios {
 }
 
 // Opens a nest from the list, and plays its solution.
-fn keys_to_win(index: Size) -> Text {
-  var app = App(nests.all()), keys = "{choose(index + 1)}\r"
-  app.open(index)
-  for move in nests.all()[index].solution {
-    (:step(direction) | :sip(direction) | :feed(direction)) = move
-    if move is not :step(_) {
-      app.begin_transfer(if move is :sip(_) { :sip } else { :feed })
-      keys.add(if move is :sip(_) { "s" } else { "f" })
-      if app.notice is none { continue }
-    }
-
-    app.point(direction)
-    keys.add(["k", "j", "h", "l"][Int(direction)])
-  }
-
-  keys
+fn keys_to_win(number: Size) -> Text {
+  var rehearsal = Game.in_nest(number)
+  "{choose(number)}\r{rehearsal.type_solution()}"
 }
 
 test "wins from an earlier sitting count toward the ending" with scenarios {
   on_machine(() => {
     first = start()
-    for index in 0..12 {
-      expect press(first, keys_to_win(index)).contains("Press Enter")
+    for number in 1..=12 {
+      expect press(first, keys_to_win(number)).contains("Press Enter")
     }
 
     quit(first)
-    expect press(start(), keys_to_win(12)).contains("All the nests are stocked.")
+    expect press(start(), keys_to_win(13)).contains("All the nests are stocked.")
   })
 }
 

@@ -1,42 +1,27 @@
-// A Session runs the view with no terminal.
 import random
-import tasks
 import ./layout
-import ./nest { Move }
 import ./nests
 import ./puzzle { Puzzle }
-import ./testing/keystrokes { escape, first_win, home }
+import ./testing/keystrokes { arrow, choose, escape, first_win, home }
 import ./testing/samples {
   app_with, checked, designed, drop, lopsided, one_way, shortcut, too_big_to_search,
 }
+import ./testing/screens { Game, longest_warnings, words_in }
+import ./testing/searches { with_searches_cut_short }
 
-fn render(edit session: ui.Session, edit app: App, warnings: [Text] = []) -> Text {
-  session
-    .render((edit provider) => with ui.View = edit provider { show(edit app, warnings) })
-    .text()
+// `nest` counts from 1.
+fn screen_after(keys: Str, nest: Size = 1) -> Text {
+  var game = Game.in_nest(nest)
+  game.send(keys)
+  game.screen()
 }
 
-// Returns the state and the screen after these keys are typed in a nest, which counts from 1.
-fn after_typing(keys: Str, nest: Int = 1) -> (App, Text) {
-  var app = App(nests.all()), session = ui.Session.new((80, 24))
-  app.open(nest - 1)
-  session.send_keys(keys, uses_alt: false)
-  screen = render(edit session, edit app)
-  (app, screen)
-}
+fn top_row(game: Game) -> Text { layout.format(game.app.attempt().now.nest).lines()[0] }
 
-fn screen_after(keys: Str, nest: Int = 1) -> Text { after_typing(keys, nest).1 }
-
-// Returns the top row and the screen after keys are typed in a nest that's made for the test.
-fn after_typing_in(puzzle: Puzzle, keys: Str) -> (Text, Text) {
-  var app = App([puzzle]), session = ui.Session.new((80, 24))
-  session.send_keys(keys, uses_alt: false)
-  screen = render(edit session, edit app)
-  (layout.format(app.attempt().now.nest).lines()[0], screen)
-}
-
-fn top_row_after(keys: Str, nest: Int) -> Text {
-  layout.format(after_typing(keys, nest).0.attempt().now.nest).lines()[0]
+fn top_row_after(keys: Str, nest: Size) -> Text {
+  var game = Game.in_nest(nest)
+  _ = game.press(keys)
+  top_row(game)
 }
 
 test "the game opens on the first nest, with its lesson and the keys" {
@@ -71,7 +56,8 @@ test "each refusal names the right ant and the right reason" {
     ("_s2 .@1 . _s0", "R fR", "f", "She can't hold any more"),
   )
 
-  expect after_typing_in(Puzzle("Title", "Lesson", nest, solution), keys).1.contains(reason)
+  var game = Game(App([Puzzle("Title", "Lesson", nest, solution)]))
+  expect game.press(keys).contains(reason)
 }
 
 test "an empty follower isn't blamed when it's your own belly that stops a sip" {
@@ -97,11 +83,13 @@ test "they ask even if a space is too small for one of the two transfers" {
     (Puzzle("Title", "Lesson", "-s0 .@1 _s0", "fR"), "f", "She'd swell too big", "-s0 .@0 _s1"),
   )
 
-  (unchanged, question) = after_typing_in(puzzle, key)
+  var game = Game(App([puzzle]))
+  question = game.press(key)
   expect question.contains(if key == "s" { "Sip from which sister?" } else { "Feed which sister?" })
-  expect unchanged == layout.format(puzzle.start)
-  expect after_typing_in(puzzle, "{key}h").1.contains(refusal)
-  expect after_typing_in(puzzle, "{key}l").0 == row
+  expect top_row(game) == layout.format(puzzle.start)
+  expect game.press("h").contains(refusal)
+  _ = game.press("{key}l")
+  expect top_row(game) == row
 }
 
 test "u undoes a move or a restart" {
@@ -129,8 +117,8 @@ test "t names the next move, or says that the nest is lost" {
 
 test "a tip that gives up says so, and doesn't call the nest lost" {
   set_time_limit(120s)
-  puzzle = too_big_to_search()
-  expect after_typing_in(puzzle, "t").1.contains("There are too many ways to go for a tip.")
+  var game = Game(App([too_big_to_search()]))
+  expect game.press("t").contains("There are too many ways to go for a tip.")
 }
 
 test "n lists the nests with your best wins, and Enter opens one" {
@@ -141,7 +129,7 @@ test "n lists the nests with your best wins, and Enter opens one" {
 }
 
 test "the list has each nest's number, name and par, and how far you've got" {
-  lines = screen_after("lh{first_win}\rhn").lines().map(line => line.words().list().join(" "))
+  lines = screen_after("lh{first_win}\rhn").lines().map(line => words_in(line))
   row = each("1 The First Jar 8 10 ", "2 Mouth to Mouth 9 begun ", "13 The Last Rain 55 │")
   expect lines.any(line => line.contains(" {row}"))
 }
@@ -150,11 +138,10 @@ test "Enter only leaves a nest while it's won, and goes from the last to the fir
   expect screen_after("{first_win}u\r") == screen_after("{first_win}u")
   expect screen_after("{first_win}\r").contains("Nest 2 of 13: Mouth to Mouth")
 
-  var app = App(nests.all()), session = ui.Session.new((80, 24))
-  app.open(12)
-  for move in nests.all()[12].solution { type_move(edit session, edit app, move) }
-  session.send_keys("\r")
-  expect render(edit session, edit app) == screen_after("")
+  var game = Game.in_nest(13)
+  _ = game.type_solution()
+  game.send("\r")
+  expect game.screen() == screen_after("")
 }
 
 test "a nest is as you left it when you come back" {
@@ -174,52 +161,37 @@ test "? shows all of the rules, and no key moves an ant meanwhile" {
   expect screen_after(each("?ll?", "?ll{escape}")) == screen_after("")
 }
 
-// Makes a move as a player would, naming a sister only if the game asks which.
-fn type_move(edit session: ui.Session, edit app: App, move: Move) {
-  (key, direction) = match move {
-    :step(way) => ("", way)
-    :sip(way) => ("s", way)
-    :feed(way) => ("f", way)
-  }
-
-  session.send_keys(key)
-  if render(edit session, edit app).contains("which sister?") or key.is_empty() {
-    session.send_event(:key(keys_for(direction)[0], :plain))
-    _ = render(edit session, edit app)
-  }
-}
-
 test "the whole game can be won from the keyboard, with nothing cut off at 80 by 24" {
-  var app = App(nests.all()), session = ui.Session.new((80, 24))
+  var game = Game(App(nests.all()))
   for puzzle in nests.all() {
-    opening = render(edit session, edit app)
+    opening = game.screen()
     expect opening.contains(puzzle.title) and not opening.contains("…")
     for ant in puzzle.start.ants { expect opening.contains("{ant.drops}/{ant.caste.capacity}") }
 
-    for move in puzzle.solution { type_move(edit session, edit app, move) }
-    ending = render(edit session, edit app)
+    _ = game.type_solution()
+    ending = game.screen()
     expect ending.contains("a perfect {puzzle.par()} moves") and not ending.contains("…")
     expect ending.contains("All the nests are stocked") == (puzzle.title == "The Last Rain")
-    session.send_keys("\r")
+    game.send("\r")
   }
 }
 
-// Returns what a screen of this size says, with one space between words.
-fn words_on(size: (Int, Int), edit app: App, warnings: [Text] = []) -> Text {
-  var session = ui.Session.new(size)
-  render(edit session, edit app, warnings).words().list().join(" ")
+// What a screen of this size says.
+fn words_on(size: (Int, Int), app: App, warnings: [Text] = []) -> Text {
+  var game = Game(app, size, warnings)
+  words_in(game.screen())
 }
 
 test "a narrow screen shows the end of a lesson, and how to go on after a win" {
-  var won = after_typing(first_win).0, second = after_typing("", nest: 2).0
-  expect words_on((60, 16), edit second).contains("the receiver is full.")
-  expect words_on((40, 12), edit won).contains("Press Enter for the next nest.")
+  expect words_on((60, 16), Game.in_nest(2).app).contains("the receiver is full.")
+  var game = Game(App(nests.all()), (40, 12))
+  expect game.press(first_win).contains("Press Enter for the next nest.")
 }
 
 // You're in sight, and so is the whole message, at every width from 40 to 80.
-fn expect_whole(message: Str, edit app: App) {
+fn expect_whole(message: Str, app: App) {
   for columns in 40..=80 {
-    words = words_on((columns, 12), edit app)
+    words = words_on((columns, 12), app)
     expect words.contains(message.replace("\n", " ")) and words.contains("@")
   }
 }
@@ -229,15 +201,11 @@ test "every lesson and win can be read in full, on a screen as small as 40 by 12
 
   // With no other nest, a win brings the ending.
   is_last = each(false, true)
-  var app = App(if is_last { [puzzle] } else { [puzzle, puzzle] })
-  var session = ui.Session.new((40, 12))
-  expect_whole(puzzle.lesson, edit app)
-  for move in puzzle.solution { type_move(edit session, edit app, move) }
-  expect_whole(wording.for_win(app.attempt(), is_last), edit app)
+  var game = Game(App(if is_last { [puzzle] } else { [puzzle, puzzle] }), (40, 12))
+  expect_whole(puzzle.lesson, game.app)
+  _ = game.type_solution()
+  expect_whole(wording.for_win(game.app.attempt(), is_last), game.app)
 }
-
-// Each of these is as long as a row can be at 80 columns.
-const longest_warnings: List<Text> = ["{"first ".repeat(12)}warned", "{"other ".repeat(12)}warned"]
 
 test "warnings hide no lesson, tip, question or win, and aren't hidden by one" {
   (keys, message) = each(
@@ -247,9 +215,10 @@ test "warnings hide no lesson, tip, question or win, and aren't hidden by one" {
     ("hsllshjjfj", "in a perfect 9 moves! Press Enter for the next nest."),
   )
 
-  var app = after_typing(keys, nest: 2).0
+  var game = Game.in_nest(2)
+  _ = game.press(keys)
   (size, warnings) = each(((80, 24), longest_warnings[..]), ((40, 12), longest_warnings[..1]))
-  words = words_on(size, edit app, warnings)
+  words = words_on(size, game.app, warnings)
   expect words.contains(message) and words.contains("@") and words.contains("q quit")
   for warning in warnings { expect words.contains(warning) }
 }
@@ -260,8 +229,8 @@ test "all of each nest is on an 80 by 24 screen, even with two warnings" {
   (columns, rows) = start.burrow.size()
   var whole = tui.Frame.new((columns * 7, rows * 3))
   picture.draw(edit whole, start)
-  var app = after_typing("", nest: index + 1).0, session = ui.Session.new((80, 24))
-  lines = render(edit session, edit app, longest_warnings[..each(0..=2)]).lines()
+  var game = Game(Game.in_nest(index + 1).app, warnings: longest_warnings[..each(0..=2)])
+  lines = game.screen().lines()
   var at = 0
   for line in whole.text().lines() {
     at += 1 + (lines[at..].find_where(shown => shown.contains(line)) else panic("cut off: {line}"))
@@ -273,17 +242,17 @@ test "all of each nest is on an 80 by 24 screen, even with two warnings" {
 test "the nests are only all stocked once each has been won, whichever is left for last" {
   puzzles = nests.all()
   last = each(0..puzzles.size)
-  var app = App(puzzles), session = ui.Session.new((80, 24))
+  var game = Game(App(puzzles))
   for turn in 1..=puzzles.size {
     index = (last + turn) % puzzles.size
-    app.open(index)
-    for move in puzzles[index].solution { type_move(edit session, edit app, move) }
-    ending = render(edit session, edit app)
+    game.app.open(index)
+    _ = game.type_solution()
+    ending = game.screen()
     expect ending.contains("All the nests are stocked") == (turn == puzzles.size)
     expect ending.contains("Press Enter for the next nest") == (turn < puzzles.size)
 
     // The win still counts after this.
-    app.restart()
+    game.app.restart()
   }
 }
 
@@ -305,39 +274,31 @@ const tip_keys = [
 
 test "doing just what each tip says wins a nest in the moves that were promised" {
   puzzle = each(nests.all())
-  var app = App([puzzle]), session = ui.Session.new((80, 24))
+  var game = Game(App([puzzle]))
   for moves_left in reverse 1..=puzzle.par() {
-    session.send_keys("t")
-    screen = render(edit session, edit app)
+    game.send("t")
+    screen = game.screen()
     (_, transfer, direction) = tip_keys.first_where(tip => {
       screen.contains("Tip: {tip.0}. You can win in {moves_left} move")
     }) else panic("there's no such tip in {screen}")
 
-    session.send_keys(transfer)
-    if render(edit session, edit app).contains("which sister?") or transfer.is_empty() {
-      session.send_keys(direction)
-    }
+    game.send(transfer)
+    if game.screen().contains("which sister?") or transfer.is_empty() { game.send(direction) }
   }
 
-  expect render(edit session, edit app).contains("a perfect {puzzle.par()} moves")
+  expect game.screen().contains("a perfect {puzzle.par()} moves")
 }
 
 test "any keys on any screen leave the nectar as it was" (choices: List<u8>, size: (u8, u8)) {
-  var app = App(nests.all()), session = ui.Session.new((size.0 % 100, size.1 % 30))
-  _ = render(edit session, edit app)
+  var game = Game(App(nests.all()), (size.0 % 100, size.1 % 30))
+  _ = game.screen()
   for choice in choices.first_items(60) {
-    events = session.active_events()
-    session.send_event(events[choice % events.size])
-    _ = render(edit session, edit app)
-    expect app.attempt().now.nest.total_drops() == app.attempt().puzzle.start.total_drops()
+    events = game.session.active_events()
+    game.session.send_event(events[choice % events.size])
+    _ = game.screen()
+    attempt = game.app.attempt()
+    expect attempt.now.nest.total_drops() == attempt.puzzle.start.total_drops()
   }
-}
-
-// Types the keys, and returns what the screen then says, with one space between words.
-fn App.press(edit self, keys: Str) -> Text {
-  var session = ui.Session.new((80, 24))
-  session.send_keys(keys, uses_alt: false)
-  render(edit session, edit self).words().list().join(" ")
 }
 
 fn with_a_draft_between() -> App {
@@ -345,33 +306,34 @@ fn with_a_draft_between() -> App {
 }
 
 test "own nests are listed after the supplied ones, and play like them" {
-  var app = with_a_draft_between()
-  expect app.press("n").contains("13 The Last Rain 55 │ │ 14 A 1 │ │ 15 B draft │ │ 16 C 1 │")
-  expect app.press("{"j".repeat(13)}\r").contains("Nest 14 of 16: A Stored ○○ Moves 0, par 1")
-  expect app.press("t").contains("Tip: go right. You can win in 1 move from here.")
-  expect app.press("l").contains("in a perfect 1 move! Press Enter")
-  expect app.press("n").contains("14 A 1 1, perfect")
+  var game = Game(with_a_draft_between())
+  expect game.press("n").contains("13 The Last Rain 55 │ │ 14 A 1 │ │ 15 B draft │ │ 16 C 1 │")
+  expect game.press("{"j".repeat(13)}\r").contains("Nest 14 of 16: A Stored ○○ Moves 0, par 1")
+  expect game.press("t").contains("Tip: go right. You can win in 1 move from here.")
+  expect game.press("l").contains("in a perfect 1 move! Press Enter")
+  expect game.press("n").contains("14 A 1 1, perfect")
 }
 
 test "Enter after a win skips drafts, even at the end of the list" {
-  var app = with_a_draft_between()
-  app.add(:draft(designed(drop)))
-  app.open(13)
-  expect app.press("l\r").contains("Nest 16 of 17: C") and app.press("l\r").contains("Nest 1 of 17")
+  var game = Game(with_a_draft_between())
+  game.app.add(:draft(designed(drop)))
+  game.app.open(13)
+  expect game.press("l\r").contains("Nest 16 of 17: C")
+    and game.press("l\r").contains("Nest 1 of 17")
 }
 
 test "the ending needs only the supplied nests, and shows only there" {
-  var app = App(nests.all()[..1])
-  app.add(checked(drop))
-  expect app.press(first_win).contains("All the nests are stocked.")
-  expect app.press("\rl").contains("in a perfect 1 move! Press Enter for the next nest.")
+  var game = Game(App(nests.all()[..1]))
+  game.app.add(checked(drop))
+  expect game.press(first_win).contains("All the nests are stocked.")
+  expect game.press("\rl").contains("in a perfect 1 move! Press Enter for the next nest.")
 }
 
 // Returns the last nest as it's dug, and the screen, after these keys are typed in a new nest.
 fn after_digging(keys: Str) -> (Text, Text) {
-  var app = app_with([])
-  screen = app.press("nd{keys}")
-  (layout.format(app.entries[13].start()), screen)
+  var game = Game(app_with([]))
+  screen = game.press("nd{keys}")
+  (layout.format(game.app.entries[13].start()), screen)
 }
 
 test "each of the editor's keys does what it says" {
@@ -400,13 +362,13 @@ test "an edit that's refused says why, until the next key" {
 }
 
 test "Enter says why a nest can't be played, and the editor stays open" {
-  var app = app_with([])
+  var game = Game(app_with([]))
   for (keys, reason) in [
     ("nd\r", "This nest is already won."),
     ("l|s1j_\r", "An ant would slide at once."),
     ("k2\r", "This nest can't be won."),
   ] {
-    screen = app.press(keys)
+    screen = game.press(keys)
     expect screen.contains(reason) and screen.contains("Editing nest 14: My nest")
   }
 }
@@ -430,13 +392,11 @@ test "n asks for a name, in which no key is a command" {
   expect after_digging("n\r").1.contains("1 to 20 printable ASCII characters. New name:")
 }
 
-const left = "\x1b[D"
-
 test "a key that a name can't take leaves the cursor where it is" {
-  var app = app_with([])
-  keys = "The Great Wide Halls{left.repeat(6)}r{"\x7f".repeat(4)}Deep"
-  expect app.press("ndn{keys}\r").contains("Editing nest 14: The Great Deep Halls Column")
-  expect app.press("nbc{home}éa\r").contains("Editing nest 14: abc Column")
+  var game = Game(app_with([]))
+  keys = "The Great Wide Halls{arrow(:left).repeat(6)}r{"\x7f".repeat(4)}Deep"
+  expect game.press("ndn{keys}\r").contains("Editing nest 14: The Great Deep Halls Column")
+  expect game.press("nbc{home}éa\r").contains("Editing nest 14: abc Column")
 }
 
 fn pasted(text: Str) -> Text { "\x1b[200~{text}\x1b[201~" }
@@ -465,35 +425,35 @@ fn typed_freely(keys: Str) -> Text {
 }
 
 test "a name is typed as if the keys that it can't take had never been pressed" (seed: u64) {
-  var rng = random.new(seed), app = app_with([]), session = ui.Session.new((80, 24))
+  var rng = random.new(seed), game = Game(app_with([]))
   choices = naming_keys()
   var taken = "The Great Wide Hall"
-  session.send_keys("ndn{taken}")
+  game.send("ndn{taken}")
   for _ in 0..60 {
     key = choices[rng.below(choices.size)]
     with_key = typed_freely(taken + key)
     if with_key.size <= 20 and with_key.bytes.all(byte => 32 <= byte <= 126) { taken += key }
-    session.send_keys(key, uses_alt: false)
-    _ = render(edit session, edit app)
-    expect app.page is :editor(editor)
+    _ = game.press(key)
+    expect game.app.page is :editor(editor)
       and (key, editor.new_name) == (key, some(typed_freely(taken)))
   }
 }
 
 test "the cursor can be seen without color, wherever it is" {
   (column, row) = (each(0, 5, 10), each(0, 5))
-  var app = app_with([]), session = ui.Session.new((80, 24))
-  session.send_keys("nd{"l".repeat(column)}{"j".repeat(row)}")
-  lines = render(edit session, edit app).lines()
+  var game = Game(app_with([]))
+  game.send("nd{"l".repeat(column)}{"j".repeat(row)}")
+  lines = game.screen().lines()
   expect lines[2 + row * 3].char_list()[2 + column * 7] == '╔'
   expect lines[4 + row * 3].char_list()[8 + column * 7] == '╝'
-  expect words_on((40, 12), edit app).contains(each("╔", "╝", "q quit"))
+  var small = Game(game.app, (40, 12))
+  expect small.screen().contains(each("╔", "╝", "q quit"))
 }
 
 test "at 80 by 24 the editor shows its whole grid, its keys, its message and two warnings" {
-  var app = app_with([]), session = ui.Session.new((80, 24))
-  session.send_keys("ndn{"W".repeat(20)}\r{"l".repeat(10)}jjjjj.B4-")
-  screen = render(edit session, edit app, longest_warnings)
+  var game = Game(app_with([]), warnings: longest_warnings)
+  game.send("ndn{"W".repeat(20)}\r{"l".repeat(10)}jjjjj.B4-")
+  screen = game.screen()
   expect screen.lines()[3].starts_with("░░ v  ") and screen.lines()[20].contains("╚▀████╝")
   expect not screen.contains("…")
     and screen.contains(
@@ -507,9 +467,9 @@ test "at 80 by 24 the editor's keys take two rows, and what a flip says takes on
     (one_way, "Sisters follow differently now, so this nest is a draft. u undoes it."),
   )
 
-  var app = app_with([checked(picture)]), session = ui.Session.new((80, 24))
-  session.send_keys("n{"j".repeat(13)}ef")
-  lines = render(edit session, edit app, longest_warnings).lines().map(line => line.trim())
+  var game = Game(app_with([checked(picture)]), warnings: longest_warnings)
+  game.send("{choose(14)}ef")
+  lines = game.screen().lines().map(line => line.trim())
   expect lines[21..] == [
     remark,
     "# earth  - crack  = tunnel  . chamber  | shaft  _ store  f flip  n name  u undo",
@@ -518,47 +478,46 @@ test "at 80 by 24 the editor's keys take two rows, and what a flip says takes on
 }
 
 test "Esc returns to the list with the nest chosen, and Enter there edits a draft" {
-  var app = app_with([])
-  expect app.press("ndl.{escape}").contains("14 My nest draft")
-  expect app.press("\r").contains("Editing nest 14: My nest Column 1, row 1")
-  expect app.press("u").contains("There's nothing to undo.")
+  var game = Game(app_with([]))
+  expect game.press("ndl.{escape}").contains("14 My nest draft")
+  expect game.press("\r").contains("Editing nest 14: My nest Column 1, row 1")
+  expect game.press("u").contains("There's nothing to undo.")
 }
 
 test "with 50 own nests the list scrolls to the last, and says that there's no room for more" {
-  var app = app_with(List.filled(50, checked(drop)))
-  expect app.press("n{each("d", "e")}").contains("You can't have more than 50 nests of your own.")
-  screen = app.press("j".repeat(70))
+  var game = Game(app_with(List.filled(50, checked(drop))))
+  expect game.press("n{each("d", "e")}").contains("You can't have more than 50 nests of your own.")
+  screen = game.press("j".repeat(70))
   expect screen.contains("63 Name 1") and not screen.contains("more than 50")
-  expect app.press("e").contains("Editing nest 63")
+  expect game.press("e").contains("Editing nest 63")
 }
 
 test "x asks before it deletes an own nest, and any key but y only cancels" {
-  var app = with_a_draft_between()
-  expect app.press("n{"j".repeat(13)}x").contains("Delete A? Press y")
+  var game = Game(with_a_draft_between())
+  expect game.press("{choose(14)}x").contains("Delete A? Press y")
   key = each("n", "Y", "x", "j", "d", "\r", escape, "\x1b[B", "\x1b[200~y\x1b[201~")
-  expect not app.press("{key}y").contains("Delete A?")
-  expect app.page == :menu(13, none) and app.entries == with_a_draft_between().entries
-  expect app.press("xy").contains("14 B draft │ │ 15 C 1 │") and app.page == :menu(13, none)
+  expect not game.press("{key}y").contains("Delete A?")
+  expect game.app.page == :menu(13, none) and game.app.entries == with_a_draft_between().entries
+  expect game.press("xy").contains("14 B draft │ │ 15 C 1 │") and game.app.page == :menu(13, none)
 }
 
 test "q still quits while the list asks" {
-  var app = with_a_draft_between(), session = ui.Session.new((80, 24))
-  session.send_keys("n{"j".repeat(13)}xq")
-  _ = render(edit session, edit app)
-  expect session.has_quit() and app.entries.size == 16
+  var game = Game(with_a_draft_between())
+  _ = game.press("{choose(14)}xq")
+  expect game.session.has_quit() and game.app.entries.size == 16
 }
 
 test "a supplied nest can't be deleted" {
-  var app = with_a_draft_between()
-  expect app.press("n{"j".repeat(each(0, 12))}xy").contains("Only your own nests can be deleted.")
-  expect app.entries.size == 16
+  var game = Game(with_a_draft_between())
+  expect game.press("{choose(each(1, 13))}xy").contains("Only your own nests can be deleted.")
+  expect game.app.entries.size == 16
 }
 
 test "the open nest stays open if another is deleted, and nest 1 opens if it's deleted itself" {
-  var app = with_a_draft_between()
-  app.open(15)
-  expect app.press("tnkxy{escape}").contains(each("Nest 15 of 15: C", "Tip: go right."))
-  screen = app.press("nxy{escape}")
+  var game = Game(with_a_draft_between())
+  game.app.open(15)
+  expect game.press("tnkxy{escape}").contains(each("Nest 15 of 15: C", "Tip: go right."))
+  screen = game.press("nxy{escape}")
   expect screen.contains("Nest 1 of 14") and not screen.contains("Tip")
 }
 
@@ -568,38 +527,26 @@ test "after any keys on any screen, every nest can be restored as it is" (
   seed: u64,
   size: (u8, u8),
 ) {
-  var rng = random.new(seed), app = App([checked(drop).attempt().puzzle.value])
-  puzzles = [app.attempt().puzzle.value]
-  app.add(checked(".@0 .s1 . _"))
-  var session = ui.Session.new((size.0 % 100, size.1 % 30))
+  puzzles = [designed(drop).check()]
+  var rng = random.new(seed), game = Game(App(puzzles), (size.0 % 100, size.1 % 30))
+  game.app.add(checked(".@0 .s1 . _"))
   choices = digging_keys.split(' ').list()
-  session.send_keys("nj")
+  game.send("nj")
   for _ in 0..60 {
-    session.send_keys(choices[rng.below(choices.size)], uses_alt: false)
-    _ = render(edit session, edit app)
-    expect App.restore(puzzles, app.progress())?.entries == app.entries
+    _ = game.press(choices[rng.below(choices.size)])
+    expect App.restore(puzzles, game.app.progress())?.entries == game.app.entries
   }
 }
 
-// As `press`, but any search is cut short, so a key that needs one doesn't do what it would have.
-fn App.press_without_searching(edit self, keys: Str) {
-  _ = tasks.race(
-    () => {
-      _ = tasks.sleep(1h)
-      _ = @press(keys)
-    },
-    () => {},
-  )
-}
-
-// How many presses of a held key need a search.
+// How many presses of a held key need a search. Those are the ones that end differently if any
+// search is cut short.
 fn searches_while_holding(key: Str, start: App) -> Size {
-  var app = copy start, searches = 0
+  var game = Game(start), searches = 0
   for _ in 0..5 {
-    var hurried = copy app
-    hurried.press_without_searching(key)
-    _ = app.press(key)
-    if hurried != app { searches += 1 }
+    var hurried = Game(game.app)
+    with_searches_cut_short(() => { _ = hurried.press(key) })
+    _ = game.press(key)
+    if hurried.app != game.app { searches += 1 }
   }
 
   searches
@@ -608,19 +555,19 @@ fn searches_while_holding(key: Str, start: App) -> Size {
 test "wherever a key is held, it searches at most once" (seed: u64) {
   var rng = random.new(seed)
   picture = [drop, lopsided, one_way, shortcut][rng.below(4)]
-  var app = App([checked(picture).attempt().puzzle.value])
+  var game = Game(App([designed(picture).check()]))
   choices = digging_keys.split(' ').list()
 
   // It begins in the nest, or in the editor with a copy that's a draft or has been checked.
-  _ = app.press(["", "ne", "ne\rne"][rng.below(3)])
-  for _ in 0..rng.below(10) { _ = app.press(choices[rng.below(choices.size)]) }
+  _ = game.press(["", "ne", "ne\rne"][rng.below(3)])
+  for _ in 0..rng.below(10) { _ = game.press(choices[rng.below(choices.size)]) }
   for key in Set.of(choices.filter(keys => keys.size == 1).map(keys => "{keys}")) {
-    expect searches_while_holding(key, app) <= 1
+    expect searches_while_holding(key, game.app) <= 1
   }
 }
 
 test "a held Enter that cancels a deletion, and then edits a draft, checks it just once" {
-  var app = with_a_draft_between()
-  _ = app.press("n{"j".repeat(14)}x")
-  expect searches_while_holding("\r", app) == 1
+  var game = Game(with_a_draft_between())
+  _ = game.press("{choose(15)}x")
+  expect searches_while_holding("\r", game.app) == 1
 }

@@ -7,6 +7,7 @@ import server/scenarios {
 }
 import ../main
 import ../progress { Progress }
+import ./screens { words_in }
 
 pub const folder = "/state/living-pantry"
 pub const saved_file = "{folder}/progress"
@@ -21,7 +22,7 @@ pub fn on_machine(settings: [Str] = ["XDG_STATE_HOME=/state"], scene: fn()) {
 pub fn screen(game: HostProcess) -> Text {
   var pane = tui.Pane.new(80, 24, 0)
   _ = pane.push(game.terminal_output().bytes)
-  pane.frame(0).text().words().list().join(" ")
+  words_in(pane.frame(0).text())
 }
 
 // Types the keys, and returns the screen a moment later.
