@@ -16,3 +16,10 @@ pub const first_win = "jllkljjj"
 
 // The keys that open the list and choose the nest with this number, whichever one is open.
 pub fn choose(number: Size) -> Text { "n{home}{"j".repeat(number - 1)}" }
+
+// Keys for a random test to draw from, which between them play, dig and delete nests. Those that
+// come twice are twice as likely.
+pub fn assorted_keys() -> List<Text> {
+  keys = "\x1b \x1b \r \r d e e x xy n n u h j k l l # . _ | @ s B 1 2 r t f f"
+  keys.split(' ').map(key => "{key}")
+}

@@ -48,6 +48,11 @@ pub fn app_with(own: [Entry]) -> App {
   app
 }
 
+// Nests 14 and 16 can be played, and nest 15 is a draft.
+pub fn with_a_draft_between() -> App {
+  app_with([checked(drop, "A"), :draft(designed(drop, "B")), checked(drop, "C")])
+}
+
 // These play differently once they're flipped, which a random nest seldom does.
 const uneven = [lopsided, one_way, "# . #\n_s0 _@3 .B0", shortcut]
 

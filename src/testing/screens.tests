@@ -63,3 +63,11 @@ pub fn Game.type_solution(edit self) -> Text {
 
   typed
 }
+
+// The screen as it's drawn after these keys are typed in a fresh game, in the nest with that
+// number.
+pub fn screen_after(keys: Str, nest: Size = 1) -> Text {
+  var game = Game.in_nest(nest)
+  game.send(keys)
+  game.screen()
+}
