@@ -9,12 +9,12 @@ import extra/tui
 // `screen` is a terminal emulator.
 type Game { child: exec.Child, screen: tui.Pane }
 
-// This keeps the test away from a player's own progress.
+// Each save has a folder of its own, which also keeps the test away from a player's progress.
 fn state_home(folder: Setting) -> exec.EnvVar {
   exec.EnvVar { name: "XDG_STATE_HOME", value: folder }
 }
 
-fn Game.new(folder: Setting = "state") -> Game {
+fn Game.new(folder: Setting) -> Game {
   program = settings.program("PROGRAM") else panic("PROGRAM isn't set")
   options = exec.Start {
     input: :terminal,
@@ -62,45 +62,8 @@ fn Game.stop(take self, signal: unix.SignalKind) {
   _ = exec.wait_for_end(@child)
 }
 
-fn win_and_be_killed() {
-  var game = Game()
-  game.wait_for("The First Jar")
-  game.press("\x1b[Bllkljjj", "a perfect 8 moves")
-  game.stop(:kill)
-}
-
-fn play_long_and_hang_up() {
-  var game = Game()
-  game.wait_for("a perfect 8 moves")
-
-  // The last nest has the longest solution to search for.
-  game.press("n{"j".repeat(12)}\rt", "You can win in 55 moves")
-
-  // Unlike the nest itself, a copy can be flipped later.
-  game.press("ne\r", "Nest 14 of 14")
-  for batch in 1..=100 { game.press("hl".repeat(100), "Moves {batch * 200},") }
-  game.stop(:hup)
-}
-
-fn carry_on_quickly() {
-  started = Clock.monotonic()
-  var game = Game()
-  game.wait_for("Moves 20000,")
-  opened = Clock.monotonic()
-  if opened - started > 1s { panic("it took {opened - started} to start") }
-
-  for undone in 1..=100 { game.press("u", "Moves {20000 - undone},") }
-  per_key = (Clock.monotonic() - opened) / 100
-  if per_key > 50ms { panic("a key took {per_key}") }
-
-  var second = Game()
-  second.wait_for("another game is open")
-  second.quit()
-  game.quit()
-}
-
 // Imports a nest, and checks all that the program prints, which has to come within five seconds.
-fn import_nest(text: Str, expected: Str, folder: Setting = "state") {
+fn import_nest(text: Str, expected: Str, folder: Setting) {
   program = Env.get("PROGRAM") else panic("PROGRAM isn't set")
   options = exec.Start {
     error: :same_as_output,
@@ -118,47 +81,105 @@ fn hall(top: Str, sisters: Str) -> Text {
   "The Great Wide Halls\n{top}\n{sisters}\n{". . . . . . . . . . .\n".repeat(3)}{"_ ".repeat(11)}"
 }
 
-fn give_up_in_time() {
-  import_nest(
-    hall(".@0 . . . . . . . . . .", ". .s1 .B2 .s1 .B2 .s1 .B2 .s1 .B2 . ."),
-    "pantry: This nest is too big to check.",
-  )
+// Starts a game, which has to show `expected` within a second.
+fn start_quickly(folder: Setting, expected: Str) -> Game {
+  started = Clock.monotonic()
+  var game = Game(folder)
+  game.wait_for(expected)
+  waited = Clock.monotonic() - started
+  if waited > 1s { panic("it took {waited} to start") }
+  game
 }
 
-fn start_quickly_with_fifty_nests() {
+// Takes back 100 of the open nest's `moves`, at 50 ms a key or better. Returns how many are left.
+fn Game.undo_quickly(edit self, moves: Int) -> Int {
+  keys = 100
+  started = Clock.monotonic()
+  for undone in 1..=keys { @press("u", "Moves {moves - undone},") }
+  per_key = (Clock.monotonic() - started) / keys
+  if per_key > 50ms { panic("a key took {per_key}") }
+  moves - keys
+}
+
+// A long history takes a while to type, so these steps carry on from one another in one save. Each
+// is told how many moves the last one left in nest 14.
+fn play_one_long_game(folder: Setting) {
+  win_and_be_killed(folder)
+  var moves = play_long_and_hang_up(folder)
+  moves = carry_on_quickly(folder, moves)
+  moves = start_quickly_with_fifty_nests(folder, moves)
+  flip_quickly(folder, moves)
+}
+
+fn win_and_be_killed(folder: Setting) {
+  var game = Game(folder)
+  game.wait_for("The First Jar")
+  game.press("\x1b[Bllkljjj", "a perfect 8 moves")
+  game.stop(:kill)
+}
+
+fn play_long_and_hang_up(folder: Setting) -> Int {
+  var game = Game(folder)
+  game.wait_for("a perfect 8 moves")
+
+  // The last nest has the longest solution to search for.
+  game.press("n{"j".repeat(12)}\rt", "You can win in 55 moves")
+
+  // Unlike the nest itself, a copy can be flipped later.
+  game.press("ne\r", "Nest 14 of 14")
+  moves = 20_000
+  for made in 200..=moves by 200 { game.press("hl".repeat(100), "Moves {made},") }
+  game.stop(:hup)
+  moves
+}
+
+fn carry_on_quickly(folder: Setting, moves: Int) -> Int {
+  var game = start_quickly(folder, "Moves {moves},")
+  moves_left = game.undo_quickly(moves)
+
+  var second = Game(folder)
+  second.wait_for("another game is open")
+  second.quit()
+  game.quit()
+  moves_left
+}
+
+fn start_quickly_with_fifty_nests(folder: Setting, moves: Int) -> Int {
   nest = hall(".@0 . . . . . . . . . .", ". .s1 .B2 .s1 . . _s0 _s0 _s0 _B4 _B4")
   for number in 15..=63 {
-    import_nest(nest, "Added nest {number}: The Great Wide Halls, par 9.")
+    import_nest(nest, "Added nest {number}: The Great Wide Halls, par 9.", folder)
   }
 
-  started = Clock.monotonic()
-  var game = Game()
-  game.wait_for("Nest 14 of 63")
-  opened = Clock.monotonic()
-  if opened - started > 1s { panic("it took {opened - started} to start") }
-
-  for undone in 101..=200 { game.press("u", "Moves {20000 - undone},") }
-  per_key = (Clock.monotonic() - opened) / 100
-  if per_key > 50ms { panic("a key took {per_key}") }
+  var game = start_quickly(folder, "Nest 14 of 63")
+  moves_left = game.undo_quickly(moves)
   game.quit()
+  moves_left
 }
 
-fn flip_quickly() {
-  var game = Game()
-  game.wait_for("Moves 19800,")
+fn flip_quickly(folder: Setting, moves: Int) {
+  var game = Game(folder)
+  game.wait_for("Moves {moves},")
   started = Clock.monotonic()
   for _ in 0..5 {
     game.press("ne", "f flip")
-    game.press("f\r", "Moves 19800, par 55")
+    game.press("f\r", "Moves {moves}, par 55")
   }
 
   per_flip = (Clock.monotonic() - started) / 5
   if per_flip > 500ms { panic("a flip took {per_flip}") }
   game.quit()
 
-  var later = Game()
-  later.wait_for("Moves 19800, par 55")
+  var later = Game(folder)
+  later.wait_for("Moves {moves}, par 55")
   later.quit()
+}
+
+fn give_up_in_time(folder: Setting) {
+  import_nest(
+    hall(".@0 . . . . . . . . . .", ". .s1 .B2 .s1 .B2 .s1 .B2 .s1 .B2 . ."),
+    "pantry: This nest is too big to check.",
+    folder,
+  )
 }
 
 // Starts a game whose only own nest is this one, with that chosen in the list.
@@ -214,16 +235,16 @@ fn Game.interrupt_quickly(take self) {
   if waited > 2s { panic("it took {waited} to quit") }
 }
 
-fn hold_t() {
+fn hold_t(folder: Setting) {
   // A tip here takes about half a second.
   rows = ". . . . . . . .@0\n. . . .B3 . . . .\n. . . . .B2 . .s1 .\n_ _ _ . . . . ."
-  var game = start_afresh_in("tips", "Hall", rows, par: 15)
+  var game = start_afresh_in(folder, "Hall", rows, par: 15)
   game.press("\r", "Moves 0, par 15")
   game.hold("t", presses: 90)
   game.wait_for("Tip: go down. You can win in 15 moves from here.")
   game.interrupt_quickly()
 
-  var later = Game("tips")
+  var later = Game(folder)
   later.wait_for("Moves 0, par 15")
   later.press("{"t".repeat(90)}jt", "You can win in 14 moves from here.")
   later.wait_for("Moves 1,")
@@ -243,16 +264,12 @@ fn hold_f(folder: Setting, presses: Size, par: Size) {
 }
 
 fn main() {
-  win_and_be_killed()
-  play_long_and_hang_up()
-  carry_on_quickly()
-  give_up_in_time()
-  start_quickly_with_fifty_nests()
-  flip_quickly()
+  play_one_long_game("long")
+  give_up_in_time("hall")
   signal_during_a_flip("early", :term, 20ms)
   signal_during_a_flip("midway", :hup, 100ms)
   signal_during_a_flip("late", :term, 500ms)
   hold_f("even", presses: 30, par: 19)
   hold_f("odd", presses: 31, par: 18)
-  hold_t()
+  hold_t("tips")
 }
