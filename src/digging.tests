@@ -2,10 +2,11 @@
 import server/scenarios { run_command, set_disk_fault, wait }
 import ./testing/keystrokes { choose, first_win }
 import ./testing/machine {
-  add_nest, dig_aqueduct, kill_when_it_shows, not_saved, on_machine, press, quit, screen, start,
+  add_nest, dig_aqueduct, exported, kill_when_it_shows, not_saved, on_machine, press, quit, screen,
+  start,
 }
 import ./testing/old_saves
-import ./testing/samples { drop }
+import ./testing/samples { aqueduct, drop }
 
 test "a new name or an undone change keeps a win, and any other change loses it" with scenarios {
   on_machine(() => {
@@ -53,6 +54,21 @@ test "quitting in the editor keeps the edits, and nest 1 opens in a draft's plac
     quit(start("ndl.s1l_\rlne"), keys)
     game = start()
     expect screen(game).contains(heading) and press(game, "n").contains("draft") == (keys == "_")
+  })
+}
+
+test "Ctrl-C neither accepts a name that's half typed, nor confirms a deletion" with scenarios {
+  on_machine(() => {
+    add_nest("Aq / {aqueduct}")
+    first = start("{choose(14)}enHalf")
+    expect screen(first).contains("New name: Half")
+    first.type_text("\x03")
+    expect first.wait_for_exit(1s) == 130
+
+    second = start("{choose(14)}x")
+    expect screen(second).contains("Delete Aq?")
+    second.type_text("\x03")
+    expect second.wait_for_exit(1s) == 130 and exported(14) == "Aq / {aqueduct}"
   })
 }
 

@@ -19,6 +19,13 @@ test "each of the editor's keys does what it says" {
   expect after_digging("l.s1uu").0 == ".@0 ."
 }
 
+test "u leaves the cursor where it is" {
+  var game = Game(app_with([]))
+  expect game.press("ndl.l_ju").contains("Column 3, row 2: earth")
+  expect game.press("k").contains("Column 3, row 1: earth")
+  expect game.press("h").contains("Column 2, row 1: chamber")
+}
+
 test "an edit that's refused says why, until the next key" {
   (key, reason) = each(
     ("3", "too small for her"),
@@ -46,6 +53,13 @@ test "Enter says why a nest can't be played, and the editor stays open" {
     screen = game.press(keys)
     expect screen.contains(reason) and screen.contains("Editing nest 14: My nest")
   }
+}
+
+test "a flipped draft is checked as it's now dug" {
+  var game = Game(app_with([]))
+  expect game.press("ndl|s1j_f\r").contains("An ant would slide at once.")
+  expect game.press("h").contains("Column 1, row 2: store")
+  expect game.press("k0\r").contains("This nest is already won.")
 }
 
 test "the cursor can be seen without color, wherever it is" {

@@ -187,6 +187,19 @@ test "each flip back is an edit, which warns if it drops progress, and only with
   })
 }
 
+test "f flips back past a change that was undone, but not one that was dug back by hand"
+    with scenarios {
+  on_machine(() => {
+    game = editing_one_way()
+    expect press(game, "f.uf\x1b").contains("14 One way 3 3, perfect")
+    expect press(game, "ef.#f\x1b").contains("14 One way draft")
+    expect press(game, "\r\r").contains("Nest 14 of 14: One way")
+    expect screen(game).contains("Moves 0, par 3") and press(game, "n").contains("14 One way 3 │")
+    quit(game)
+    expect exported(14) == "One way / # _ # / -B0 .@3 -s0"
+  })
+}
+
 test "a held f keeps up on a slow disk, though every other press brings back a win" with scenarios {
   on_machine(() => {
     game = editing_one_way()

@@ -39,6 +39,13 @@ test "a key that a name can't take leaves the cursor where it is" {
   expect game.press("nbc{home}éa\r").contains("Editing nest 14: abc Column")
 }
 
+test "Ctrl-Y adds the last cut again, as long as that fits" {
+  var game = Game(app_with([]))
+  (ctrl_u, ctrl_y) = ("\x15", "\x19")
+  expect game.press("ndnDeep Hall{ctrl_u}{ctrl_y.repeat(3)}!\r")
+    .contains("Editing nest 14: Deep HallDeep Hall! Column")
+}
+
 fn pasted(text: Str) -> Text { "\x1b[200~{text}\x1b[201~" }
 
 // Keys that add to a name, move in it, or cut from it. Ctrl-Y adds the last cut, and Ctrl-_ undoes.

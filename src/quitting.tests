@@ -9,6 +9,7 @@ import ./testing/machine {
   saved_bytes, saved_file, screen, set_aside, start,
 }
 import ./testing/old_saves
+import ./testing/samples { aqueduct }
 
 type Exit = q | ctrl_c | sigterm | hang_up
 
@@ -24,8 +25,6 @@ fn end(game: HostProcess, exit: Exit) -> Text {
   expect game.wait_for_exit(1s) == [0, 130, 143, 129][Int(exit)]
   parting_words(game)
 }
-
-const aqueduct = "Aq / .@0 .s1 . _"
 
 // Returns a game that has won nest 14, and has had time to save that.
 fn after_winning() -> HostProcess {
@@ -43,7 +42,7 @@ fn expect_win_at_next_start() {
 
 test "quitting sets a damaged save aside, says so, and saves everything again" with scenarios {
   on_machine(() => {
-    add_nest(aqueduct)
+    add_nest("Aq / {aqueduct}")
     game = after_winning()
     cut_short = copy saved_bytes()[..20]
     write_file(saved_file, cut_short)
@@ -56,7 +55,7 @@ test "quitting sets a damaged save aside, says so, and saves everything again" w
 
 test "quitting saves again, without a word, if the save or its folder has gone" with scenarios {
   on_machine(() => {
-    add_nest(aqueduct)
+    add_nest("Aq / {aqueduct}")
     game = after_winning()
     if each(true, false) { remove_file(saved_file) } else { remove_folder() }
     expect not end(game, each(Exit.all)).contains("pantry") and files_on_disk() == [saved_file]
@@ -66,7 +65,7 @@ test "quitting saves again, without a word, if the save or its folder has gone" 
 
 test "quitting leaves other good progress alone, and says that it couldn't save" with scenarios {
   on_machine(() => {
-    add_nest(aqueduct)
+    add_nest("Aq / {aqueduct}")
     other = saved_bytes()
     game = after_winning()
     write_file(saved_file, other)

@@ -76,6 +76,14 @@ test "an import takes any spacing, either line end, short rows and blank ones" w
   })
 }
 
+test "an import ignores earth that's beyond the grid" with scenarios {
+  on_machine(() => {
+    text = "Wide / .@0 .s1 _{" #".repeat(10)}{" / #".repeat(7)}"
+    expect run_import(text) == printed("Added nest 14: Wide, par 1.")
+    expect run_command("--export 14") == printed("Wide\n.@0 .s1 _")
+  })
+}
+
 const off_the_grid = "A nest has to fit in 11 columns by 6 rows."
 const bad_name = "line 1: A name has 1 to 20 printable ASCII characters."
 

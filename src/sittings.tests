@@ -1,18 +1,21 @@
 // Progress from one sitting to the next, through the real main on a simulated machine.
 import bytes
+import file_details
+import io
 import server/scenarios {
-  main_host, power_loss, read_file, read_file_bytes, remove_file, set_disk_fault, start_command,
-  wait, write_file,
+  main_host, power_loss, read_file, read_file_bytes, remove_file, run_command, set_disk_fault,
+  start_command, wait, write_file,
 }
 import ./app { App }
 import ./nests
 import ./progress { NestProgress }
 import ./testing/keystrokes { choose, first_win }
 import ./testing/machine {
-  files_on_disk, folder, kill, kill_when_it_shows, not_saved, on_machine, parting_words, press,
-  quit, remove_folder, saved_file, screen, set_aside, start,
+  add_nest, files_on_disk, folder, kill, kill_when_it_shows, not_saved, on_machine, parting_words,
+  press, quit, refused, remove_folder, saved_bytes, saved_file, screen, set_aside, start,
 }
 import ./testing/old_saves
+import ./testing/samples { aqueduct }
 import ./testing/screens { Game }
 
 test "the open nest, its position, its undo history and the wins outlast q" with scenarios {
@@ -316,6 +319,35 @@ test "a folder in the file's place is set aside" with scenarios {
   on_machine(() => {
     write_file("{saved_file}/inside", "hello")
     expect screen(start()).contains(set_aside) and read_file("{folder}/damaged-1/inside") == "hello"
+  })
+}
+
+fn names_in_folder() -> List<Text> {
+  main_host().run_function(() => io.list_names("/state/living-pantry"))
+}
+
+// Where the link with this name in the folder leads.
+fn link_named(name: Str) -> Text {
+  main_host()
+    .run_function(() => file_details.link_target("/state/living-pantry/{name}"))
+    .utf8_lossy()
+}
+
+test "a link in the file's place is damage, and what it leads to is left alone" with scenarios {
+  on_machine(() => {
+    add_nest("Aq / {aqueduct}")
+    good = saved_bytes()
+    main_host().run_function(() => {
+      io.rename("/state/living-pantry/progress", "/state/moved")
+      file_details.make_symlink("/state/moved", "/state/living-pantry/progress")
+    })
+
+    expect run_command("--export 14") == refused("Your saved progress couldn't be read.")
+    expect names_in_folder() == ["progress"] and link_named("progress") == "/state/moved"
+
+    game = start()
+    expect screen(game).contains("Nest 1 of 13") and screen(game).contains(set_aside)
+    expect link_named("damaged-1") == "/state/moved" and read_file_bytes("/state/moved") == good
   })
 }
 

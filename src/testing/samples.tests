@@ -13,6 +13,9 @@ import ./model { all_moves, random_model }
 // One step to the right wins this.
 pub const drop = ".@0 .B2 |\n# # _"
 
+// Two steps to the right win this.
+pub const aqueduct = ".@0 .s1 . _"
+
 // A step up and a feed to the right win this. Flipped, that sister follows, and it takes 3 moves.
 pub const lopsided = "# _ _s0\n-B0 .@1 -B0"
 
