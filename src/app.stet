@@ -1,5 +1,5 @@
 // What the player is doing, and what she can do next. This module knows nothing about the screen.
-part own_nests
+part own_nests, restoring
 
 import ./attempt { Attempt }
 import ./burrow { Direction }
@@ -26,8 +26,6 @@ pub type Notice =
 pub type MenuNotice = no_room | not_your_own | confirm_deletion
 
 pub type Page = nest | menu(selected: Size, MenuNotice?) | editor(Editor) | rules
-
-pub const most_own_nests = 50
 
 // Each nest keeps its own attempt, so that looking at another loses nothing. The first `supplied`
 // entries came with the game, and the rest are the player's own.
@@ -61,7 +59,7 @@ pub type App {
   claim every entry in @entries { entry.has_stopped_at_wins() }
   claim every i in @supplied..@entries.size { @entries[i].is_own() }
   // Nothing that's done in one nest touches another. The exceptions each claim that for themselves.
-  claim every method except [add, dig, open_editor, edit_copy, obey, delete] {
+  claim every method except [add, dig, open_editor, begin_draft, obey, delete] {
     @supplied == old @supplied and are_same_except(old @current, @entries, old @entries)
   }
 
@@ -89,66 +87,10 @@ spec fn App.has_tried(self, move: Move, earlier: App) -> Bool {
   }
 }
 
-spec fn App.is_saved_as(self, saved: Progress) -> Bool {
-  saved.current == @current
-    and saved.nests.size == @entries.size
-    and @has_own_nests(saved.own)
-    and every i in 0..@entries.size { @entries[i].was_played_as(saved.nests[i]) }
-}
-
-spec fn App.has_own_nests(self, own: [OwnNest]) -> Bool {
-  own.size == @entries.size - @supplied
-    and every i in @supplied..@entries.size { @entries[i].was_dug_as(own[i - @supplied]) }
-}
-
-spec fn App.has_puzzles(self, puzzles: [Puzzle]) -> Bool {
-  @supplied == puzzles.size and every i in 0..puzzles.size {
-    @entries[i] is :playable(attempt) and identical(attempt.puzzle.value, puzzles[i])
-  }
-}
-
 pub fn App.new(puzzles: [Puzzle]) -> App {
   require puzzles.size > 0
 
   App { entries: puzzles.map(puzzle => Entry.playable(Attempt(puzzle))), supplied: puzzles.size }
-}
-
-// Plays the saved moves again, just as the keys would. Returns none unless that leaves the same
-// progress, so a move that can't be made or a score that wasn't earned is never believed.
-pub fn App.restore(puzzles: [Puzzle], saved: Progress) -> App? {
-  claim if result is some(app) {
-    app.is_saved_as(saved) and app.has_puzzles(puzzles) and app.notice is none and app.page == :nest
-  }
-
-  if puzzles.is_empty() or saved.own.size > most_own_nests { return none }
-  var app = App(puzzles)
-  for at, own in saved.own {
-    invariant app.has_puzzles(puzzles) and app.has_own_nests(saved.own[..at])
-
-    app.add(try Entry.restore(own))
-  }
-
-  if saved.nests.size != app.entries.size or not app.can_open(saved.current) { return none }
-  for index, nest in saved.nests {
-    invariant app.has_puzzles(puzzles) and app.has_own_nests(saved.own)
-
-    if not app.can_open(index) { continue }
-    app.open(index)
-    app.replay(nest)
-  }
-
-  app.open(saved.current)
-  if app.progress() == saved { app } else { none }
-}
-
-pub fn App.progress(self) -> Progress {
-  claim @is_saved_as(result)
-
-  Progress {
-    current: @current,
-    nests: @entries.map(entry => entry.progress()),
-    own: @entries[@supplied..].map(entry => entry.as_own_nest()),
-  }
 }
 
 pub fn App.attempt(self) -> read Attempt { @entries[@current].attempt() }
@@ -157,20 +99,9 @@ pub fn App.can_open(self, index: Size) -> Bool {
   index < @entries.size and @entries[index] is :playable(_)
 }
 
-pub fn App.has_room(self) -> Bool { @entries.size - @supplied < most_own_nests }
-
 // The ending needs only the supplied nests, and shows only there.
 pub fn App.shows_ending(self) -> Bool {
   @current < @supplied and @entries[..@supplied].all(entry => entry.attempt().best_win is not none)
-}
-
-// Puts a nest of the player's own at the end of the list.
-pub fn App.add(edit self, take entry: Entry) {
-  require @has_room()
-  proved require entry.is_own()
-  claim identical(self, App { ..old self, entries: old @entries + [entry] })
-
-  @entries.push(entry)
 }
 
 pub fn App.is_won(self) -> Bool { @attempt().now.nest.is_won() }
@@ -302,23 +233,6 @@ pub fn App.open(edit self, index: Size) {
   @notice = none
 }
 
-// The best win is played and taken back first, since the history may no longer have it.
-fn App.replay(edit self, saved: NestProgress) {
-  claim @current == old @current and identical(@attempt().puzzle, (old self).attempt().puzzle)
-
-  if saved.best_win is some(moves) {
-    for move in moves { @play(move) }
-    for _ in moves { @undo() }
-  }
-
-  for action in saved.history {
-    match action {
-      :play(move) => @play(move)
-      :restart => @restart()
-    }
-  }
-}
-
 // A nest that's won stays as it is, so that a key held too long can't spoil it.
 fn App.play(edit self, move: Move) {
   claim if (old self).attempt().now.nest.is_stocked() {
@@ -377,22 +291,5 @@ fn Transfer.toward(self, direction: Direction) -> Move {
   match self {
     :sip => :sip(direction)
     :feed => :feed(direction)
-  }
-}
-
-// A game that's restored has the same nest open as the one that was saved, and each nest is as it
-// was.
-pub proof fn restoring_loses_nothing(earlier: App, puzzles: [Puzzle]) {
-  require earlier.has_puzzles(puzzles)
-  claim if App.restore(puzzles, earlier.progress()) is some(app) {
-    app.current == earlier.current and identical(app.entries, earlier.entries)
-  }
-
-  if App.restore(puzzles, earlier.progress()) is some(app) {
-    prove every i in 0..app.entries.size { identical(app.entries[i], earlier.entries[i]) } by {
-      if app.entries[i] is :playable(now) and earlier.entries[i] is :playable(before) {
-        attempt.history_settles_all(now, before)
-      }
-    }
   }
 }

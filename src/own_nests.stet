@@ -1,10 +1,23 @@
 // Making and changing the player's own nests.
 part of app
 
+pub const most_own_nests = 50
+
+pub fn App.has_room(self) -> Bool { @entries.size - @supplied < most_own_nests }
+
+// Puts a nest of the player's own at the end of the list.
+pub fn App.add(edit self, take entry: Entry) {
+  require @has_room()
+  proved require entry.is_own()
+  claim identical(self, App { ..old self, entries: old @entries + [entry] })
+
+  @entries.push(entry)
+}
+
 pub fn App.dig(edit self, selected: Size) {
   claim @has_only_added(old self)
 
-  @edit_copy(Design.blank(), selected)
+  @begin_draft(Design.blank(), selected)
 }
 
 // Edits an own nest, or a new copy of a supplied one.
@@ -13,14 +26,14 @@ pub fn App.open_editor(edit self, index: Size) {
   claim @has_only_added(old self)
 
   if index < @supplied {
-    @edit_copy(@entries[index].design(), index)
+    @begin_draft(@entries[index].design(), index)
   } else {
     @page = :editor(Editor(index, was_open: index == @current))
   }
 }
 
-// If there's no room, the list says so, with `selected` still chosen.
-fn App.edit_copy(edit self, take dug: Design, selected: Size) {
+// Adds a draft and edits it. If there's no room, the list says so, with `selected` still chosen.
+fn App.begin_draft(edit self, take dug: Design, selected: Size) {
   claim @has_only_added(old self)
 
   if @has_room() {
