@@ -8,6 +8,13 @@ pub data Position { nest: Nest, moves: Size }
 // Something that undo can take back.
 pub type Action = play(Move) | restart
 
+fn Action.mirrored(self) -> Action {
+  match self {
+    :play(move) => :play(mirror.of_move(move))
+    :restart => :restart
+  }
+}
+
 // `history` has the action that was taken from each position in `past`.
 pub type Attempt {
   pub readonly puzzle: Frozen<Puzzle>,
@@ -122,9 +129,7 @@ pub fn Attempt.play(edit self, move: Move) {
   }
 
   @go_to(Position { nest: @now.nest.after(move), moves: @now.moves + 1 }, :play(move))
-  if @now.nest.is_won() and not (@fewest_moves() is some(best) and best <= @now.moves) {
-    @best_win = @moves_since_restart()
-  }
+  if @now.nest.is_won() { @note_win() }
 }
 
 // A restart can be undone, like a move.
@@ -145,8 +150,43 @@ pub fn Attempt.undo(edit self) -> Bool {
   true
 }
 
+// Plays a best win and a history again, in an attempt that hasn't been begun. Once a move is left
+// out, so is the rest until a restart.
+pub fn Attempt.replay(edit self, best_win: List<Move>?, history: [Action]) {
+  claim identical(@puzzle, old @puzzle)
+  claim if (old self).has_stopped_at_wins() { @has_stopped_at_wins() }
+  claim if (old @best_win) is none { @is_no_better_than(best_win?.size) }
+
+  // The best win is played and taken back first, since the history may no longer have it.
+  earned = best_win?.size
+  if best_win is some(moves) {
+    for move in moves {
+      invariant if (old @best_win) is none { @is_no_better_than(earned) }
+
+      if not @retrace(move, earned) { break }
+    }
+
+    while @undo() {
+      invariant if (old @best_win) is none { @is_no_better_than(earned) }
+    }
+  }
+
+  var is_on_track = true
+  for action in history {
+    invariant if (old @best_win) is none { @is_no_better_than(earned) }
+
+    match action {
+      :play(move) => is_on_track = is_on_track and @retrace(move, earned)
+      :restart => {
+        @restart()
+        is_on_track = true
+      }
+    }
+  }
+}
+
 // Plays the same moves, mirrored, in the flipped puzzle. Another sister may follow there, so the
-// positions can't just be mirrored. Once a move is left out, so is the rest until a restart.
+// positions can't just be mirrored.
 pub fn Attempt.mirrored_in(self, take flipped: Puzzle) -> Attempt {
   claim identical(result.puzzle.value, flipped) and result.has_stopped_at_wins()
 
@@ -154,26 +194,10 @@ pub fn Attempt.mirrored_in(self, take flipped: Puzzle) -> Attempt {
   claim result.is_no_better_than(@fewest_moves())
 
   var image = Attempt(flipped)
-  best = @fewest_moves()
-  if @best_win is some(moves) {
-    for move in moves {
-      if not image.retrace(move, best) { break }
-    }
-
-    while image.undo() {}
-  }
-
-  var is_on_track = true
-  for action in @history {
-    match action {
-      :play(move) => is_on_track = is_on_track and image.retrace(move, best)
-      :restart => {
-        image.restart()
-        is_on_track = true
-      }
-    }
-  }
-
+  image.replay(
+    @best_win.map(moves => mirror.of_moves(moves)),
+    @history.map(action => action.mirrored()),
+  )
   image
 }
 
@@ -185,15 +209,31 @@ pub fn Attempt.is_mirror_of(self, other: Attempt) -> Bool {
     and mirror.is_image(@now.nest, other.now.nest)
 }
 
-// Makes the move, mirrored. Returns false if it can't be made, or would be a better win than the
+// Returns false, and leaves the move out, if it can't be made or would be a better win than the
 // player has earned.
 fn Attempt.retrace(edit self, move: Move, earned: Size?) -> Bool {
+  claim identical(@puzzle, old @puzzle)
+  claim if (old self).has_stopped_at_wins() { @has_stopped_at_wins() }
+  claim if (old self).is_no_better_than(earned) { @is_no_better_than(earned) }
+
   if @now.nest.is_won() { return false }
-  mirrored = mirror.of_move(move)
-  next = @now.nest.after(mirrored) catch _ { return false }
-  if next.is_won() and not (earned is some(best) and best <= @now.moves + 1) { return false }
-  @play(mirrored) catch _ { panic("a move that's allowed was refused") }
+  next = Position { nest: @now.nest.after(move) catch _ { return false }, moves: @now.moves + 1 }
+  is_win = next.nest.is_won()
+  if is_win and is_better_score(next.moves, earned) { return false }
+  @go_to(next, :play(move))
+  if is_win { @note_win() }
   true
+}
+
+fn Attempt.note_win(edit self) {
+  proved require @now.nest.is_stocked()
+
+  if is_better_score(@now.moves, @fewest_moves()) { @best_win = @moves_since_restart() }
+}
+
+// Any win is better than none, but a tie isn't better.
+fn is_better_score(moves: Size, best: Size?) -> Bool {
+  if best is some(fewest) { moves < fewest } else { true }
 }
 
 fn Attempt.go_to(edit self, take next: Position, action: Action) {

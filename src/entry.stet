@@ -147,8 +147,7 @@ pub fn Entry.flipped(self) -> Entry {
   dug = @design().flipped()
   :playable(attempt) = self else return :draft(dug)
   puzzle = dug.check() catch Unfit(_) {
-    solution = attempt.puzzle.solution.map(move => mirror.of_move(move))
-    dug.solved_by(solution) else return :draft(dug)
+    dug.solved_by(mirror.of_moves(attempt.puzzle.solution)) else return :draft(dug)
   }
 
   :playable(attempt.mirrored_in(puzzle))

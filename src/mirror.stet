@@ -72,6 +72,8 @@ pub fn is_image(image: Nest, nest: Nest) -> Bool {
   image.burrow == flipped.burrow and Set.of(image.ants) == Set.of(flipped.ants)
 }
 
+pub fn of_moves(moves: [Move]) -> List<Move> { moves.map(move => of_move(move)) }
+
 pub table of_move(move: Move) -> Move {
   :step(direction) => :step(of_direction(direction))
   :sip(direction)  => :sip(of_direction(direction))

@@ -11,8 +11,8 @@ pub fn App.progress(self) -> Progress {
   }
 }
 
-// Plays the saved moves again, just as the keys would. Returns none unless that leaves the same
-// progress, so a move that can't be made or a score that wasn't earned is never believed.
+// Plays the saved moves again, by the rules. Returns none unless that leaves the same progress, so
+// a move that can't be made or a score that wasn't earned is never believed.
 pub fn App.restore(puzzles: [Puzzle], saved: Progress) -> App? {
   claim if result is some(app) {
     app.is_saved_as(saved) and app.has_puzzles(puzzles) and app.notice is none and app.page == :nest
@@ -30,30 +30,11 @@ pub fn App.restore(puzzles: [Puzzle], saved: Progress) -> App? {
   for index, nest in saved.nests {
     invariant app.has_puzzles(puzzles) and app.has_own_nests(saved.own)
 
-    if not app.can_open(index) { continue }
-    app.open(index)
-    app.replay(nest)
+    if edit app.entries[index] is :playable(attempt) { attempt.replay(nest.best_win, nest.history) }
   }
 
   app.open(saved.current)
   if app.progress() == saved { app } else { none }
-}
-
-// The best win is played and taken back first, since the history may no longer have it.
-fn App.replay(edit self, saved: NestProgress) {
-  claim @current == old @current and identical(@attempt().puzzle, (old self).attempt().puzzle)
-
-  if saved.best_win is some(moves) {
-    for move in moves { @play(move) }
-    for _ in moves { @undo() }
-  }
-
-  for action in saved.history {
-    match action {
-      :play(move) => @play(move)
-      :restart => @restart()
-    }
-  }
 }
 
 spec fn App.is_saved_as(self, saved: Progress) -> Bool {
