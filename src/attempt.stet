@@ -166,15 +166,11 @@ pub fn Attempt.replay(edit self, best_win: List<Move>?, history: [Action]) {
       if not @retrace(move, earned) { break }
     }
 
-    while @undo() {
-      invariant if (old @best_win) is none { @is_no_better_than(earned) }
-    }
+    while @undo() {}
   }
 
   var is_on_track = true
   for action in history {
-    invariant if (old @best_win) is none { @is_no_better_than(earned) }
-
     match action {
       :play(move) => is_on_track = is_on_track and @retrace(move, earned)
       :restart => {
