@@ -57,7 +57,7 @@ pub type App {
   }
   // No history has a move that was made after a win, even one that came from a file.
   claim every entry in @entries { entry.has_stopped_at_wins() }
-  claim every i in @supplied..@entries.size { @entries[i].is_own() }
+  claim every i in @supplied..@entries.size { @entries[i].is_fit_to_be_own() }
   // Nothing that's done in one nest touches another. The exceptions each claim that for themselves.
   claim every method except [add, dig, open_editor, begin_draft, obey, delete] {
     @supplied == old @supplied and are_same_except(old @current, @entries, old @entries)

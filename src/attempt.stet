@@ -197,12 +197,13 @@ pub fn Attempt.mirrored_in(self, take flipped: Puzzle) -> Attempt {
   image
 }
 
-// Whether a flip has kept the par, the best score, the position and the number of actions.
-pub fn Attempt.is_mirror_of(self, other: Attempt) -> Bool {
-  @puzzle.par() == other.puzzle.par()
-    and @fewest_moves() == other.fewest_moves()
-    and @history.size == other.history.size
-    and mirror.is_image(@now.nest, other.now.nest)
+// Whether a flip has kept the par, the best score, the position and the number of actions. The
+// positions that undo goes back to aren't compared, so those can change unnoticed.
+pub fn Attempt.has_kept_par_and_progress_of(self, unflipped: Attempt) -> Bool {
+  @puzzle.par() == unflipped.puzzle.par()
+    and @fewest_moves() == unflipped.fewest_moves()
+    and @history.size == unflipped.history.size
+    and mirror.looks_like_image(@now.nest, unflipped.now.nest)
 }
 
 // Returns false, and leaves the move out, if it can't be made or would be a better win than the

@@ -105,7 +105,7 @@ pub fn Design.after(self, change: Edit, spot: Spot) -> Design fails Flaw {
 }
 
 pub fn Design.flipped(self) -> Design {
-  claim result.name == @name and mirror.is_flipped(result.nest, @nest)
+  claim result.name == @name and mirror.is_exact_image(result.nest, @nest)
 
   Design { name: @name, nest: mirror.of_nest(@nest) }
 }

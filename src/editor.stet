@@ -50,9 +50,9 @@ pub type Editor {
 pub spec fn Editor.is_editing(self, entry: Entry) -> Bool { are_sides(entry, @other_side) }
 
 spec fn are_sides(entry: Entry, other_side: OtherSide?) -> Bool {
-  entry.is_own()
+  entry.is_fit_to_be_own()
     and if other_side is some(other) {
-      other.entry.is_own() and mirror.is_flipped(other.entry.start(), entry.start())
+      other.entry.is_fit_to_be_own() and mirror.is_exact_image(other.entry.start(), entry.start())
     } else {
       true
     }
@@ -77,9 +77,12 @@ spec fn Editor.has_obeyed(
       is_kept_behind =
         is_remembered and @other_side is some(kept) and identical(kept.entry.value, before)
       if earlier.other_side is some(other) {
-        entry.is_mirrored(before) and entry.is_renamed(other.entry.value) and is_kept_behind
+        entry.is_dug_as_image_of(before) and entry.is_renamed(other.entry.value) and is_kept_behind
       } else {
-        is_unchanged or (entry.is_flipped(before) and is_kept_behind)
+        is_unchanged
+          or (entry.is_dug_as_image_of(before)
+            and entry.has_gained_nothing_on(before)
+            and is_kept_behind)
       }
     }
     :accept_name => is_unchanged or (entry.is_renamed(before) and is_remembered and is_side_kept)
@@ -143,7 +146,7 @@ fn Editor.flip(edit self, edit entry: Entry) {
   claim @has_obeyed(:flip, entry, earlier: old self, before: old entry)
   claim if fails { identical(entry, old entry) }
 
-  if @other_side is none and mirror.is_image(entry.start(), entry.start()) { return }
+  if @other_side is none and mirror.is_symmetric(entry.start()) { return }
   var flipped = if @other_side is some(other) { copy other.entry.value } else { entry.flipped() }
 
   // allow(slow-guard): A name has at most 20 bytes.
@@ -157,15 +160,9 @@ fn Editor.flip(edit self, edit entry: Entry) {
 }
 
 fn remark_on_flip(entry: Entry, flipped: Entry) -> Remark? {
-  match (entry, flipped) {
-    (:playable(before), :playable(after)) => if after.is_mirror_of(before) {
-      none
-    } else {
-      :flip_changed_progress
-    }
-    (:playable(_), :draft(_)) => :flip_made_draft
-    (:draft(_), _) => none
-  }
+  :playable(before) = entry else return none
+  :playable(after) = flipped else return :flip_made_draft
+  if after.has_kept_par_and_progress_of(before) { none } else { :flip_changed_progress }
 }
 
 fn Editor.remember(edit self, take before: Frozen<Entry>) {

@@ -12,8 +12,9 @@ pub spec fn Entry.has_stopped_at_wins(self) -> Bool {
   if self is :playable(attempt) { attempt.has_stopped_at_wins() } else { true }
 }
 
-// What holds of any own nest that's in the list, or that undo could put back there.
-pub spec fn Entry.is_own(self) -> Bool {
+// It's a nest's place in the list that makes it the player's own. This is what has to hold of any
+// nest there, or that undo could put back there, for it to be restored from a save as it was.
+pub spec fn Entry.is_fit_to_be_own(self) -> Bool {
   if self is :playable(attempt) {
     attempt.has_stopped_at_wins() and attempt.puzzle.lesson == ""
   } else {
@@ -53,19 +54,18 @@ pub spec fn Entry.is_renamed(self, earlier: Entry) -> Bool {
   }
 }
 
-// It's the earlier nest in a mirror, with the same name.
-pub spec fn Entry.is_mirrored(self, earlier: Entry) -> Bool {
-  @name() == earlier.name() and mirror.is_flipped(@start(), earlier.start())
+// It's the earlier nest in a mirror, with the same name. This says nothing about par or progress.
+pub spec fn Entry.is_dug_as_image_of(self, earlier: Entry) -> Bool {
+  @name() == earlier.name() and mirror.is_exact_image(@start(), earlier.start())
 }
 
-// Besides that, a draft is still one, and no score is better than it was.
-pub spec fn Entry.is_flipped(self, earlier: Entry) -> Bool {
-  @is_mirrored(earlier)
-    and if self is :playable(now) {
-      earlier is :playable(before) and now.is_no_better_than(before.fewest_moves())
-    } else {
-      true
-    }
+// A draft is still one, and no score is better than it was.
+pub spec fn Entry.has_gained_nothing_on(self, earlier: Entry) -> Bool {
+  if self is :playable(now) {
+    earlier is :playable(before) and now.is_no_better_than(before.fewest_moves())
+  } else {
+    true
+  }
 }
 
 pub spec fn Entry.was_played_as(self, saved: NestProgress) -> Bool {
@@ -77,7 +77,7 @@ pub spec fn Entry.was_played_as(self, saved: NestProgress) -> Bool {
 
 // Nothing has been played in the result. Returns none if the editor or its check wouldn't allow it.
 pub fn Entry.restore(saved: OwnNest) -> Entry? {
-  claim if result is some(entry) { entry.was_dug_as(saved) and entry.is_own() }
+  claim if result is some(entry) { entry.was_dug_as(saved) and entry.is_fit_to_be_own() }
 
   dug = Design(saved.name, saved.burrow.value, saved.ants) catch _ { return none }
   solution = saved.solution else return :draft(dug)
@@ -142,7 +142,11 @@ pub fn Entry.rename(edit self, name: Str) {
 // A flipped nest may have another par, or no win at all, so it's checked again. If the search gives
 // up, the old solution may still serve.
 pub fn Entry.flipped(self) -> Entry {
-  claim if succeeds { result.is_flipped(self) and result.is_own() }
+  claim if succeeds {
+    result.is_dug_as_image_of(self)
+      and result.has_gained_nothing_on(self)
+      and result.is_fit_to_be_own()
+  }
 
   dug = @design().flipped()
   :playable(attempt) = self else return :draft(dug)

@@ -5,9 +5,10 @@ import ./burrow { Burrow, Direction, Space, Spot }
 import ./nest { Move, Nest }
 
 // Each space and ant is in the same row, as far from one end of the nest as it was from the other.
-pub spec fn is_flipped(image: Nest, nest: Nest) -> Bool {
+// The ants are also listed in the same order. This is what the claims mean by a mirror image.
+pub spec fn is_exact_image(image: Nest, nest: Nest) -> Bool {
   any ends: Int {
-    has_ends(nest.burrow, ends) and is_flipped_about(ends, image, nest)
+    has_ends(nest.burrow, ends) and is_image_about(ends, image, nest)
   }
 }
 
@@ -21,7 +22,7 @@ spec fn has_ends(burrow: Burrow, ends: Int) -> Bool {
   }
 }
 
-spec fn is_flipped_about(ends: Int, image: Nest, nest: Nest) -> Bool {
+spec fn is_image_about(ends: Int, image: Nest, nest: Nest) -> Bool {
   has_all_across(image.burrow, nest.burrow, ends)
     and has_all_across(nest.burrow, image.burrow, ends)
     and image.ants.size == nest.ants.size
@@ -44,7 +45,7 @@ spec fn is_across(a: Spot, b: Spot, ends: Int) -> Bool {
 
 // The leftmost and rightmost columns that are dug trade places, and so on inward.
 pub fn of_nest(nest: Nest) -> Nest {
-  claim is_flipped(result, nest)
+  claim is_exact_image(result, nest)
 
   ends = sum_of_ends(nest.burrow)
   var spaces = Map<Spot, Space>()
@@ -62,15 +63,19 @@ pub fn of_nest(nest: Nest) -> Nest {
 
   ants = nest.ants.map(ant => Ant { ..ant, spot: across(ant.spot, ends) })
   image = Nest.arrange(Burrow { spaces }, ants) catch _ { panic("an ant has lost her space") }
-  prove is_flipped_about(ends, image, nest)
+  prove is_image_about(ends, image, nest)
   image
 }
 
-// Sisters who look alike can't be told apart, so their order doesn't count.
-pub fn is_image(image: Nest, nest: Nest) -> Bool {
+// Whether a player would see a mirror image. She can't tell apart sisters who look alike, so their
+// order doesn't count here.
+pub fn looks_like_image(image: Nest, nest: Nest) -> Bool {
   flipped = of_nest(nest)
   image.burrow == flipped.burrow and Set.of(image.ants) == Set.of(flipped.ants)
 }
+
+// Whether the nest is its own mirror image.
+pub fn is_symmetric(nest: Nest) -> Bool { looks_like_image(nest, nest) }
 
 pub fn of_moves(moves: [Move]) -> List<Move> { moves.map(move => of_move(move)) }
 
@@ -98,11 +103,11 @@ fn sum_of_ends(burrow: Burrow) -> Int {
 fn across(spot: Spot, ends: Int) -> Spot { Spot { ..spot, column: ends - spot.column } }
 
 pub proof fn flipping_twice_changes_nothing(nest: Nest, once: Nest, twice: Nest) {
-  require is_flipped(once, nest), is_flipped(twice, once)
+  require is_exact_image(once, nest), is_exact_image(twice, once)
   claim twice.burrow.spaces == nest.burrow.spaces and twice.ants == nest.ants
 }
 
 pub proof fn flipping_goes_both_ways(image: Nest, nest: Nest) {
-  require is_flipped(image, nest)
-  claim is_flipped(nest, image)
+  require is_exact_image(image, nest)
+  claim is_exact_image(nest, image)
 }

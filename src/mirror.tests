@@ -14,7 +14,7 @@ test "the dug columns trade places, and earth outside them stays where it is" {
 }
 
 test "a nest is its own image only if its spaces, castes and drops all match" {
-  (picture, is_symmetric) = each(
+  (picture, expected) = each(
     ("_ .s1 .@0 .s1 _", true),
     ("# # .s0 .@0 .s0", true),
     (". .s1 .@0 .s1 _", false),
@@ -23,7 +23,7 @@ test "a nest is its own image only if its spaces, castes and drops all match" {
     (".@0 .s0", false),
   )
 
-  expect is_image(layout.parse(picture), layout.parse(picture)) == is_symmetric
+  expect is_symmetric(layout.parse(picture)) == expected
 }
 
 test "random nests flip as the model says, and flip back" (seed: u64) {
@@ -33,6 +33,6 @@ test "random nests flip as the model says, and flip back" (seed: u64) {
   picture = model.picture().lines().map(line => margin + line).join("\n")
   nest = layout.parse(picture)
   expect layout.format(of_nest(nest)) == flipped_words(picture)
-  expect is_image(nest, nest) == (flipped_words(picture) == picture)
+  expect is_symmetric(nest) == (flipped_words(picture) == picture)
   expect of_nest(of_nest(nest)) == nest
 }

@@ -8,7 +8,7 @@ pub fn App.has_room(self) -> Bool { @entries.size - @supplied < most_own_nests }
 // Puts a nest of the player's own at the end of the list.
 pub fn App.add(edit self, take entry: Entry) {
   require @has_room()
-  proved require entry.is_own()
+  proved require entry.is_fit_to_be_own()
   claim identical(self, App { ..old self, entries: old @entries + [entry] })
 
   @entries.push(entry)
