@@ -25,34 +25,34 @@ pub type Remark =
   | flip_changed_progress
   | flip_made_draft
 
-// The nest as it was before a flip, with its progress. It's the original if flipping began there,
-// so that going back to it drops nothing.
-data OtherSide { entry: Frozen<Entry>, is_original: Bool }
+// What f will do. Only the first of a run of flips searches. The rest trade the two sides that it
+// leaves, each with its progress. A change to a cell ends the run, but a new name doesn't.
+type NextFlip = afresh | back(original: Frozen<Entry>) | again(image: Frozen<Entry>)
 
 // What undo puts back.
-data Version { entry: Frozen<Entry>, other_side: OtherSide? }
+data Version { entry: Frozen<Entry>, next_flip: NextFlip }
 
 // `index` is the nest's position in the list, and `was_open` says whether it was the one in play.
-// `past` has the nest as it was before each edit, with its progress. There's an `other_side` just
-// when the last edit that stands is a flip, not counting new names.
+// `past` has the nest as it was before each edit, with its progress.
 pub type Editor {
   pub readonly index: Size,
   pub readonly was_open: Bool,
   pub readonly cursor: Spot = design.top_left,
   pub readonly remark: Remark? = none,
   pub readonly new_name: Text? = none,
-  other_side: OtherSide? = none,
+  next_flip: NextFlip = :afresh,
   past: List<Version> = [],
 }
-  claim every version in @past { are_sides(version.entry.value, version.other_side) }
+  claim every version in @past { are_sides(version.entry.value, version.next_flip) }
 
-// The nest is an own one, and any other side that the editor has is its mirror image.
-pub spec fn Editor.is_editing(self, entry: Entry) -> Bool { are_sides(entry, @other_side) }
+// The nest is fit to be an own one, and so is any side that f would bring back, which is its mirror
+// image.
+pub spec fn Editor.is_editing(self, entry: Entry) -> Bool { are_sides(entry, @next_flip) }
 
-spec fn are_sides(entry: Entry, other_side: OtherSide?) -> Bool {
+spec fn are_sides(entry: Entry, next_flip: NextFlip) -> Bool {
   entry.is_fit_to_be_own()
-    and if other_side is some(other) {
-      other.entry.is_fit_to_be_own() and mirror.is_exact_image(other.entry.start(), entry.start())
+    and if next_flip is :back(other) | :again(other) {
+      other.is_fit_to_be_own() and mirror.is_exact_image(other.start(), entry.start())
     } else {
       true
     }
@@ -66,26 +66,24 @@ spec fn Editor.has_obeyed(
   earlier: Editor,
   before: Entry,
 ) -> Bool {
-  is_side_kept = identical(@other_side, earlier.other_side)
-  is_unchanged = identical(entry, before) and identical(@past, earlier.past) and is_side_kept
+  is_flip_kept = identical(@next_flip, earlier.next_flip)
+  is_unchanged = identical(entry, before) and identical(@past, earlier.past) and is_flip_kept
   is_remembered = @has_remembered(earlier, before)
   match command {
     // No position or best win outlasts a change, except where undo can find it.
     :change(_) => is_unchanged
-      or (entry is :draft(_) and is_remembered and @remark is none and @other_side is none)
+      or (entry is :draft(_) and is_remembered and @remark is none and @next_flip is :afresh)
     :flip => {
-      is_kept_behind =
-        is_remembered and @other_side is some(kept) and identical(kept.entry.value, before)
-      if earlier.other_side is some(other) {
-        entry.is_dug_as_image_of(before) and entry.is_renamed(other.entry.value) and is_kept_behind
-      } else {
-        is_unchanged
-          or (entry.is_dug_as_image_of(before)
-            and entry.has_gained_nothing_on(before)
-            and is_kept_behind)
+      is_turned_over = entry.is_dug_as_image_of(before)
+        and is_remembered
+        and @next_flip is :back(kept) | :again(kept)
+        and identical(kept.value, before)
+      match earlier.next_flip {
+        :afresh => is_unchanged or (is_turned_over and entry.has_gained_nothing_on(before))
+        :back(other) | :again(other) => is_turned_over and entry.is_renamed(other.value)
       }
     }
-    :accept_name => is_unchanged or (entry.is_renamed(before) and is_remembered and is_side_kept)
+    :accept_name => is_unchanged or (entry.is_renamed(before) and is_remembered and is_flip_kept)
     :undo => if earlier.past.size == 0 { is_unchanged } else { earlier.has_remembered(self, entry) }
     :check => is_unchanged or (before is :draft(dug) and entry.is_unplayed(dug.nest))
     :point(_) | :ask_for_name | :type_name(_) | :cancel_name => is_unchanged
@@ -93,7 +91,7 @@ spec fn Editor.has_obeyed(
 }
 
 spec fn Editor.has_remembered(self, earlier: Editor, before: Entry) -> Bool {
-  version = Version { entry: Frozen.of(before), other_side: earlier.other_side }
+  version = Version { entry: Frozen.of(before), next_flip: earlier.next_flip }
   identical(@past, earlier.past + [version])
 }
 
@@ -136,27 +134,51 @@ fn Editor.change(edit self, change: Edit, edit entry: Entry) {
 
   if dug.nest == entry.start() { return }
   @remember(Frozen.of(replace(edit entry, :draft(dug))))
-  @other_side = none
+  @next_flip = :afresh
 }
 
-// Only the first of a run of flips searches. The rest trade the two sides.
 fn Editor.flip(edit self, edit entry: Entry) {
   proved require @is_editing(entry)
   claim @is_editing(entry) and @index == old @index and @was_open == old @was_open
   claim @has_obeyed(:flip, entry, earlier: old self, before: old entry)
   claim if fails { identical(entry, old entry) }
 
-  if @other_side is none and mirror.is_symmetric(entry.start()) { return }
-  var flipped = if @other_side is some(other) { copy other.entry.value } else { entry.flipped() }
+  match @next_flip {
+    :afresh => if not mirror.is_symmetric(entry.start()) {
+      @flip_forward(entry.flipped(), edit entry)
+    }
+    :back(original) => @flip_back(original.value, edit entry)
+    :again(image) => @flip_forward(image.value, edit entry)
+  }
+}
+
+// Leaves the side where flipping began, and warns if the image has lost anything.
+fn Editor.flip_forward(edit self, take image: Entry, edit entry: Entry) {
+  proved require @is_editing(entry) and mirror.is_exact_image(image.start(), entry.start())
+
+  @remark = remark_on_flip(entry, image)
+  original = @turn_over_to(image, edit entry)
+  @next_flip = :back(original)
+}
+
+// Going back to where flipping began loses nothing, so there's nothing to warn of.
+fn Editor.flip_back(edit self, take original: Entry, edit entry: Entry) {
+  proved require @is_editing(entry) and mirror.is_exact_image(original.start(), entry.start())
+
+  image = @turn_over_to(original, edit entry)
+  @next_flip = :again(image)
+}
+
+// Puts `side` in the nest's place, under the nest's latest name. Returns the side that was there.
+fn Editor.turn_over_to(edit self, take side: Entry, edit entry: Entry) -> Frozen<Entry> {
+  proved require @is_editing(entry) and mirror.is_exact_image(side.start(), entry.start())
 
   // allow(slow-guard): A name has at most 20 bytes.
-  flipped.rename(entry.name())
-  proof mirror.flipping_goes_both_ways(flipped.start(), entry.start())
-  is_going_back = @other_side is some(other) and other.is_original
-  if not is_going_back { @remark = remark_on_flip(entry, flipped) }
-  before = Frozen.of(replace(edit entry, flipped))
+  side.rename(entry.name())
+  proof mirror.flipping_goes_both_ways(side.start(), entry.start())
+  before = Frozen.of(replace(edit entry, side))
   @remember(before)
-  @other_side = OtherSide { entry: before, is_original: not is_going_back }
+  before
 }
 
 fn remark_on_flip(entry: Entry, flipped: Entry) -> Remark? {
@@ -168,12 +190,12 @@ fn remark_on_flip(entry: Entry, flipped: Entry) -> Remark? {
 fn Editor.remember(edit self, take before: Frozen<Entry>) {
   proved require @is_editing(before.value)
 
-  @past.push(Version { entry: before, other_side: @other_side })
+  @past.push(Version { entry: before, next_flip: @next_flip })
 }
 
 fn Editor.undo(edit self, edit entry: Entry) {
   match @past.pop() {
-    some(earlier) => (entry, @other_side) = (earlier.entry.value, earlier.other_side)
+    some(earlier) => (entry, @next_flip) = (earlier.entry.value, earlier.next_flip)
     none => @remark = :nothing_to_undo
   }
 }
