@@ -117,6 +117,8 @@ pub fn Editor.obey(edit self, command: Command, edit entry: Entry) {
     :flip => @flip(edit entry)
     :undo => @undo(edit entry)
     :ask_for_name => @new_name = ""
+    // name_field stops a bad key first, to keep its cursor still, but only by predicting what the
+    // key would do. This is what keeps the rule if it's wrong, or if the text comes from elsewhere.
     :type_name(text) => if design.is_start_of_name(text) { @new_name = text }
     :accept_name => @accept_name(edit entry)
     :cancel_name => @new_name = none

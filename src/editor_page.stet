@@ -57,56 +57,14 @@ fn editor_heading(entry: Entry, editor: Editor) {
 fn name_prompt(edit app: App, name: Str) {
   ui.row(gap: 1, padding: (1, 0), () => {
     ui.label("New name:", style: Style { color: :cyan, bold: true })
-    ui.with_state("cuts", "name", Cuts {}, read_cuts, write_cuts, (edit cuts) => {
-      name_input(edit app, name, edit cuts)
-    })
+    var typed: Text = name
+    is_entered = name_field.show(edit typed)
+    if typed != name { obey(edit app, :type_name(typed)) }
+    if is_entered { obey(edit app, :accept_name) }
   })
 
   key_line([("Enter", "accept"), ("Esc", "cancel")])
   if ui.is_pressed(:escape) { obey(edit app, :cancel_name) }
-}
-
-// Ctrl-Y adds whatever was last cut, which the input keeps to itself.
-type Cuts { is_cutting: Bool = false, last_size: Size = 0 }
-
-// As Bytes, it would be recorded among the types that are saved.
-Cuts is json.Json
-
-fn read_cuts(state: [u8]) -> Cuts? { json.try_decode<Cuts>(try state.utf8()) }
-
-fn write_cuts(cuts: Cuts, edit state: List<u8>) { state.extend(json.encode(cuts)) }
-
-// The input never gets a key that the name can't take. If it did, and the name were then put back,
-// it would move its cursor to the end.
-fn name_input(edit app: App, name: Str, edit cuts: Cuts) {
-  ui.intercept_keys(event => {
-    cuts.is_cutting = is_cut(event)
-    match event {
-      :key(:char(key), :plain) => not design.is_start_of_name("{name}{key}")
-      :paste(text) => not design.is_start_of_name("{name}{on_one_line(text)}")
-      :key(:char('y'), :ctrl) => name.size + cuts.last_size > design.longest_name
-      else => false
-    }
-  })
-
-  var typed: Text = name
-  is_entered = ui.text_input("name", edit typed)
-  if cuts.is_cutting and typed.size < name.size { cuts.last_size = name.size - typed.size }
-  if typed != name { obey(edit app, :type_name(typed)) }
-  if is_entered { obey(edit app, :accept_name) }
-}
-
-table is_cut(event: tui.Event) -> Bool {
-  :key(:char('k' | 'u' | 'w') | :backspace, :ctrl) => true
-  :key(:char('d') | :backspace, :alt) => true
-  else                                => false
-}
-
-// A paste as the input takes it, with a space for each line break but those at its end.
-fn on_one_line(paste: Str) -> Text {
-  var lines = paste.replace("\r\n", "\n").replace("\r", "\n")
-  while lines.ends_with("\n") { _ = lines.pop() }
-  lines.replace("\n", " ")
 }
 
 // The keys only fit on two rows of 80 columns if they have no margin.

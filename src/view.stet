@@ -1,7 +1,6 @@
 // What the screen shows, and what each key does.
 part editor_page
 
-import json
 import extra/term_ui as ui
 import extra/tui { Key, Run, Style }
 import ./app { App, MenuNotice }
@@ -9,6 +8,7 @@ import ./burrow { Direction }
 import ./design { Edit }
 import ./editor { Command, Editor }
 import ./entry { Entry }
+import ./name_field
 import ./picture
 import ./solver
 import ./wording

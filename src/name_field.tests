@@ -1,6 +1,5 @@
 // Typing a nest's name in the editor.
 import random
-import extra/term_ui as ui
 import ./layout
 import ./testing/keystrokes { arrow, escape, home }
 import ./testing/samples { app_with }
