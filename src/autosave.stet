@@ -25,7 +25,8 @@ pub shared port Autosave = Handover {
 // What the view and the saving task tell each other.
 pub type Handover {
   offered: Frozen<Progress>,
-  shows_win: Bool = false,
+  // The next screen could show a win that's in `offered`, so it has to wait for that to be saved.
+  has_win_to_save: Bool = false,
   last_tried: Frozen<Progress>? = none,
   last_problem: Problem? = none,
   has_news_of_damage: Bool = false,
@@ -39,7 +40,7 @@ fn Handover.offer(edit self, take progress: Progress, shows_win: Bool) {
   if progress == @offered.value { return }
 
   // Undoing an edit can bring back a best win, which the list may show next.
-  @shows_win = shows_win or score(progress) > score(@offered.value)
+  @has_win_to_save = shows_win or score(progress) > score(@offered.value)
   @offered = Frozen.of(progress)
   handover_changed.wake_all()
 }
@@ -65,7 +66,7 @@ fn Handover.report(edit self, take tried: Frozen<Progress>, problem: Problem?) {
 
 fn Handover.is_due(self) -> Bool { @last_tried != @offered or @last_problem is not none }
 
-fn Handover.is_win_waiting(self) -> Bool { @shows_win and @last_tried != @offered }
+fn Handover.is_win_waiting(self) -> Bool { @has_win_to_save and @last_tried != @offered }
 
 fn Handover.problem(self) -> Problem? { @last_problem }
 

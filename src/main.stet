@@ -10,7 +10,6 @@ import terminal
 import extra/term_ui as ui
 import ./app { App }
 import ./autosave { Autosave }
-import ./nests
 import ./save_file { SaveFile }
 import ./sharing
 import ./view
@@ -61,7 +60,7 @@ fn run_view(take app: App) -> ui.Ending {
 // stand.
 fn play() -> (ui.Ending, Warnings) {
   var file = SaveFile()
-  app = file.load() else App(nests.all())
+  app = file.load()
   with Autosave = autosave.Handover(app.progress()) {
     // If saving doesn't work, the first screen says so.
     autosave.save_if_due(edit file)

@@ -14,7 +14,29 @@ pub type Problem = no_folder | another_game | other_progress | disk(system.FsErr
 // A starting game only keeps others out of the folder's lock for an instant.
 const lock_wait = 100ms
 
+// What's in the file's place.
 type Found = nothing | file(List<u8>) | not_a_file
+
+// What that comes to. It's unreadable if it's damaged, or if the disk refuses to read it.
+pub type Saved = nothing | progress(App, contents: List<u8>) | unreadable
+
+// The game to carry on with, which is a fresh one unless there's progress.
+pub fn Saved.into_game(take self) -> App {
+  match take self {
+    :progress(app, _) => app
+    :nothing | :unreadable => App(nests.all())
+  }
+}
+
+// Reads the progress without locking or changing anything.
+pub fn peek() -> Saved {
+  folder = find_folder() catch _ { return :nothing }
+  match look_at(file_in(folder)) catch _ { return :unreadable } {
+    :nothing => :nothing
+    :file(contents) => :progress(restore(contents) else return :unreadable, contents)
+    :not_a_file => :unreadable
+  }
+}
 
 pub type SaveFile {
   // Every running game shares a lock on the folder. One that finds it taken never saves.
@@ -27,24 +49,13 @@ pub type SaveFile {
 
 pub fn SaveFile.new() -> SaveFile { SaveFile {} }
 
-// Returns none if there's nothing to carry on from. If something is wrong, `save` will say what.
-pub fn SaveFile.load(edit self) -> App? {
-  folder = find_folder() catch _ { return none }
-  @lock_folder(folder) catch _ {}
-  :file(contents) = look_at(file_in(folder)) catch _ { :nothing } else return none
-  app = try restore(contents)
-  @known = [contents]
-  app
-}
-
-// Reads the progress without locking or changing anything. Returns none if it can't be read.
-pub fn peek() -> App? {
-  folder = find_folder() catch _ { return App(nests.all()) }
-  match look_at(file_in(folder)) catch _ { return none } {
-    :nothing => App(nests.all())
-    :file(contents) => restore(contents)
-    :not_a_file => none
-  }
+// Locks the folder, and returns the game to carry on with. If something is wrong, `save` will say
+// what.
+pub fn SaveFile.load(edit self) -> App {
+  @lock_folder(find_folder()) catch _ {}
+  saved = peek()
+  if saved is :progress(_, contents) { @known = [contents] }
+  saved.into_game()
 }
 
 pub fn SaveFile.save(edit self, progress: Progress, on_set_aside: fn()) fails Problem {

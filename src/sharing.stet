@@ -1,10 +1,8 @@
 // Passes nests on as text: a line for the name, and then the rows as layout.stet describes.
-import ./app { App }
 import ./attempt { Attempt }
 import ./burrow { Spot }
 import ./design { Design, Flaw, Unfit }
 import ./layout
-import ./nests
 import ./puzzle { Puzzle }
 import ./save_file { Problem, SaveFile }
 import ./solver
@@ -19,13 +17,18 @@ pub type Refusal =
   | no_room
   | not_saved(Problem)
 
+// Lines count from 1, and the rows that follow the name count from 0.
+const name_line = 1
+const first_row_line = name_line + 1
+
 // The line of the input that's at fault, if any one is.
 pub fn Refusal.line_number(self) -> Int? {
   match self {
-    :flawed(:bad_name) => 1
+    :flawed(:bad_name) => name_line
     :not_a_cell(spot)
       | :flawed(:off_the_grid(spot))
-      | :flawed(:invalid(:second_forager(spot) | :ant_doesnt_fit(spot))) => spot.row + 2
+      | :flawed(:invalid(:second_forager(spot) | :ant_doesnt_fit(spot))) =>
+        first_row_line + spot.row
     else => none
   }
 }
@@ -33,9 +36,9 @@ pub fn Refusal.line_number(self) -> Int? {
 // `number` counts from 1, as in the list.
 pub fn export_nest(number: Int) -> Text fails Refusal {
   saved = save_file.peek()
-  is_readable = saved is not none
-  app = saved else App(nests.all())
-  if number > app.entries.size and not is_readable { fail Refusal.unreadable_progress }
+  is_unreadable = saved is :unreadable
+  app = saved.into_game()
+  if number > app.entries.size and is_unreadable { fail Refusal.unreadable_progress }
   if not (1 <= number <= app.entries.size) { fail Refusal.no_such_nest }
   :playable(attempt) = app.entries[number - 1] else fail Refusal.draft
   "{attempt.puzzle.title}\n{layout.format(attempt.puzzle.start)}"
@@ -52,14 +55,16 @@ pub fn import_nest(text: Str, on_set_aside: fn()) -> (Size, Puzzle) fails Refusa
     }
   }
 
-  var file = SaveFile(), app = file.load() else App(nests.all())
+  var file = SaveFile(), app = file.load()
   if not app.has_room() { fail Refusal.no_room }
   earlier = app.progress()
   app.add(:playable(Attempt(puzzle)))
   file.save(app.progress(), on_set_aside) catch problem {
     // A disk can fail after the file has been replaced. If it then fails again, nothing more can be
     // done.
-    if problem is :disk(_) and save_file.peek()?.progress() == app.progress() {
+    if problem is :disk(_)
+        and save_file.peek() is :progress(found, _)
+        and found.progress() == app.progress() {
       file.save(earlier, on_set_aside) catch _ {}
     }
 
