@@ -154,7 +154,7 @@ fn Editor.flip(edit self, edit entry: Entry) {
   }
 }
 
-// Leaves the side where flipping began, and warns if the image has lost anything.
+// Leaves the side where flipping began, which is the only kind of flip that can warn.
 fn Editor.flip_forward(edit self, take image: Entry, edit entry: Entry) {
   proved require @is_editing(entry) and mirror.is_exact_image(image.start(), entry.start())
 
@@ -163,7 +163,7 @@ fn Editor.flip_forward(edit self, take image: Entry, edit entry: Entry) {
   @next_flip = :back(original)
 }
 
-// Going back to where flipping began loses nothing, so there's nothing to warn of.
+// Going back to where flipping began loses nothing.
 fn Editor.flip_back(edit self, take original: Entry, edit entry: Entry) {
   proved require @is_editing(entry) and mirror.is_exact_image(original.start(), entry.start())
 

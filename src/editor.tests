@@ -79,7 +79,7 @@ fn editing(picture: Str, steps: [Direction]) -> App {
   app
 }
 
-test "a flip says if it couldn't keep everything, and undo brings it all back" {
+test "a flip says if it couldn't keep the par or the position, and undo brings it all back" {
   // In the last of these, only the position differs, as the other sister follows.
   (picture, remark, current) = each(
     (one_way, Remark.flip_made_draft, 0),

@@ -1,5 +1,5 @@
 // Draws a nest in cross-section. Every space and ant has a shape or a mark of its own, so the
-// picture can be read without color.
+// picture can be read without color, except that a full big sister hides the space that she's in.
 import extra/tui { Color, Frame, Style }
 import ./ant { Ant, Drops }
 import ./burrow { Burrow, Direction, Space, Spot }

@@ -121,7 +121,8 @@ fn SaveFile.write(edit self, file: Path, contents: [u8]) {
   @known = [contents]
 }
 
-// A pipe would keep the game waiting, and a link could lead out of the folder.
+// A pipe would keep the game waiting, and a link could lead out of the folder. So both count as
+// damage, even a link to a good save.
 fn look_at(file: Path) -> Found {
   stat = io.stat_no_follow(file) else return :nothing
   if stat.kind is :file { :file(io.read(file)) } else { :not_a_file }
@@ -137,6 +138,7 @@ fn restore(contents: [u8]) -> App? {
   App.restore(nests.all(), try bytes.try_decode<Progress>(contents))
 }
 
+// A relative XDG_STATE_HOME is used as it is.
 fn find_folder() -> Path fails Problem {
   {
     settings.path("XDG_STATE_HOME/living-pantry")

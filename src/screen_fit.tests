@@ -27,7 +27,7 @@ fn expect_whole(message: Str, app: App) {
   }
 }
 
-test "every lesson and win can be read in full, on a screen as small as 40 by 12" {
+test "every lesson and perfect win can be read in full, on a screen as small as 40 by 12" {
   puzzle = each(nests.all())
 
   // With no other nest, a win brings the ending.

@@ -33,7 +33,8 @@ pub fn Refusal.line_number(self) -> Int? {
   }
 }
 
-// `number` counts from 1, as in the list.
+// `number` counts from 1, as in the list. This reads the save, so it misses any edit that a running
+// or suspended game hasn't saved yet.
 pub fn export_nest(number: Int) -> Text fails Refusal {
   saved = save_file.peek()
   is_unreadable = saved is :unreadable

@@ -74,7 +74,8 @@ fn warning_lines(warnings: [Text]) {
 }
 
 // A narrow screen wraps a message onto more rows, but on a short one the nest needs them more. This
-// doesn't depend on the message, so that the nest stays still when that changes.
+// doesn't depend on the message, so that the nest stays still when that changes. At 54 or 55
+// columns, the ending needs a fourth row after a win that isn't perfect, and is cut short.
 fn message_rows(columns: Size, rows: Size) -> Size {
   needed = if columns >= 80 { 2 } else if columns >= 54 { 3 } else { 4 }
   (rows / 3).clamp(2, needed)

@@ -32,6 +32,7 @@ pub fn press(game: HostProcess, keys: Str) -> Text {
   screen(game)
 }
 
+// Starts a game, and types the keys once it's showing.
 pub fn start(keys: Str = "") -> HostProcess {
   game = start_command("", has_terminal: true)
   wait(200ms)
@@ -39,6 +40,7 @@ pub fn start(keys: Str = "") -> HostProcess {
   game
 }
 
+// Types the keys and then q, and expects the game to end cleanly.
 pub fn quit(game: HostProcess, keys: Str = "") {
   game.type_text("{keys}q")
   expect game.wait_for_exit(1s) == 0
@@ -85,7 +87,7 @@ pub fn run_import(text: Str) -> CommandResult {
 
 pub fn add_nest(text: Str) { expect run_import(text).exit_code == 0 }
 
-// With " / " for the end of each line but the last.
+// What `--export` prints, with " / " for the end of each line but the last.
 pub fn exported(number: Int) -> Text { run_command("--export {number}").stdout.lines().join(" / ") }
 
 pub fn files_on_disk() -> List<Text> { main_host().edit_disk(disk => disk.files.keys()).sorted() }
