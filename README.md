@@ -1,80 +1,116 @@
 # The Living Pantry
 
-A pushing puzzle for the terminal, in which the crates are your sisters. The dry season is coming to a honeypot ant nest, and every drop of nectar has to end up in a sister who is in a deep store. There are 13 nests, and the first seven teach a rule each. You can dig more, and pass them on.
+The Living Pantry is a pushing puzzle for the terminal, in which the crates are your sisters. Honeypot ants store their food in workers who swell into living jars. The dry season is coming, and you have to get every drop of nectar into a sister who is in a deep store.
+
+There are 13 nests to win, and the first seven teach a rule each. You can also dig your own nests, and pass them on.
+
+To build the game and start it, run these commands in this folder.
 
     stet build
     tmp/main
 
-It looks best in color at 80 by 24 or larger. On a smaller screen the nest scrolls with you, and the heading and the list of nests may be cut short. Lessons and wins can be read in full down to 40 by 12.
+## Win the first nest
+You are the ant whose head is `@`, and you see the nest from the side. The sister near you is labeled `2/4`, because she holds 2 drops and could hold 4. She has to end up in the green store at the bottom.
+
+1. Press Down and then Right, to stand beside her.
+2. Press Right again, to push her over the passage.
+3. Press Up and then Right, to get above her.
+4. Press Down three times, to push her into the store.
+
+Typing `jllkljjj` makes the same moves. The game says "Every drop is safe, in a perfect 8 moves!", and Enter takes you to the next nest.
 
 ## How to play
-You are `@`. The label `1/4` means that an ant holds 1 drop and has room for 4.
-
-- **Empty sisters follow you,** half-full ones can be pushed, and full ones are stuck.
-- **Nectar flows** until the giver is empty or the receiver is full.
-- **Bellies need room,** yours included. A crack (`0`) fits only an empty ant, and a tunnel (`≤2`) one with up to 2 drops.
+- **Empty sisters follow you,** and you trade places with one by walking into her. Full ones are stuck. Any sister in between is half-full, and you can push her if the space behind her is free.
+- **You can sip from a sister beside you, or feed her.** The nectar flows until the giver is empty or the receiver is full. A small sister holds 2 drops, a big one holds 4, and you hold 3. You can still walk when you're full.
+- **Bellies need room,** yours included. A crack (`0`) fits only an empty ant, and a tunnel (`≤2`) fits one with up to 2 drops. A sip or a feed that would swell the receiver past her space is refused whole.
 - **In a shaft** (`↓`), an empty ant climbs and a laden one slides down. A full sister plugs it, so that others can cross on her back.
+
+You win a nest when every drop is in a sister who is in a store, so you can't be carrying any yourself. Each step, sip and feed counts as one move, and a nest's par is the fewest moves that win it. You can play the nests in any order, and the ending comes once you've won all 13.
 
 | Key | What it does |
 |-|-|
-| Arrows, or h j k l | Walk, push, or trade places with an empty sister |
-| s, f | Sip from or feed the sister beside you. If several could be meant, an arrow chooses |
-| u or Backspace, r | Undo, restart |
-| t | Name the next move of a shortest win, or say that the nest is lost, or that there are too many ways to go |
-| Enter | Go on to the next nest that isn't a draft, after a win |
-| n, ?, q | List the nests, show the rules, quit |
+| Arrows, or h j k l | You walk, push a sister or trade places with an empty one. |
+| s, f | You sip from or feed the sister beside you. If several could be meant, an arrow chooses one, and Esc cancels. |
+| u or Backspace | This undoes a move or a restart, even after a win. |
+| r | This restarts the nest. |
+| t | A tip names the next move of a shortest win. It may say instead that the nest is lost, or that there are too many ways to go. |
+| Enter | After a win, this goes on to the next nest that can be played. |
+| n | This lists the nests, with your best wins. |
+| ? | This shows the rules. |
+| q | This quits at once. |
+
+The game looks best in color, at 80 by 24 or larger. On a smaller screen the nest scrolls with you, and the heading and the list of nests may be cut short. Lessons and wins can be read in full down to 40 by 12, apart from the ending at the two widths under [Known limits](#known-limits).
+
+## Your progress
+The game saves as you play, and starts in the nest that you last had open. Every nest keeps its position, count of moves, undo history and best win. Your own nests are saved with the rest, even if they're unfinished.
+
+Progress is in the folder `$XDG_STATE_HOME/living-pantry`, or `~/.local/state/living-pantry` if that variable isn't set. **To start afresh, quit and remove that folder.** That removes your own nests too.
 
 ## Your own nests
 The list has up to 50 of your own nests, after the supplied ones. There `d` digs a new one, `e` edits one of yours or a new copy of a supplied one, and `x` and then `y` deletes one of yours.
 
-A nest has up to 11 columns, 6 rows, 8 sisters and 12 drops.
+A nest has up to 11 columns, 6 rows, 8 sisters and 12 drops, counting yours. Its name has 1 to 20 printable ASCII characters.
 
 | Key in the editor | What it does |
 |-|-|
-| Arrows, or h j k l | Move the cursor |
-| `#` `-` `=` `.` `\|` `_` | Make earth, a crack, a tunnel, a chamber, a shaft or a store |
-| `@` | Move yourself there |
-| s, B, x | Add an empty small or big sister, or remove her |
-| 0 to 4 | Set an ant's drops |
-| f | Flip the nest left to right |
-| n, u | Rename the nest, undo |
-| Enter | Check the nest, and play it |
-| Esc, q | Return to the list, quit |
+| Arrows, or h j k l | These move the cursor. |
+| `#` `-` `=` `.` `\|` `_` | These make earth, a crack, a tunnel, a chamber, a shaft or a store. |
+| `@` | This moves you to the cursor. |
+| s, B | These add an empty small or big sister. |
+| x | This removes a sister. |
+| 0 to 4 | These set an ant's drops. |
+| f | This flips the nest left to right. |
+| n | This asks for a new name. |
+| u | This undoes an edit, a flip or a new name. |
+| Enter | This checks the nest, and opens it for play. |
+| Esc | This returns to the list. |
+| q | This quits, unless you're typing a name. |
 
-The check searches for a shortest win, which sets the par. It gives up after 500,000 positions, which takes about a second and 300 MB. Until it passes, the nest is a draft, which is saved but can't be played.
+A new nest or a new copy is a draft, which is saved but can't be played until it passes the check. The check searches for a shortest win, which sets the par. It gives up after 500,000 positions, which takes about a second and 300 MB.
 
-**Any change but a new name or a flip makes a nest a draft again, and drops its position, history and best win.** u brings them back, until you leave the editor.
-
-A flip keeps the par, and mirrors the position, history and best win. But a sister on the left follows before one on the right, so a few nests play differently the other way round. Such a nest gets its own par and keeps only the moves that can still be made, or becomes a draft if it can't be won. The editor says if your par or progress has changed, and u takes the flip back. To find out, a flip searches as a check does, which takes about 25 ms for the last supplied nest. If that gives up, the old par stands as long as the mirrored solution wins, though it may not be the shortest, and otherwise the nest is a draft.
-
-Until you change a cell or leave the editor, another f brings the nest back just as it was before the flip, with all its progress and its latest name. That needs no search, and only warns if it drops progress again.
+**Any change but a new name or a flip makes a nest a draft again, and drops its position, history and best win.** u brings them back, until you leave the editor. Digging the change back by hand doesn't.
 
 ### Passing them on
-    $ tmp/main --export 14 > aqueduct.txt
-    $ cat aqueduct.txt
+`--import` adds a nest from its text, and `--export` prints the nest that has a number in the list. Quit the game before you import. In this example you have no nests of your own yet, so the new one is number 14.
+
+    $ printf 'Aqueduct\n.@0 .s1 . _\n' | tmp/main --import
+    Added nest 14: Aqueduct, par 2.
+    $ tmp/main --export 14
     Aqueduct
     .@0 .s1 . _
-    $ tmp/main --import < aqueduct.txt
-    Added nest 15: Aqueduct, par 2.
 
-The first line is the name, and each of the others is a row. A cell is its space's key, and then any ant's key and drops. Any spacing will do, and a short row ends in earth.
+The first line is the name, and each of the others is a row. A cell is its space's key in the editor, and then any ant's key and drops, so `.s1` is a chamber with a small sister who holds 1 drop. Any spacing will do, and a short row ends in earth.
 
-A draft can't be exported, and an import has to pass the editor's limits and check. Quit the game before you import. A refusal exits with 1, gives its reason on standard error, and changes nothing, unless a failing disk also stops the import from putting things back.
+A draft can't be exported, and an import has to pass the editor's limits and check.
 
-## Your progress
-The game saves as you play, and starts in the nest that you last had open. Every nest keeps its position, count of moves, undo history and best win. Your own nests and drafts are saved with the rest.
+## The fine print
+### Flips
+A flip keeps the par, and mirrors the position, history and best win. But a sister on the left follows before one on the right, so a few nests play differently the other way round. Such a nest gets its own par and keeps only the moves that can still be made, or becomes a draft if it can't be won. The editor warns you if the nest has become a draft, or if the par, your best win, the position or the length of the history has changed. u takes the flip back.
 
-Progress is in the folder `$XDG_STATE_HOME/living-pantry`, or `~/.local/state/living-pantry` if that variable isn't set. **To start afresh, quit and remove that folder.** That removes your own nests too.
+To find the par, a flip searches as a check does, which takes about 25 ms for the last supplied nest. If that gives up, the old par stands as long as the mirrored solution wins, though it may not be the shortest. Otherwise the nest becomes a draft.
 
-- Quitting loses nothing, whether by q, Ctrl-C, SIGTERM or closing the terminal. If the game is killed outright, it keeps every win that it has shown, and loses at most the last second of other play. A very slow disk can stretch that second, and delay a win's screen.
+Until you change a cell or leave the editor, another f flips back. It brings the nest back just as it was before the flip, with all its progress and its latest name, and needs no search. Going back to where the flipping began gives no warning, and leaving it again repeats the first flip's.
+
+### Saves
+- While saving works, quitting loses nothing, whether by q, Ctrl-C, SIGTERM or closing the terminal.
+- If the game is killed outright, it keeps every win that it has shown, and loses at most the last second of other play. A very slow disk can stretch that second, and delay a win's screen.
 - SIGTERM or closing the terminal doesn't wait for a flip or a check that's still searching. The nest is saved as it was before that key, and any keys behind it are dropped.
-- If the file `progress` is damaged, it's renamed to `damaged-1`, `damaged-2` and so on, and the game starts afresh.
+- If the file `progress` is damaged when the game starts, it's renamed to `damaged-1`, `damaged-2` and so on, and the game starts afresh.
 - If it's damaged or removed while the game is running, the game saves everything again at the next move, or as it quits. Other good progress in its place is left alone, and counts as a failed save.
 - If saving fails, the game says why, and keeps trying as you play.
 - A game that's started while another is running can be played, but never saves.
+- A refused import or export exits with 1, and gives its reason and any bad line's number on standard error. It changes nothing, unless a failing disk also stops an import from putting things back.
+
+### Known limits
+- At 54 or 55 columns, the ending can be cut short.
+- A game that's suspended by Ctrl-Z may not have saved its last edit, so `--export` can miss it.
+- A flip can change the positions that undo goes back to, without a warning.
+- Without color, a full big sister hides the space that she's in.
+- A link in the place of `progress` counts as damage, even if it leads to a good save.
+- A relative XDG_STATE_HOME is used as it is, so your progress then depends on where you start the game.
 
 ## What's proved
-These hold in any nest, and not just the supplied ones.
+Stet's prover has shown that these statements hold in any nest, and not just the supplied ones.
 
 **Nectar**
 - No move, undo or restart changes the total number of drops.
@@ -125,19 +161,25 @@ Each nest's solution is replayed when the game starts, and the solution behind a
 Saved progress holds only moves and restarts, and each own nest with its solution. They're played again at each start, and count as damaged unless that leaves the same progress. A saved solution isn't searched for again, so one in a forged file could be longer than the shortest.
 
 ## What's only tested
-- That each par and tip is a shortest win, and that a tip or a check is right to say that a nest can't be won. A separate model of the rules maps every position of each supplied nest, and of small random ones. The search is compared with that map from up to 80 positions in each. With smaller limits, it's tested to give up only if there are more positions than that.
-- What each edit does to a cell, and that it's only refused when it has to be. A separate model is compared with the editor on random edits.
-- That a flip of a small nest keeps the best win, the position and the history wherever the model of the rules can mirror them, and what it keeps elsewhere. A nest that's too big to check once it's flipped can lose them all. That a flipped supplied nest has the same par. That f does nothing to a nest that's its own mirror image. When a flip warns, and that flipping back reopens a nest that was open.
-- Export and import, from the text to the disk, with a failing disk and imports that run at once.
-- The sizes of bellies and spaces. The same model has its own, and is compared with the game move by move on random nests.
-- Which reason a refusal gives, beyond what's proved above, and that a nest is read as it's written.
-- That a key that a name can't take changes neither the name nor the cursor, and that no key goes on searching while it's held. Both are tried after random keys.
-- That quitting saves your progress or says that it hasn't, after random mishaps to the save. That a signal during a search leaves only progress that your keys would have left without it.
-- The keys, the wording, the picture and when the ending appears. One test wins every nest from the keyboard, and another does so by obeying the words of each tip. Keys are tried at any speed through the whole program.
-- When and where progress is saved, setting damage aside, second games and the warnings. The whole program runs on a simulated machine, with kills, power cuts, a failing disk and games that start at once. A script times the built game after 20,000 moves and with 50 own nests, a flip, a held t or f, and a check that gives up. It also signals the game during a flip.
-- That no mark or ant is the color of its background, with 16 colors or more, and that a stuck sister's belly has a color of its own. How well the colors contrast isn't tested.
+Tests try these on chosen and random cases, so a fault could still hide in another case.
+
+- Each par and tip is a shortest win, and a tip or a check is right to say that a nest can't be won. A separate model of the rules maps every position of each supplied nest, and of small random ones. The search is compared with that map from up to 80 positions in each. With smaller limits, it's tested to give up only if there are more positions than that.
+- Bellies and spaces have the right sizes. The same model has its own, and is compared with the game move by move on random nests.
+- Each refusal gives the right reason, beyond what's proved above, and a nest is read as it's written.
+- Each edit does the right thing to a cell, and is only refused when it has to be. A separate model is compared with the editor on random edits.
+- A flip of a small nest keeps the best win, the position and the history wherever the model of the rules can mirror them. Chosen cases show what it keeps elsewhere, when it warns, and that flipping back reopens a nest that was open. A nest that's too big to check once it's flipped can lose all its progress.
+- A flipped supplied nest has the same par, and f does nothing to a nest that's its own mirror image.
+- A key that a name can't take changes neither the name nor the cursor, and no key goes on searching while it's held. Both are tried after random keys.
+- The keys, the wording, the picture and the ending are as this page describes. One test wins every nest from the keyboard, and another does so by obeying the words of each tip. Keys are tried at any speed through the whole program.
+- No mark or ant is the color of its background, with 16 colors or more, and a stuck sister's belly has a color of its own. How well the colors contrast isn't tested.
+- Progress is saved when and where it should be, damage is set aside, a second game doesn't save, and the warnings show. The whole program runs on a simulated machine, with kills, power cuts, a failing disk and games that start at once.
+- Quitting saves your progress or says that it hasn't, after random mishaps to the save. A signal during a search leaves only progress that your keys would have left without it.
+- Export and import work from the text to the disk, even with a failing disk or imports that run at once.
+- The game is quick enough. A script times the built game after 20,000 moves and with 50 own nests, and times a flip, a held t or f, and a check that gives up. It also signals the game during a flip.
 
 ## The code
+`stet prove --thorough` checks the proofs, and `stet test --thorough --scripts` runs all the tests. NOTES.md has the rules that any change must keep.
+
 | In src/ | What it has |
 |-|-|
 | burrow, ant, nest | The spaces, the ants and the rules |
@@ -145,8 +187,25 @@ Saved progress holds only moves and restarts, and each own nest with its solutio
 | layout, puzzle, nests | The notation for a nest, the check of its solution, and the supplied nests |
 | mirror | A nest or a move as it looks in a mirror |
 | solver | The search behind tips and checks |
-| attempt, entry, app, own_nests | Undo, scores, the list of nests and what the player is doing |
+| attempt | The moves made in one nest, with undo, the best win and replaying |
+| entry, app | One nest in the list, and what the player is doing |
+| own_nests | Adding, editing and deleting the player's own nests |
 | design, editor | A nest that's being dug, with its limits and check, and the editor's commands |
+| progress, restoring | What's saved, and how a game is rebuilt from it |
+| save_file, autosave | The file that holds it, and when that's written |
 | sharing | Export and import |
-| progress, save_file, autosave | What's saved, the file that holds it, and when it's written |
-| view, editor_page, picture, wording, main | The keys, the screen and the terminal |
+| view, editor_page, name_field | The pages and their keys, and the input for a name |
+| picture, wording | The drawing of a nest, and what the game says |
+| main | The command line and the terminal |
+
+The tests are in the .tests files, each of which is named for a module or a subject. They don't import one another. What they share is in src/testing/.
+
+| In src/testing/ | What it has |
+|-|-|
+| samples, keystrokes, old_saves | Nests, keys and saves from earlier versions |
+| model | A plain model of the rules and of a flip |
+| screens | A game on a screen with no terminal |
+| searches | A way to cut a search short, as a signal does |
+| machine | The whole program on a simulated machine |
+
+The script test/run.stet types into the built game on a real terminal. The folders saved/ and proofs/ are written by `stet accept` and `stet prove`.
