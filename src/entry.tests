@@ -5,7 +5,7 @@ import ./layout
 import ./nests
 import ./testing/model { flipped_words, read_model }
 import ./testing/samples {
-  app_with, checked, designed, lopsided, one_way, random_entry, shortcut, too_big_to_search,
+  app_with, checked, designed, lopsided, lucky, one_way, random_entry, shortcut, too_big_to_search,
 }
 
 const up = Action.play(:step(:up))
@@ -70,8 +70,7 @@ test "a slower win that can be mirrored becomes the best" {
 }
 
 test "a flip doesn't win a nest for the player" {
-  // Flipped, it's the big sister who follows, and she could take every drop.
-  before = played("# . #\n_s0 _@3 .B0", [up, :play(:feed(:down))])
+  before = played(lucky, [up, :play(:feed(:down))])
   expect before.flipped().progress() == NestProgress { history: [up], best_win: none }
 }
 

@@ -9,7 +9,7 @@ import ./testing/keystrokes { choose, first_win }
 import ./testing/machine {
   add_nest, exported, on_machine, saved_file, saved_progress, screen, start,
 }
-import ./testing/samples { app_with, checked, designed, lopsided, one_way, shortcut }
+import ./testing/samples { app_with, aqueduct, checked, designed, lopsided, one_way, shortcut }
 import ./testing/screens { Game }
 
 // A search takes no simulated time. So these keys wait behind a win until the signal has come, and
@@ -59,7 +59,7 @@ test "a signal leaves progress that the keys up to some point would have left wi
   seed: u64,
 ) with scenarios {
   var rng = random.new(seed)
-  picture = [shortcut, lopsided, one_way, ".@0 .s1 . _"][rng.below(4)]
+  picture = [shortcut, lopsided, one_way, aqueduct][rng.below(4)]
   opening = app_with([if rng.below(2) == 0 { checked(picture) } else { :draft(designed(picture)) }])
   var keys: List<Text> = ["{choose(14)}e"]
   for _ in 0..8 { keys.push(choices[rng.below(choices.size)]) }

@@ -4,7 +4,9 @@ import ./layout
 import ./nests
 import ./puzzle { Puzzle }
 import ./testing/keystrokes { assorted_keys, escape, first_win }
-import ./testing/samples { checked, designed, drop, too_big_to_search, with_a_draft_between }
+import ./testing/samples {
+  aqueduct, checked, designed, drop, too_big_to_search, with_a_draft_between,
+}
 import ./testing/screens { Game, screen_after }
 
 fn top_row(game: Game) -> Text { layout.format(game.app.attempt().now.nest).lines()[0] }
@@ -225,7 +227,7 @@ test "after any keys on any screen, every nest can be restored as it is" (
 ) {
   puzzles = [designed(drop).check()]
   var rng = random.new(seed), game = Game(App(puzzles), (size.0 % 100, size.1 % 30))
-  game.app.add(checked(".@0 .s1 . _"))
+  game.app.add(checked(aqueduct))
   choices = assorted_keys()
   game.send("nj")
   for _ in 0..60 {

@@ -25,6 +25,9 @@ pub const one_way = "# _ #\n-B0 .@3 -s0"
 // This takes 3 moves. Flipped, the same moves still win, but so do 2.
 pub const shortcut = "_ .@1 #\n_s0 -s0 .s0"
 
+// A step up and a feed below don't win this. Flipped, the big sister follows, and takes every drop.
+pub const lucky = "# . #\n_s0 _@3 .B0"
+
 // A search gives up on this hall, though pushing each sister down in turn wins it.
 pub fn too_big_to_search() -> Puzzle {
   hall = """
@@ -57,7 +60,7 @@ pub fn with_a_draft_between() -> App {
 }
 
 // These play differently once they're flipped, which a random nest seldom does.
-const uneven = [lopsided, one_way, "# . #\n_s0 _@3 .B0", shortcut]
+const uneven = [lopsided, one_way, lucky, shortcut]
 
 // A small nest, after some wandering, winning and restarting.
 pub fn random_entry(edit rng: random.Rng) -> Entry {
